@@ -1,0 +1,82 @@
+// What the user wants to know: the loss to each of these buildings in each of these storms.
+import csv
+import json
+
+// One row of a list. `description` is all of its cells as a JSON object, with the columns in order
+// of name. It's both what the service is sent and what a later run compares, so nothing can affect
+// a loss without being noticed.
+pub data Item { id: Text, basin: Text, description: Text }
+
+// The buildings, or the storms, in the order of their file.
+pub type Items { pub readonly list: List<Item> = [], positions: Map<Text, Size> = Map() }
+  claim every description, at in @positions {
+    at < @list.size and @list[at].description == description
+  }
+
+pub data Study { model: Text, buildings: Items, storms: Items }
+
+pub type Kind = buildings | storms
+
+pub type BadList =
+  | not_csv(csv.ParseError)
+  | missing_column(Text)
+  | unnamed_column
+  | blank(line: Size, column: Text)
+  | repeated_id(line: Size, id: Text)
+
+pub fn BadList.message(self) -> Text {
+  match self {
+    :not_csv(reason) => "{reason}"
+    :missing_column(name) => "there's no column named {name}"
+    :unnamed_column => "a column has no name"
+    :blank(line, column) => "line {line}: the {column} is blank"
+    :repeated_id(line, id) => "line {line}: the id {id} is used twice"
+  }
+}
+
+// Finds the item that has exactly this description.
+pub fn Items.position(self, description: Str) -> Size? {
+  claim if result is some(at) { at < @list.size and @list[at].description == description }
+
+  @positions.get(description)
+}
+
+fn Items.add(edit self, take item: Item) {
+  @positions[item.description] = @list.size
+  @list.push(item)
+}
+
+// Reads a CSV file. Each row needs an id of its own, and a building needs a basin too.
+pub fn parse(text: Str, kind: Kind) -> Items {
+  read_rows(text, kind) catch csv.ParseError(reason) { fail BadList.not_csv(reason) }
+}
+
+fn read_rows(text: Str, kind: Kind) -> Items {
+  var rows = csv.named_reader(text, ',')
+  rows.rename_columns(name => name.trim())
+  required: List<Text> = if kind is :buildings { ["id", "basin"] } else { ["id"] }
+  for name in required {
+    if not rows.names.has(name) { fail BadList.missing_column(name) }
+  }
+
+  if rows.names.has("") { fail BadList.unnamed_column }
+  names = rows.names.sorted()
+  var items = Items {}, ids = Set<Text>()
+  while rows.next() {
+    for name in required {
+      if cell(rows, name).is_empty() { fail BadList.blank(rows.line, name) }
+    }
+
+    id = cell(rows, "id")
+    if not ids.add(id) { fail BadList.repeated_id(rows.line, id) }
+    basin = if kind is :buildings { cell(rows, "basin") } else { "" }
+    description = json.encode(Map.of(names, name => (name, cell(rows, name))))
+    items.add(Item { id, basin, description })
+  }
+
+  items
+}
+
+fn cell(rows: csv.Reader, name: Str) -> Text {
+  (rows.get(name) else panic("each row has every column of the header")).trim()
+}
