@@ -1,0 +1,114 @@
+// Every job that was ever ordered from a work folder, and the money that's committed to them.
+import json { Json }
+import ./money { Cents }
+
+// All that a job's losses depend on. The lists hold descriptions (see study.Item).
+pub data Work { model: Text, basin: Text, buildings: List<Text>, storms: List<Text> }
+
+// `losses` has a row for each building of the work, with a loss for each storm.
+pub type Outcome =
+  | done(losses: List<List<Cents>>)
+  | out_of_memory
+  | failed(message: Text)
+  | withdrawn    // It never started, and now it never can.
+  | written_off  // The user gave up on learning how it ended.
+
+pub type State =
+  | unconfirmed  // The service may or may not have been told to start it.
+  | running
+  | ended(charged: Cents, outcome: Outcome)
+
+pub data Job { id: Text, price: Cents, work: Work, state: State }
+  where fits(state, work), "the losses don't match the job's buildings and storms"
+
+pub Job is Json { is_saved = true }
+
+pub fn fits(state: State, work: Work) -> Bool {
+  :ended(_, :done(losses)) = state else return true
+  losses.size == work.buildings.size and losses.all(row => row.size == work.storms.size)
+}
+
+pub fn Work.pair_count(self) -> Int { @buildings.size * @storms.size }
+
+pub fn Job.is_open(self) -> Bool { @state is not :ended(_, _) }
+
+pub fn Job.charged(self) -> Cents {
+  if @state is :ended(charged, _) { charged } else { 0 }
+}
+
+// Until a job has ended, it may cost its full price.
+pub fn Job.held(self) -> Cents {
+  if @is_open() { @price } else { 0 }
+}
+
+// The most that these jobs can cost, if the service keeps to its prices.
+pub spec fn worst_case(jobs: [Job]) -> Int {
+  jobs.sum(job => match job.state {
+    :unconfirmed | :running => job.price
+    :ended(charged, _) => charged
+  })
+}
+
+// A job's number is its position in `jobs`, and never changes.
+pub type Ledger { pub readonly jobs: List<Job> = [], pub readonly committed: i128 = 0 }
+  claim @committed == worst_case(@jobs)
+
+pub fn Ledger.of(take jobs: List<Job>) -> Ledger {
+  claim result.jobs == old jobs
+
+  committed = jobs.sum(job => i128(job.charged() + job.held()))
+  Ledger { jobs, committed }
+}
+
+pub fn Ledger.can_afford(self, price: Cents, budget: Cents) -> Bool { @committed + price <= budget }
+
+// Sets the price aside for a new job, and returns its number, or none if the budget lacks the room.
+pub fn Ledger.reserve(
+  edit self,
+  take id: Text,
+  price: Cents,
+  take work: Work,
+  budget: Cents,
+) -> Size? {
+  claim (result is not none) == (worst_case(old @jobs) + price <= budget)
+  claim if result is none { @jobs == old @jobs }
+  claim if result is some(number) {
+    number == (old @jobs).size
+      and @jobs == old @jobs + [Job { id: old id, price, work: old work, state: :unconfirmed }]
+      and worst_case(@jobs) <= budget
+  }
+
+  if not @can_afford(price, budget) { return none }
+  number = @jobs.size
+  @jobs.push(Job { id, price, work, state: :unconfirmed })
+  @committed += price
+  number
+}
+
+// Records what became of an open job.
+pub fn Ledger.update(edit self, number: Size, take state: State) {
+  require number < @jobs.size
+  require @jobs[number].is_open(), fits(state, @jobs[number].work)
+  claim @jobs.size == (old @jobs).size
+  claim @jobs[number] == Job { ..(old @jobs)[number], state: old state }
+  claim every other in 0..@jobs.size { other == number or @jobs[other] == (old @jobs)[other] }
+
+  // Only a bill above the agreed price can add to what's committed.
+  claim if @jobs[number].charged() <= @jobs[number].price {
+    worst_case(@jobs) <= worst_case(old @jobs)
+  }
+
+  edit job = @jobs[number]
+  @committed -= job.price
+  job.state = state
+  @committed += job.charged() + job.held()
+}
+
+pub fn Ledger.open_jobs(self) -> List<Size> {
+  var open = List<Size>()
+  for number, job in @jobs {
+    if job.is_open() { open.push(number) }
+  }
+
+  open
+}

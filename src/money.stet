@@ -1,0 +1,17 @@
+// Amounts of money. Prices and losses are both whole cents, so every sum is exact.
+
+// One price, charge or loss, up to a trillion. Sums of them are i128s, which can't overflow.
+pub type Cents = Int where 0 <= it <= 100_000_000_000_000
+
+// Writes 1205 as 12.05.
+pub fn text(cents: i128) -> Text {
+  require cents >= 0
+
+  "{cents / 100}.{Int(cents % 100).zero_pad(2)}"
+}
+
+test text {
+  0    => "0.00"
+  5    => "0.05"
+  1205 => "12.05"
+}
