@@ -1,0 +1,46 @@
+import system { FakeDisk }
+import ./ledger { State, Work }
+
+with Fs, Disk, FileInfo, FileControl = FakeDisk.new()
+
+fn job_in(take state: State) -> Job {
+  work = Work { model: "m1", basin: "Avon", buildings: [`{"id":"b1"}`], storms: ["s1", "s2"] }
+  Job { id: "a", price: 60, work, state }
+}
+
+test "jobs are read back as they were last saved" {
+  folder = open("work")
+  expect folder.load().jobs.is_empty()
+
+  done = job_in(:ended(25, :done([[0, 7]])))
+  folder.save(0, job_in(:running))
+  folder.save(1, job_in(:unconfirmed))
+  folder.save(0, done)
+  io.save("work/jobs/notes.txt", "not a job")
+  expect folder.load().jobs == [done, job_in(:unconfirmed)]
+  expect folder.load().committed == 85
+}
+
+test "a missing job is noticed" {
+  folder = open("work")
+  folder.save(1, job_in(:running))
+  expect folder.load() fails Unusable.missing_job("000001.json")
+}
+
+test "a damaged job is noticed" {
+  folder = open("work")
+  saved = json.encode(job_in(:ended(25, :done([[0, 7]]))))
+  damaged = match each(0..3) {
+    0 => ""
+    1 => saved.replace("[0,7]", "[0]")
+    else => saved.replace("25", "-25")
+  }
+
+  io.save("work/jobs/000001.json", damaged)
+  expect folder.load() fails Unusable.damaged_job("000001.json", _)
+}
+
+test "only one run can use a folder" {
+  _first = open("work")
+  expect open("work") fails Unusable.in_use
+}
