@@ -1,0 +1,102 @@
+// Works out what the jobs in the ledger say about today's study. Losses are matched pair by pair,
+// so a job stays useful for its other buildings when one of them changes.
+import ./ledger { Job }
+import ./money { Cents }
+import ./study { Study }
+
+// What's known about one building in one storm. `no_loss` has the latest job that included them.
+pub type Cell = loss(Cents) | no_loss(job: Size) | never_ordered
+
+// Where a building appears in the ledger.
+data Place { job: Size, row: Size }
+
+// `places` has a list for each building of the study, oldest job first. `columns` has a list for
+// each job, which says where each of its storms is in the study.
+pub type Coverage {
+  pub readonly study: read Study,
+  pub readonly jobs: [Job],
+  places: List<List<Place>>,
+  columns: List<List<Size?>>,
+}
+  claim @places.size == @study.buildings.list.size and @columns.size == @jobs.size
+  claim every building, found in @places {
+    every place in found { holds_building(@study, @jobs, place, building) }
+  }
+  claim every number, job in @jobs { matches_storms(@study, job, @columns[number]) }
+
+spec fn holds_building(study: Study, jobs: [Job], place: Place, building: Int) -> Bool {
+  place.job < jobs.size
+    and jobs[place.job].work.model == study.model
+    and jobs[place.job].work.buildings.get(place.row) == study.buildings.list[building].description
+}
+
+spec fn matches_storms(study: Study, job: Job, columns: [Size?]) -> Bool {
+  columns.size == job.work.storms.size and every column, position in columns {
+    if position is some(storm) {
+      storm < study.storms.list.size
+        and study.storms.list[storm].description == job.work.storms[column]
+    }
+  }
+}
+
+// Says that some job was given exactly this model, building and storm, and returned this loss.
+pub spec fn was_computed(jobs: [Job], model: Str, building: Str, storm: Str, loss: Int) -> Bool {
+  any job in jobs {
+    job.work.model == model
+      and job.state is :ended(_, :done(losses))
+      and any row in 0..losses.size {
+        job.work.buildings[row] == building and any column in 0..losses[row].size {
+          job.work.storms[column] == storm and losses[row][column] == loss
+        }
+      }
+  }
+}
+
+pub fn of(study: Study, jobs: [Job]) -> Coverage {
+  claim identical(result.study, study) and result.jobs == jobs
+
+  var places = List.filled(study.buildings.list.size, List<Place>())
+  for number, job in jobs {
+    if job.work.model != study.model { continue }
+    for row, description in job.work.buildings {
+      building = study.buildings.position(description) else continue
+      places[building].push(Place { job: number, row })
+    }
+  }
+
+  columns = jobs.map(job => job.work.storms.map(storm => study.storms.position(storm)))
+  Coverage { study, jobs, places, columns }
+}
+
+// Returns a cell for each storm of the study. Rows are made on demand, since a table of all the
+// pairs would take twice the memory of the losses themselves.
+pub fn Coverage.row(self, building: Size) -> List<Cell> {
+  require building < @study.buildings.list.size
+  claim result.size == @study.storms.list.size
+  claim every storm, cell in result {
+    if cell is :loss(loss) {
+      was_computed(
+        @jobs,
+        @study.model,
+        @study.buildings.list[building].description,
+        @study.storms.list[storm].description,
+        loss,
+      )
+    }
+  }
+
+  var cells = List.filled(@study.storms.list.size, Cell.never_ordered)
+  for place in @places[building] {
+    job = @jobs[place.job]
+    for column, position in @columns[place.job] {
+      storm = position else continue
+      if job.state is :ended(_, :done(losses)) {
+        cells[storm] = :loss(losses[place.row][column])
+      } else if cells[storm] is not :loss(_) {
+        cells[storm] = :no_loss(place.job)
+      }
+    }
+  }
+
+  cells
+}
