@@ -32,6 +32,11 @@ pub fn Work.pair_count(self) -> Int { @buildings.size * @storms.size }
 
 pub fn Job.is_open(self) -> Bool { @state is not :ended(_, _) }
 
+// A single pair that ran out of memory can't be split, so there's no point in ordering it again.
+pub fn Job.is_hopeless(self) -> Bool {
+  @state is :ended(_, :out_of_memory) and @work.pair_count() == 1
+}
+
 pub fn Job.charged(self) -> Cents {
   if @state is :ended(charged, _) { charged } else { 0 }
 }
