@@ -4,8 +4,15 @@ import ./ledger { Job }
 import ./money { Cents }
 import ./study { Study }
 
-// What's known about one building in one storm. `no_loss` has the latest job that included them.
-pub type Cell = loss(Cents) | no_loss(job: Size) | never_ordered
+// What's known about one building in one storm.
+pub type Cell =
+  | loss(Cents)
+  | awaited(job: Size)  // An open job includes them, though it may never have started.
+  | no_loss(job: Size)  // This is the latest job that included them.
+  | never_ordered
+
+// Ordering a covered pair would pay for it twice.
+pub fn Cell.is_covered(self) -> Bool { self is :loss(_) | :awaited(_) }
 
 // Where a building appears in the ledger.
 data Place { job: Size, row: Size }
@@ -92,8 +99,8 @@ pub fn Coverage.row(self, building: Size) -> List<Cell> {
       storm = position else continue
       if job.state is :ended(_, :done(losses)) {
         cells[storm] = :loss(losses[place.row][column])
-      } else if cells[storm] is not :loss(_) {
-        cells[storm] = :no_loss(place.job)
+      } else if not cells[storm].is_covered() {
+        cells[storm] = if job.is_open() { :awaited(place.job) } else { :no_loss(place.job) }
       }
     }
   }

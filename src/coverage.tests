@@ -28,6 +28,7 @@ fn search(jobs: [Job], model: Str, building: Str, storm: Str) -> Cell {
     column = job.work.storms.find_where(each_one => each_one == storm) else continue
     if job.work.model != model { continue }
     if job.state is :ended(_, :done(losses)) { return :loss(losses[row][column]) }
+    if job.state is :unconfirmed | :running { latest = :awaited(number) }
     if latest is :never_ordered { latest = :no_loss(number) }
   }
 

@@ -24,7 +24,8 @@ fn gap_after(job: Job) -> Gap {
 }
 
 fn gap_of(cell: Cell, jobs: [Job]) -> Gap {
-  if cell is :no_loss(number) { gap_after(jobs[number]) } else { Gap { reason: :not_ordered } }
+  :awaited(number) | :no_loss(number) = cell else return Gap { reason: :not_ordered }
+  gap_after(jobs[number])
 }
 
 table status(state: State) -> Str {
