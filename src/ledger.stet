@@ -18,6 +18,16 @@ pub type State =
   | running
   | ended(charged: Cents, outcome: Outcome)
 
+pub table State.status(self) -> Str {
+  :unconfirmed              => "outcome_unknown"
+  :running                  => "running"
+  :ended(_, :done(_))       => "done"
+  :ended(_, :out_of_memory) => "out_of_memory"
+  :ended(_, :failed(_))     => "failed"
+  :ended(_, :withdrawn)     => "withdrawn"
+  :ended(_, :written_off)   => "written_off"
+}
+
 pub data Job { id: Text, price: Cents, work: Work, state: State }
   where fits(state, work), "the losses don't match the job's buildings and storms"
 

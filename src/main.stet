@@ -1,10 +1,15 @@
 // flood: buys flood losses from a computing service, in pieces. README.md says how to use it.
 import cli
+import client
 import io
 import system
+import ./backlog
 import ./coverage { Coverage }
 import ./folder { Folder }
+import ./money
 import ./report
+import ./runner { Run }
+import ./service
 import ./study { Study }
 
 // Buys the loss to each building in each storm, and adds the losses up.
@@ -14,22 +19,35 @@ data Options {
 }
 
 type Command =
+  | run(buildings: cli.File, storms: cli.File, RunOptions)        // buy what's missing, and report
   | report(buildings: cli.File, storms: cli.File, ReportOptions)  // report on what's been bought
 
 type Model = Text where not it.is_blank(), "can't be blank"
+
+type Interval = Duration where it > 0s, "has to be more than 0s"
+
+data RunOptions {
+  model: Model,  // the version of the service's flood model
+  budget: money.Amount,  // the most that all runs on this work folder may spend together
+  max_jobs: runner.MaxJobs = 8,  // how many jobs may be open at once
+  max_pairs: backlog.MaxPairs = 100_000,  // the most buildings times storms in one job
+  poll_every: Interval = 5s,  // how often to ask after the open jobs
+}
 
 data ReportOptions {
   model: Model,  // the version of the service's flood model
 }
 
 Options is cli.Cli { dir as "--dir FOLDER", command as "COMMAND" }
+RunOptions is cli.Cli { model as "--model NAME", budget as "--budget AMOUNT" }
 ReportOptions is cli.Cli { model as "--model NAME" }
 
-table Exit   | code: u8 {
-  complete   | 0
-  has_gaps   | 1
-  bad_input  | 2
-  bad_folder | 3
+table Exit    | code: u8 {
+  complete    | 0
+  has_gaps    | 1
+  bad_input   | 2
+  bad_folder  | 3
+  bad_service | 4
 }
 
 type BadInput { message: Text }
@@ -53,20 +71,37 @@ fn read_study(buildings: cli.File, storms: cli.File, model: Str, dir: Path) -> S
   }
 }
 
-fn publish(work: Folder, known: Coverage) -> Exit {
-  summary = report.write(report_folder(work.path), known)
+fn publish(store: Folder, known: Coverage) -> Exit {
+  summary = report.write(report_folder(store.path), known)
   for line in summary.lines() { Console.print(line) }
   if summary.missing == 0 { :complete } else { :has_gaps }
+}
+
+fn buy_and_publish(today: Study, dir: Path, options: RunOptions) -> Exit {
+  api = service.from_settings() catch e { fail BadInput { message: "{e}" } }
+  limits = runner.Limits {
+    budget: options.budget.units,
+    max_jobs: options.max_jobs,
+    max_pairs: options.max_pairs,
+    poll_every: options.poll_every,
+  }
+
+  store = folder.open(dir)
+  var run = Run(today, store, api, limits)
+  with Http = client.new_pool(quiet: true) { run.finish() }
+  publish(store, coverage.of(today, run.books.jobs))
 }
 
 fn perform(options: Options) -> Exit {
   dir = options.dir.path()
   match options.command {
+    :run(buildings, storms, chosen) =>
+      buy_and_publish(read_study(buildings, storms, chosen.model, dir), dir, chosen)
     :report(buildings, storms, chosen) => {
       today = read_study(buildings, storms, chosen.model, dir)
-      work = folder.open(dir)
-      books = work.load()
-      publish(work, coverage.of(today, books.jobs))
+      store = folder.open(dir)
+      books = store.load()
+      publish(store, coverage.of(today, books.jobs))
     }
   }
 }
@@ -81,6 +116,7 @@ fn main() -> u8 {
     match e {
       BadInput(problem) => stop(:bad_input, problem.message)
       folder.Unusable(problem) => stop(:bad_folder, problem.message())
+      service.Trouble(problem) => stop(:bad_service, problem.message)
       io.Error(problem) => stop(:bad_folder, "{problem}")
     }
   }

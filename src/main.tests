@@ -1,27 +1,68 @@
-// These tests run the real main on a simulated machine.
-import server/scenarios { CommandResult, read_file, run_command, write_file }
+// These tests run the real main on a simulated machine, against a fake service.
+import csv
+import server/scenarios { CommandResult, Peers, peer_address, read_file, run_command, write_file }
+import ./fake_service { FakeService }
 
 with scenarios
+with Peers = FakeService.new()
 
 const report_command = "report buildings.csv storms.csv --dir work --model m1"
 
+// Each list is written as its rows with spaces between.
+fn set_buildings(rows: Str) {
+  write_file("buildings.csv", "id,basin,value\n{rows.replace(" ", "\n")}")
+}
+
+fn set_storms(rows: Str) {
+  write_file("storms.csv", "id,rain\n{rows.replace(" ", "\n")}")
+}
+
 fn with_tool(story: fn()) {
-  scenarios.run(main, autostart: false, () => {
-    write_file("buildings.csv", "id,basin,value\nb1,Avon,100\n")
-    write_file("storms.csv", "id,rain\ns1,2\n")
+  settings: [Str] = ["FLOOD_URL={peer_address("service")}", "FLOOD_TOKEN=placeholder-token"]
+  scenarios.run(main, autostart: false, settings: settings, () => {
+    set_buildings("b1,Avon,100 b2,Tyne,200 b3,Avon,400")
+    set_storms("s1,1 s2,3")
     story()
   })
 }
+
+// The fake service fails the test if it's asked to start a job that passes this budget.
+fn buy(budget: Int = 1_000, options: Str = "", model: Str = "m1") -> CommandResult {
+  Peers.budget = budget * 100
+  run_command("run buildings.csv storms.csv --dir work --model {model} --budget {budget} {options}")
+}
+
+// Returns the named columns of a CSV file, with commas between cells and spaces between rows.
+fn columns(file: Str, names: [Text]) -> Text {
+  text = read_file(file) else panic("{file} is missing")
+  var reader = csv.named_reader(text, ','), rows = List<Text>()
+  while reader.next() {
+    rows.push(names.map(name => Text(reader.get(name) else panic("no column {name}"))).join(","))
+  }
+
+  rows.join(" ")
+}
+
+fn losses() -> Text { columns("work/report/totals.csv", ["storm", "loss"]) }
+
+fn gaps() -> Text {
+  columns("work/report/gaps.csv", ["building", "storm", "reason"])
+}
+
+fn account() -> Text {
+  columns("work/report/spending.csv", ["status", "charged", "held"])
+}
+
+// ## Reporting
 
 test "before anything is bought, every pair is a gap" {
   with_tool(() => {
     expect run_command(report_command) == CommandResult {
       exit_code: 1,
-      stdout: "Pairs: 0 counted, 1 missing.\nSpending: 0.00 charged, 0.00 held for 0 open jobs.\n",
+      stdout: "Pairs: 0 counted, 6 missing.\nSpending: 0.00 charged, 0.00 held for 0 open jobs.\n",
     }
 
-    expect read_file("work/report/gaps.csv")
-      == "basin,building,storm,reason,job,detail\nAvon,b1,s1,not_ordered,,\n"
+    expect gaps().count("not_ordered") == 6
   })
 }
 
@@ -46,5 +87,79 @@ test "a damaged work folder exits with 3" {
     write_file("work/jobs/000001.json", "")
     result = run_command(report_command)
     expect result.exit_code == 3 and result.stderr.contains("jobs/000001.json is damaged")
+  })
+}
+
+// ## Buying
+
+test "it buys a job for each basin, and adds up the losses" {
+  with_tool(() => {
+    result = buy()
+    expect result.exit_code == 0
+    expect result.stdout
+      == "Pairs: 6 counted, 0 missing.\nSpending: 8.00 charged, 0.00 held for 0 open jobs.\n"
+    expect losses() == "s1,7.00 s2,21.00" and gaps() == ""
+    expect Peers.started == ["b1 b3 x s1 s2", "b2 x s1 s2"]
+  })
+}
+
+test "a job that runs out of memory is split until it fits" {
+  with_tool(() => {
+    Peers.memory = 1
+    set_buildings("b1,Avon,100 b3,Avon,400")
+    expect buy(options: "--max-jobs 1").exit_code == 0
+    expect losses() == "s1,5.00 s2,15.00"
+    expect Peers.started
+      == ["b1 b3 x s1 s2", "b1 b3 x s1", "b1 x s1", "b3 x s1", "b1 b3 x s2", "b1 x s2", "b3 x s2"]
+  })
+}
+
+test "a pair that's too large by itself is a gap, and isn't bought again" {
+  with_tool(() => {
+    set_buildings("b1,Avon,100 huge,Avon,400")
+    expect buy().exit_code == 1
+    expect losses() == "s1,1.00 s2,3.00" and gaps() == "huge,s1,too_large huge,s2,too_large"
+
+    bought = Peers.started.size
+    expect buy().exit_code == 1 and Peers.started.size == bought
+  })
+}
+
+test "a job that's too large to send is split for free" {
+  with_tool(() => {
+    Peers.largest_request = 2
+    expect buy().exit_code == 0
+    expect Peers.started == ["b1 b3 x s1", "b1 b3 x s2", "b2 x s1 s2"]
+  })
+}
+
+test "when the lists change, only the remainder is bought" {
+  with_tool(() => {
+    _ = buy()
+    set_buildings("b4,Tyne,800 b3,Avon,500 b1,Avon,100")
+    expect buy().exit_code == 0 and losses() == "s1,14.00 s2,42.00"
+    expect Peers.started[2..] == ["b4 x s1 s2", "b3 x s1 s2"]
+
+    set_storms("s1,1 s2,2")
+    expect buy().exit_code == 0 and losses() == "s1,14.00 s2,28.00"
+    expect Peers.started[4..] == ["b4 x s2", "b3 b1 x s2"]
+
+    // Going back to the first lists costs nothing.
+    set_buildings("b1,Avon,100 b2,Tyne,200 b3,Avon,400")
+    set_storms("s1,1 s2,3")
+    expect buy().exit_code == 0 and losses() == "s1,7.00 s2,21.00" and Peers.started.size == 6
+
+    expect buy(model: "m2").exit_code == 0 and losses() == "s1,14.00 s2,42.00"
+  })
+}
+
+test "a job that fails is tried again by the next run, and not by this one" {
+  with_tool(() => {
+    Peers.failing_basin = "Tyne"
+    expect buy().exit_code == 1 and gaps() == "b2,s1,failed b2,s2,failed"
+    expect account() == "done,5.00,0.00 failed,1.00,0.00"
+
+    Peers.failing_basin = ""
+    expect buy().exit_code == 0 and Peers.started[2..] == ["b2 x s1 s2"]
   })
 }

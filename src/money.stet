@@ -3,6 +3,10 @@
 // One price, charge or loss, up to a trillion. Sums of them are i128s, which can't overflow.
 pub type Cents = Int where 0 <= it <= 100_000_000_000_000
 
+// An amount as the user writes it, such as 12.05.
+pub type TwoPlaces = Decimal(2)
+pub type Amount = TwoPlaces where 0 <= it <= 1_000_000_000_000
+
 // Writes 1205 as 12.05.
 pub fn text(cents: i128) -> Text {
   require cents >= 0

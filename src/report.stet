@@ -2,7 +2,7 @@
 import csv
 import io
 import ./coverage { Cell, Coverage }
-import ./ledger { Job, State }
+import ./ledger { Job }
 import ./money
 import ./totals { Total }
 
@@ -26,16 +26,6 @@ fn gap_after(job: Job) -> Gap {
 fn gap_of(cell: Cell, jobs: [Job]) -> Gap {
   :awaited(number) | :no_loss(number) = cell else return Gap { reason: :not_ordered }
   gap_after(jobs[number])
-}
-
-table status(state: State) -> Str {
-  :unconfirmed              => "outcome_unknown"
-  :running                  => "running"
-  :ended(_, :done(_))       => "done"
-  :ended(_, :out_of_memory) => "out_of_memory"
-  :ended(_, :failed(_))     => "failed"
-  :ended(_, :withdrawn)     => "withdrawn"
-  :ended(_, :written_off)   => "written_off"
 }
 
 // The cells include the service's messages, which a spreadsheet mustn't run as formulas.
@@ -86,7 +76,7 @@ fn spending_csv(jobs: [Job]) -> Text {
       job.work.basin,
       "{job.work.buildings.size}",
       "{job.work.storms.size}",
-      status(job.state),
+      job.state.status(),
       money.text(job.price),
       money.text(job.charged()),
       money.text(job.held()),

@@ -1,4 +1,5 @@
 import system { FakeDisk }
+import ./ledger { State }
 import ./samples { job_for, study_of }
 
 with Fs, Disk, FileInfo, FileControl = FakeDisk.new()

@@ -1,0 +1,118 @@
+// A computing service that follows SERVICE.md, and fails the test if its client breaks a rule.
+// A loss in cents is the building's value times the storm's rain, and twice that in model m2.
+import json { Json }
+import server/scenarios { FakeResponse, PeerRequest, Peers }
+
+data Building { id: Text, basin: Text, value: Text }
+data Storm { id: Text, rain: Text }
+data Order is Json { model: Text, basin: Text, buildings: List<Building>, storms: List<Storm> }
+
+type Fate = done | out_of_memory | failed
+type Stage = quoted | started(ends: Moment, fate: Fate) | withdrawn
+data FakeJob { order: Order, stage: Stage }
+
+// A job's bill is a fee and the same again for each pair. Its price has room for one more fee.
+const fee = 100
+
+pub shared type FakeService {
+  pub budget: Int = 0,
+  pub memory: Int = 1_000,  // in pairs. A building named "huge" never fits.
+  pub largest_request: Int = 1_000,
+  pub failing_basin: Text = "",
+  pub started: List<Text> = [],  // each like "b1 b2 x s1"
+  jobs: Map<Text, FakeJob> = Map(),
+  bought: Set<(Text, Building, Storm)> = Set(),
+  ran_out: List<Order> = [],
+}
+
+pub fn FakeService.new() -> FakeService { FakeService {} }
+
+fn Order.pair_count(self) -> Int { @buildings.size * @storms.size }
+
+fn Order.price(self) -> Int { fee * (@pair_count() + 2) }
+
+fn Order.bill(self, fate: Fate) -> Int {
+  if fate is :done { @price() - fee } else { fee }
+}
+
+fn number(text: Str) -> Int { text.to_int() else panic("the tests' lists hold numbers") }
+
+fn Order.losses(self) -> List<List<Int>> {
+  scale = if @model == "m2" { 2 } else { 1 }
+  @buildings.map(
+    building => @storms.map(storm => number(building.value) * number(storm.rain) * scale)
+  )
+}
+
+// What the client owes, counting each job that's still running at its full price.
+pub fn FakeService.owed(self, now: Moment) -> Int {
+  @jobs.values().sum(job => match job.stage {
+    :started(ends, fate) => if now < ends { job.order.price() } else { job.order.bill(fate) }
+    :quoted | :withdrawn => 0
+  })
+}
+
+fn FakeService.start(edit self, order: Order, now: Moment) -> Stage {
+  expect @owed(now) + order.price() <= @budget
+  expect not @ran_out.has(order)
+  expect order.buildings.all(building => building.basin == order.basin)
+
+  fate: Fate = if order.pair_count() > @memory
+      or order.buildings.any(building => building.id == "huge") {
+    :out_of_memory
+  } else if order.basin == @failing_basin {
+    :failed
+  } else {
+    :done
+  }
+
+  if fate is :out_of_memory { @ran_out.push(order) }
+  for building in order.buildings {
+    for storm in order.storms {
+      expect not @bought.has((order.model, building, storm))
+      if fate is :done { @bought.add((order.model, building, storm)) }
+    }
+  }
+
+  names = order.buildings.map(building => building.id) + ["x"] + order.storms.map(storm => storm.id)
+  @started.push(names.join(" "))
+  :started(now + 8s, fate)
+}
+
+fn describe(job: FakeJob, now: Moment) -> FakeResponse {
+  reply = match job.stage {
+    :quoted => json.object().put("state", "quoted").put("price_cents", job.order.price())
+    :withdrawn => json.object().put("state", "withdrawn")
+    :started(ends, _) if now < ends => json.object().put("state", "running")
+    :started(_, fate) => json.object()
+      .put("state", fate.name)
+      .put("charged_cents", job.order.bill(fate))
+      .put("losses_cents", job.order.losses())
+  }
+
+  FakeResponse { body: reply.finish() }
+}
+
+pub FakeService is Peers {
+  fn respond(edit self, request: PeerRequest) -> FakeResponse {
+    if request.header("authorization") != "Bearer placeholder-token" {
+      return FakeResponse { status: 401 }
+    }
+
+    id = request.route[2]
+    if request.route is ["PUT", "jobs", _] {
+      order = json.decode<Order>(request.body) catch e { panic("a job can't be read: {e}") }
+      if order.pair_count() > @largest_request { return FakeResponse { status: 413 } }
+      expect @jobs.get_or_insert(id, FakeJob { order, stage: :quoted }).order == order
+    }
+
+    var job = copy @jobs.get(id) else return FakeResponse { status: 404 }
+    if job.stage is :quoted {
+      if request.route is ["POST", "jobs", _, "start"] { job.stage = @start(job.order, request.at) }
+      if request.route is ["POST", "jobs", _, "withdraw"] { job.stage = :withdrawn }
+    }
+
+    @jobs[id] = job
+    describe(job, request.at)
+  }
+}
