@@ -103,6 +103,10 @@ pub FakeService is Peers {
     if request.route is ["PUT", "jobs", _] {
       order = json.decode<Order>(request.body) catch e { panic("a job can't be read: {e}") }
       if order.pair_count() > @largest_request { return FakeResponse { status: 413 } }
+      if order.basin == "Styx" {
+        return FakeResponse { status: 422, body: `{"message":"no such basin"}` }
+      }
+
       expect @jobs.get_or_insert(id, FakeJob { order, stage: :quoted }).order == order
     }
 

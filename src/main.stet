@@ -71,8 +71,8 @@ fn read_study(buildings: cli.File, storms: cli.File, model: Str, dir: Path) -> S
   }
 }
 
-fn publish(store: Folder, known: Coverage) -> Exit {
-  summary = report.write(report_folder(store.path), known)
+fn publish(store: Folder, known: Coverage, skipped: [report.Skipped] = []) -> Exit {
+  summary = report.write(report_folder(store.path), known, skipped)
   for line in summary.lines() { Console.print(line) }
   if summary.missing == 0 { :complete } else { :has_gaps }
 }
@@ -89,7 +89,12 @@ fn buy_and_publish(today: Study, dir: Path, options: RunOptions) -> Exit {
   store = folder.open(dir)
   var run = Run(today, store, api, limits)
   with Http = client.new_pool(quiet: true) { run.finish() }
-  publish(store, coverage.of(today, run.books.jobs))
+  exit = publish(store, coverage.of(today, run.books.jobs), run.skipped())
+  if run.unaffordable() > 0 {
+    Console.print("Over budget: the rest was quoted at {money.text(run.unaffordable())}.")
+  }
+
+  exit
 }
 
 fn perform(options: Options) -> Exit {

@@ -163,3 +163,49 @@ test "a job that fails is tried again by the next run, and not by this one" {
     expect buy().exit_code == 0 and Peers.started[2..] == ["b2 x s1 s2"]
   })
 }
+
+test "a piece that the service refuses is a gap, with its reason" {
+  with_tool(() => {
+    set_buildings("b1,Styx,100 b2,Tyne,200")
+    expect buy().exit_code == 1 and losses() == "s1,2.00 s2,6.00"
+    expect columns("work/report/gaps.csv", ["building", "reason", "detail"])
+      == "b1,refused,no such basin b1,refused,no such basin"
+
+    Peers.largest_request = 0
+    expect buy().exit_code == 1 and gaps() == "b1,s1,refused b1,s2,refused"
+  })
+}
+
+// ## The budget
+// Avon's price is 6.00 and its bill 5.00. Tyne's are 4.00 and 3.00.
+
+test "what doesn't fit the budget is a gap, and what does is still bought" {
+  with_tool(() => {
+    result = buy(5)
+    expect result.exit_code == 1 and losses() == "s1,2.00 s2,6.00"
+    expect result.stdout.ends_with("Over budget: the rest was quoted at 6.00.\n")
+    expect gaps() == "b1,s1,over_budget b1,s2,over_budget b3,s1,over_budget b3,s2,over_budget"
+  })
+}
+
+test "the budget covers all runs together" {
+  with_tool(() => {
+    expect buy(8).exit_code == 1 and account() == "done,5.00,0.00"
+    expect buy(8).exit_code == 1 and account() == "done,5.00,0.00"
+    expect buy(0).exit_code == 1 and account() == "done,5.00,0.00"
+    expect buy(9).exit_code == 0 and account() == "done,5.00,0.00 done,3.00,0.00"
+  })
+}
+
+test "money that a bill leaves over is used in the same run" {
+  with_tool(() => { expect buy(9).exit_code == 0 })
+}
+
+test "a budget has to be an amount of money" {
+  with_tool(() => {
+    budget = each("-1", "1.005", "lots", "1000000000000.01")
+    expect run_command(
+      "run buildings.csv storms.csv --dir work --model m1 --budget {budget}"
+    ).exit_code == 2
+  })
+}

@@ -4,12 +4,24 @@ import io
 import ./coverage { Cell, Coverage }
 import ./ledger { Job }
 import ./money
+import ./pieces { Piece }
 import ./totals { Total }
 
 // Why a pair has no loss. The name of each case is written in gaps.csv.
-pub type Reason = not_ordered | outcome_unknown | running | too_large | failed | written_off
+pub type Reason =
+  | not_ordered
+  | over_budget
+  | refused
+  | outcome_unknown
+  | running
+  | too_large
+  | failed
+  | written_off
 
 pub data Gap { reason: Reason, job: Text = "", detail: Text = "" }
+
+// A piece that a run didn't order. The ledger knows nothing of it, so only that run can say why.
+pub data Skipped { piece: Piece, gap: Gap }
 
 fn gap_after(job: Job) -> Gap {
   match job.state {
@@ -45,14 +57,35 @@ fn totals_csv(known: Coverage, sums: [Total]) -> Text {
   out.take_text()
 }
 
+// Returns, for each building, the positions in `skipped` of the pieces that include it.
+fn by_building(skipped: [Skipped], building_count: Size) -> List<List<Size>> {
+  var found = List.filled(building_count, List<Size>())
+  for at, skip in skipped {
+    for building in skip.piece.buildings { found[building].push(at) }
+  }
+
+  found
+}
+
 // There may be a row for every pair, so this is written a building at a time.
-fn write_gaps<E>(known: Coverage, add: fn([u8]) fails E) {
+fn write_gaps<E>(known: Coverage, skipped: [Skipped], add: fn([u8]) fails E) {
   add(sheet(["basin", "building", "storm", "reason", "job", "detail"]).take_text())
   var out = csv.Writer.for_people(',', line_ending: :lf)
+  skips_of = by_building(skipped, known.study.buildings.list.size)
   for at, building in known.study.buildings.list {
     row = known.row(at)
+    var skip_at = List<Size?>.filled(row.size, none)
+    for skip in skips_of[at] {
+      for storm in skipped[skip].piece.storms { skip_at[storm] = skip }
+    }
+
     for storm in totals.missing_storms(row) {
-      gap = gap_of(row[storm], known.jobs)
+      gap = if skip_at[storm] is some(skip) {
+        skipped[skip].gap
+      } else {
+        gap_of(row[storm], known.jobs)
+      }
+
       out.write_cell(building.basin)
       out.write_cell(building.id)
       out.write_cell(known.study.storms.list[storm].id)
@@ -97,12 +130,12 @@ pub fn Summary.lines(self) -> List<Text> {
 
 // Replaces the report in `place`. totals.csv goes first and comes back last, so that even after a
 // crash it's never beside the gaps of another study.
-pub fn write(place: Path, known: Coverage) -> Summary {
+pub fn write(place: Path, known: Coverage, skipped: [Skipped] = []) -> Summary {
   sums = totals.totals(known)
   io.make_folders(place)
   io.remove("{place}/totals.csv")
   io.save("{place}/spending.csv", spending_csv(known.jobs))
-  io.save_with("{place}/gaps.csv", add => write_gaps(known, add))
+  io.save_with("{place}/gaps.csv", add => write_gaps(known, skipped, add))
   io.save("{place}/totals.csv", totals_csv(known, sums))
   Summary {
     counted: sums.sum(total => total.counted),

@@ -7,6 +7,7 @@ import ./folder { Folder }
 import ./ledger { Ledger, State }
 import ./money { Cents }
 import ./pieces { Piece }
+import ./report { Gap, Skipped }
 import ./service { Service }
 import ./study { Study }
 
@@ -23,6 +24,8 @@ pub type Run {
   waiting: Backlog,
   open_jobs: List<Size>,
   first_new_job: Size,  // Jobs before this one were ordered by earlier runs.
+  too_costly: List<(Piece, Cents)> = [],
+  refused: List<Skipped> = [],
 }
 
 pub fn Run.new(today: Study, store: Folder, api: Service, limits: Limits) -> Run {
@@ -41,7 +44,14 @@ pub fn Run.finish(edit self) {
 }
 
 fn Run.fill_slots(edit self) {
-  while @open_jobs.size < @limits.max_jobs and @waiting.next() is some(piece) { @order(piece) }
+  while @open_jobs.size < @limits.max_jobs and @next_piece() is some(piece) { @order(piece) }
+}
+
+// A job may be billed less than its price, which can make room for a piece that didn't fit before.
+fn Run.next_piece(edit self) -> Piece? {
+  if @waiting.next() is some(piece) { return piece }
+  at = try @too_costly.find_where(((_, price)) => @books.can_afford(price, @limits.budget))
+  @too_costly.remove(at).0
 }
 
 fn Run.order(edit self, piece: Piece) {
@@ -49,14 +59,27 @@ fn Run.order(edit self, piece: Piece) {
   work = piece.work(@today)
   match @api.quote(id, work) {
     :price(price) => {
-      number = @books.reserve(id, price, work, @limits.budget) else return
+      number =
+        @books.reserve(id, price, work, @limits.budget) else return @too_costly.push((piece, price))
       @open_jobs.push(number)
       @start(number)
     }
-    :too_large => _ = @waiting.split(piece)
-    :refused(_) => {}
+    :too_large => if not @waiting.split(piece) { @refuse(piece, "it's too large to send") }
+    :refused(message) => @refuse(piece, message)
   }
 }
+
+fn Run.refuse(edit self, piece: Piece, message: Str) {
+  @refused.push(Skipped { piece, gap: Gap { reason: :refused, detail: message } })
+}
+
+// Returns the pieces that the service quoted or refused, and that didn't become jobs.
+pub fn Run.skipped(self) -> List<Skipped> {
+  @refused + @too_costly.map(((piece, _)) => Skipped { piece, gap: Gap { reason: :over_budget } })
+}
+
+// Returns what the service asked for the pieces that the budget had no room for.
+pub fn Run.unaffordable(self) -> i128 { @too_costly.sum(((_, price)) => i128(price)) }
 
 // The job is saved first, so that its price stays held whatever happens to the call or to this run.
 fn Run.start(edit self, number: Size) {
