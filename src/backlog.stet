@@ -45,6 +45,15 @@ pub fn Backlog.take_back(edit self, job: Job, today: Study) {
   if pieces.wanted_part(job.work, today) is some(piece) { @waiting.push_front(piece) }
 }
 
+// Puts a piece back, and sends its whole basin to the end, in case the trouble is with that basin.
+pub fn Backlog.postpone(edit self, piece: Piece, today: Study) {
+  basin = piece.basin(today)
+  others = @waiting.filter(other => other.basin(today) == basin)
+  @waiting.retain(other => other.basin(today) != basin)
+  for other in others { @waiting.push_back(other) }
+  @waiting.push_back(piece)
+}
+
 // Queues the halves of a piece, and returns false if it's a single pair.
 pub fn Backlog.split(edit self, piece: Piece) -> Bool {
   (first, second) = piece.halves() else return false

@@ -19,6 +19,8 @@ pub shared type FakeService {
   pub memory: Int = 1_000,  // in pairs. A building named "huge" never fits.
   pub largest_request: Int = 1_000,
   pub failing_basin: Text = "",
+  pub surcharge: Int = 0,  // added to each bill that the client is shown
+  pub loses_starts: Bool = false,
   pub started: List<Text> = [],  // each like "b1 b2 x s1"
   jobs: Map<Text, FakeJob> = Map(),
   bought: Set<(Text, Building, Storm)> = Set(),
@@ -79,14 +81,14 @@ fn FakeService.start(edit self, order: Order, now: Moment) -> Stage {
   :started(now + 8s, fate)
 }
 
-fn describe(job: FakeJob, now: Moment) -> FakeResponse {
+fn FakeService.describe(self, job: FakeJob, now: Moment) -> FakeResponse {
   reply = match job.stage {
     :quoted => json.object().put("state", "quoted").put("price_cents", job.order.price())
     :withdrawn => json.object().put("state", "withdrawn")
     :started(ends, _) if now < ends => json.object().put("state", "running")
     :started(_, fate) => json.object()
       .put("state", fate.name)
-      .put("charged_cents", job.order.bill(fate))
+      .put("charged_cents", job.order.bill(fate) + @surcharge)
       .put("losses_cents", job.order.losses())
   }
 
@@ -103,11 +105,16 @@ pub FakeService is Peers {
     if request.route is ["PUT", "jobs", _] {
       order = json.decode<Order>(request.body) catch e { panic("a job can't be read: {e}") }
       if order.pair_count() > @largest_request { return FakeResponse { status: 413 } }
+      if order.basin == "Lethe" { return FakeResponse { status: 500 } }
       if order.basin == "Styx" {
         return FakeResponse { status: 422, body: `{"message":"no such basin"}` }
       }
 
       expect @jobs.get_or_insert(id, FakeJob { order, stage: :quoted }).order == order
+    }
+
+    if @loses_starts and request.route is ["POST", "jobs", _, "start"] {
+      return FakeResponse { status: 0 }
     }
 
     var job = copy @jobs.get(id) else return FakeResponse { status: 404 }
@@ -117,6 +124,6 @@ pub FakeService is Peers {
     }
 
     @jobs[id] = job
-    describe(job, request.at)
+    @describe(job, request.at)
   }
 }

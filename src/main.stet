@@ -32,6 +32,8 @@ data RunOptions {
   max_jobs: runner.MaxJobs = 8,  // how many jobs may be open at once
   max_pairs: backlog.MaxPairs = 100_000,  // the most buildings times storms in one job
   poll_every: Interval = 5s,  // how often to ask after the open jobs
+  patience: Interval = 5m,  // give up after the service has been failing for this long
+  wait: Duration?,  // stop waiting after this long, and leave the open jobs to the next run
 }
 
 data ReportOptions {
@@ -84,6 +86,8 @@ fn buy_and_publish(today: Study, dir: Path, options: RunOptions) -> Exit {
     max_jobs: options.max_jobs,
     max_pairs: options.max_pairs,
     poll_every: options.poll_every,
+    patience: options.patience,
+    wait: options.wait,
   }
 
   store = folder.open(dir)
@@ -94,7 +98,8 @@ fn buy_and_publish(today: Study, dir: Path, options: RunOptions) -> Exit {
     Console.print("Over budget: the rest was quoted at {money.text(run.unaffordable())}.")
   }
 
-  exit
+  for problem in run.problems { Log.line("flood: {system.unquoted_line(problem)}") }
+  if run.problems.is_empty() { exit } else { :bad_service }
 }
 
 fn perform(options: Options) -> Exit {
@@ -121,7 +126,6 @@ fn main() -> u8 {
     match e {
       BadInput(problem) => stop(:bad_input, problem.message)
       folder.Unusable(problem) => stop(:bad_folder, problem.message())
-      service.Trouble(problem) => stop(:bad_service, problem.message)
       io.Error(problem) => stop(:bad_folder, "{problem}")
     }
   }

@@ -1,6 +1,9 @@
 // These tests run the real main on a simulated machine, against a fake service.
 import csv
-import server/scenarios { CommandResult, Peers, peer_address, read_file, run_command, write_file }
+import server/scenarios {
+  CommandResult, Peers, peer_address, read_file, run_command, set_peer, start_command, wait,
+  write_file,
+}
 import ./fake_service { FakeService }
 
 with scenarios
@@ -207,5 +210,95 @@ test "a budget has to be an amount of money" {
     expect run_command(
       "run buildings.csv storms.csv --dir work --model m1 --budget {budget}"
     ).exit_code == 2
+  })
+}
+
+test "after a bill above its price, nothing more is ordered and the account shows the bill" {
+  with_tool(() => {
+    Peers.surcharge = 101
+    result = buy(options: "--max-jobs 1")
+    expect result.exit_code == 4 and result.stderr.contains("priced at 6.00 and billed 6.01")
+    expect account() == "done,6.01,0.00" and gaps() == "b2,s1,not_ordered b2,s2,not_ordered"
+  })
+}
+
+// ## Open jobs, and a service in trouble
+
+test "a run can leave its jobs to the next one, which may have other lists" {
+  with_tool(() => {
+    Peers.memory = 2
+    expect buy(options: "--wait 0s").exit_code == 1
+    expect account() == "running,0.00,6.00 running,0.00,4.00" and gaps().count("running") == 6
+
+    set_buildings("b1,Avon,100 b2,Tyne,200")
+    expect buy().exit_code == 0 and losses() == "s1,3.00 s2,9.00"
+    expect Peers.started[2..] == ["b1 x s1 s2"]
+  })
+}
+
+test "a job whose start went unanswered holds its price, until the next run starts it" {
+  with_tool(() => {
+    Peers.loses_starts = true
+    expect buy(9, "--patience 10s").exit_code == 4
+    expect account() == "outcome_unknown,0.00,6.00"
+    expect gaps().count("outcome_unknown") == 4 and gaps().count("over_budget") == 2
+
+    Peers.loses_starts = false
+    expect buy(9).exit_code == 0 and account() == "done,5.00,0.00 done,3.00,0.00"
+  })
+}
+
+test "such a job is withdrawn if the list or the budget no longer allows it" {
+  with_tool(() => {
+    Peers.loses_starts = true
+    _ = buy(9, "--wait 0s")
+
+    Peers.loses_starts = false
+    if each(true, false) {
+      set_buildings("b1,Avon,100")
+      expect buy(9).exit_code == 0 and Peers.started == ["b1 x s1 s2"]
+    } else {
+      expect buy(5).exit_code == 1 and Peers.started == ["b2 x s1 s2"]
+    }
+
+    expect account() == "withdrawn,0.00,0.00 done,3.00,0.00"
+  })
+}
+
+test "a run outlasts a short outage" {
+  with_tool(() => {
+    Peers.budget = 1_000
+    process = start_command("run buildings.csv storms.csv --dir work --model m1 --budget 10")
+    wait(2s)
+    set_peer("service", :down)
+    wait(3m)
+    set_peer("service", :ok)
+    expect process.wait_for_exit(1m) == 0 and Peers.started.size == 2
+  })
+}
+
+test "a service that stays down ends the run with a report" {
+  with_tool(() => {
+    set_peer("service", each(:down, :stall, :status(503)))
+    result = buy(options: "--patience 1m")
+    expect result.exit_code == 4 and result.stderr.contains("gave up after 60s")
+    expect gaps().count("not_ordered") == 6 and account() == ""
+  })
+}
+
+test "a basin that can't be quoted doesn't hold up the others" {
+  with_tool(() => {
+    set_buildings("b1,Lethe,1 b2,Lethe,1 b3,Lethe,1 b4,Tyne,200")
+    expect buy(options: "--max-pairs 1 --patience 10s").exit_code == 4
+    expect losses() == "s1,2.00 s2,6.00"
+  })
+}
+
+test "a bad token ends the run at once" {
+  with_tool(() => {
+    set_peer("service", :status(401))
+    result = buy()
+    expect result.exit_code == 4
+    expect result.stderr == "flood: check FLOOD_TOKEN: the service answered with status 401\n"
   })
 }

@@ -1,4 +1,5 @@
 // One run: it orders the backlog, a few jobs at a time, and polls them until they've all ended.
+import system
 import tasks
 import uuid
 import ./backlog { Backlog, MaxPairs }
@@ -8,12 +9,19 @@ import ./ledger { Ledger, State }
 import ./money { Cents }
 import ./pieces { Piece }
 import ./report { Gap, Skipped }
-import ./service { Service }
+import ./service { Service, Trouble }
 import ./study { Study }
 
 pub type MaxJobs = Int where it >= 1
 
-pub data Limits { budget: Cents, max_jobs: MaxJobs, max_pairs: MaxPairs, poll_every: Duration }
+pub data Limits {
+  budget: Cents,
+  max_jobs: MaxJobs,
+  max_pairs: MaxPairs,
+  poll_every: Duration,
+  patience: Duration,
+  wait: Duration?,
+}
 
 pub type Run {
   today: read Study,
@@ -26,6 +34,10 @@ pub type Run {
   first_new_job: Size,  // Jobs before this one were ordered by earlier runs.
   too_costly: List<(Piece, Cents)> = [],
   refused: List<Skipped> = [],
+  has_advanced: Bool = false,  // In this turn, a quote came or a job was seen to have started.
+  was_overcharged: Bool = false,
+  warnings: Set<Text> = Set(),
+  pub readonly problems: List<Text> = [],  // What the user has to take up with the service.
 }
 
 pub fn Run.new(today: Study, store: Folder, api: Service, limits: Limits) -> Run {
@@ -35,17 +47,61 @@ pub fn Run.new(today: Study, store: Folder, api: Service, limits: Limits) -> Run
   Run { today, store, api, limits, books, waiting, open_jobs, first_new_job }
 }
 
+// Works until nothing is left to do, or it's time to stop. Jobs that are still open keep their
+// prices held, and the next run takes them up.
 pub fn Run.finish(edit self) {
+  began = Clock.monotonic()
+  var stalled_since: MonotonicTime? = none
   loop {
-    for number in copy @open_jobs { @check_on(number) }
-    @fill_slots()
-    if @open_jobs.is_empty() or tasks.sleep(@limits.poll_every) is not :woke { return }
+    @has_advanced = false
+    is_finished = @take_turn() catch Trouble(denial) {
+      return @give_up("check FLOOD_TOKEN: {denial.message}")
+    }
+
+    if is_finished { return }
+
+    now = Clock.monotonic()
+    stalled_since = if @has_advanced { none } else { stalled_since else now }
+    if stalled_since is some(since) and now - since >= @limits.patience {
+      return @give_up("gave up after {@limits.patience} with no progress")
+    }
+
+    if @limits.wait is some(wait) and now - began + @limits.poll_every > wait { return }
+    if tasks.sleep(@limits.poll_every) is not :woke { return }
   }
 }
 
-fn Run.fill_slots(edit self) {
-  while @open_jobs.size < @limits.max_jobs and @next_piece() is some(piece) { @order(piece) }
+fn Run.give_up(edit self, take message: Text) { @problems.push(message) }
+
+// Polls each open job, and fills the free slots. Returns true if nothing is left to do.
+fn Run.take_turn(edit self) -> Bool {
+  for number in copy @open_jobs {
+    @check_on(number) catch Trouble(trouble) { @tolerate("job {@books.jobs[number].id}", trouble) }
+  }
+
+  while @may_order() and @open_jobs.size < @limits.max_jobs and @next_piece() is some(piece) {
+    ordered = @reserve(piece) catch Trouble(trouble) {
+      @waiting.postpone(piece, @today)
+      @tolerate("a quote for {piece.basin(@today)}", trouble)
+      return false
+    }
+
+    number = ordered else continue
+    @start(number) catch Trouble(trouble) { @tolerate("job {@books.jobs[number].id}", trouble) }
+  }
+
+  @open_jobs.is_empty()
 }
+
+// The call will be made again in the next turn, unless the token is bad.
+fn Run.tolerate(edit self, subject: Str, trouble: Trouble) {
+  if trouble.is_denied { fail trouble }
+  warning = "{subject}: {trouble.message}"
+  if @warnings.add(warning) { Log.line("will try again: {system.unquoted_line(warning)}") }
+}
+
+// Once the service has billed more than a price, its prices no longer protect the budget.
+fn Run.may_order(self) -> Bool { not @was_overcharged }
 
 // A job may be billed less than its price, which can make room for a piece that didn't fit before.
 fn Run.next_piece(edit self) -> Piece? {
@@ -54,19 +110,26 @@ fn Run.next_piece(edit self) -> Piece? {
   @too_costly.remove(at).0
 }
 
-fn Run.order(edit self, piece: Piece) {
+// Gets a price for the piece, and returns the number of its job if the budget has room for it.
+fn Run.reserve(edit self, piece: Piece) -> Size? {
   id = "{uuid.v4(Random.bytes(16))}"
   work = piece.work(@today)
-  match @api.quote(id, work) {
+  quote = @api.quote(id, work)
+  @has_advanced = true
+  match quote {
     :price(price) => {
-      number =
-        @books.reserve(id, price, work, @limits.budget) else return @too_costly.push((piece, price))
-      @open_jobs.push(number)
-      @start(number)
+      if @books.reserve(id, price, work, @limits.budget) is some(number) {
+        @open_jobs.push(number)
+        return number
+      }
+
+      @too_costly.push((piece, price))
     }
     :too_large => if not @waiting.split(piece) { @refuse(piece, "it's too large to send") }
     :refused(message) => @refuse(piece, message)
   }
+
+  none
 }
 
 fn Run.refuse(edit self, piece: Piece, message: Str) {
@@ -94,7 +157,7 @@ fn Run.check_on(edit self, number: Size) {
   // The study or the budget may have changed since this job was reserved. Only the service's word
   // that it's withdrawn releases its price, since a start may still be on its way.
   is_wanted = pieces.wholly_wanted(@books.jobs[number].work, @today) is not none
-  if is_wanted and @books.committed <= @limits.budget {
+  if is_wanted and @may_order() and @books.committed <= @limits.budget {
     @start(number)
   } else {
     @record(number, @api.withdraw(@books.jobs[number].id, @books.jobs[number].work))
@@ -102,6 +165,7 @@ fn Run.check_on(edit self, number: Size) {
 }
 
 fn Run.record(edit self, number: Size, take state: State) {
+  if state is not :unconfirmed { @has_advanced = true }
   if state == @books.jobs[number].state { return }
   @books.update(number, state)
   job = @books.jobs[number]
@@ -110,7 +174,14 @@ fn Run.record(edit self, number: Size, take state: State) {
     "job {job.id} ({job.work.basin}, {job.work.buildings.size} by {job.work.storms.size}): {job.state.status()}"
   )
 
-  :ended(_, outcome) = job.state else return
+  :ended(charged, outcome) = job.state else return
+  if charged > job.price {
+    @was_overcharged = true
+    @problems.push(
+      "stopped ordering, as job {job.id} was priced at {money.text(job.price)} and billed {money.text(charged)}"
+    )
+  }
+
   @open_jobs.retain(other => other != number)
   match outcome {
     :done(_) => {}
