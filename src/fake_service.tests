@@ -46,6 +46,8 @@ fn Order.losses(self) -> List<List<Int>> {
   )
 }
 
+pub fn FakeService.forget_everything(edit self) { self = FakeService {} }
+
 // What the client owes, counting each job that's still running at its full price.
 pub fn FakeService.owed(self, now: Moment) -> Int {
   @jobs.values().sum(job => match job.stage {

@@ -119,6 +119,19 @@ pub fn Ledger.update(edit self, number: Size, take state: State) {
   @committed += job.charged() + job.held()
 }
 
+pub type CantWriteOff = no_such_job | has_ended
+
+// Ends an open job at its full price, since nothing says that it cost less. Returns its number.
+pub fn Ledger.write_off(edit self, id: Str) -> Size {
+  claim worst_case(@jobs) == worst_case(old @jobs)
+
+  number = @jobs.find_where(job => job.id == id) else fail CantWriteOff.no_such_job
+  if not @jobs[number].is_open() { fail CantWriteOff.has_ended }
+  price = @jobs[number].price
+  @update(number, :ended(price, :written_off))
+  number
+}
+
 pub fn Ledger.open_jobs(self) -> List<Size> {
   var open = List<Size>()
   for number, job in @jobs {

@@ -19,8 +19,9 @@ data Options {
 }
 
 type Command =
-  | run(buildings: cli.File, storms: cli.File, RunOptions)        // buy what's missing, and report
+  | run(buildings: cli.File, storms: cli.File, RunOptions)  // buy what's missing, and report
   | report(buildings: cli.File, storms: cli.File, ReportOptions)  // report on what's been bought
+  | write_off(job: Text)  // stop waiting for a job, and count its full price as spent
 
 type Model = Text where not it.is_blank(), "can't be blank"
 
@@ -102,6 +103,24 @@ fn buy_and_publish(today: Study, dir: Path, options: RunOptions) -> Exit {
   if run.problems.is_empty() { exit } else { :bad_service }
 }
 
+fn write_off(dir: Path, id: Str) {
+  store = folder.open(dir)
+  var books = store.load()
+  number = books.write_off(id) catch e {
+    fail BadInput {
+      message: match e {
+        :no_such_job => "there's no job {id}"
+        :has_ended => "job {id} has already ended"
+      },
+    }
+  }
+
+  store.save(number, books.jobs[number])
+  Console.print(
+    "Wrote off {money.text(books.jobs[number].price)}. The next run will order that job's pairs again."
+  )
+}
+
 fn perform(options: Options) -> Exit {
   dir = options.dir.path()
   match options.command {
@@ -112,6 +131,10 @@ fn perform(options: Options) -> Exit {
       store = folder.open(dir)
       books = store.load()
       publish(store, coverage.of(today, books.jobs))
+    }
+    :write_off(id) => {
+      write_off(dir, id)
+      :complete
     }
   }
 }

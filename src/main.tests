@@ -302,3 +302,21 @@ test "a bad token ends the run at once" {
     expect result.stderr == "flood: check FLOOD_TOKEN: the service answered with status 401\n"
   })
 }
+
+test "a job that the service has lost stays open until it's written off" {
+  with_tool(() => {
+    set_buildings("b2,Tyne,200")
+    _ = buy(options: "--wait 0s")
+    Peers.forget_everything()
+    expect buy(options: "--patience 10s").exit_code == 4
+    expect account() == "running,0.00,4.00" and Peers.started.is_empty()
+
+    id = columns("work/report/spending.csv", ["job"])
+    expect run_command("write-off other --dir work").exit_code == 2
+    expect run_command("write-off {id} --dir work").exit_code == 0
+    expect run_command("write-off {id} --dir work").exit_code == 2
+
+    expect buy(7).exit_code == 1 and gaps() == "b2,s1,over_budget b2,s2,over_budget"
+    expect buy(8).exit_code == 0 and account() == "written_off,4.00,0.00 done,3.00,0.00"
+  })
+}
