@@ -56,6 +56,11 @@ pub fn FakeService.owed(self, now: Moment) -> Int {
   })
 }
 
+// What the client owes once every job has ended.
+pub fn FakeService.billed(self) -> Int {
+  @jobs.values().sum(job => if job.stage is :started(_, fate) { job.order.bill(fate) } else { 0 })
+}
+
 fn FakeService.start(edit self, order: Order, now: Moment) -> Stage {
   expect @owed(now) + order.price() <= @budget
   expect not @ran_out.has(order)

@@ -1,10 +1,12 @@
 // These tests run the real main on a simulated machine, against a fake service.
 import csv
+import tasks
 import server/scenarios {
   CommandResult, Peers, peer_address, read_file, run_command, set_peer, start_command, wait,
   write_file,
 }
 import ./fake_service { FakeService }
+import ./samples { Version }
 
 with scenarios
 with Peers = FakeService.new()
@@ -318,5 +320,124 @@ test "a job that the service has lost stays open until it's written off" {
 
     expect buy(7).exit_code == 1 and gaps() == "b2,s1,over_budget b2,s2,over_budget"
     expect buy(8).exit_code == 0 and account() == "written_off,4.00,0.00 done,3.00,0.00"
+  })
+}
+
+// ## Crashes, races and generated histories
+// At each start, the fake checks the budget, and that nothing is being bought twice.
+
+fn charged() -> Int {
+  columns("work/report/spending.csv", ["charged"]).words().list().sum(amount => {
+    (money.TwoPlaces.read(amount) else panic("{amount} isn't an amount")).units
+  })
+}
+
+// A job that the account had lost would show as a difference here.
+fn account_matches_the_bills() -> Bool { charged() == Peers.billed() }
+
+test "whatever fails, the next run finishes, and pays for nothing twice" {
+  with_tool(() => {
+    Peers.memory = 2
+    _ = simulate(() => buy(10))
+    expect buy(11).exit_code == 0 and losses() == "s1,7.00 s2,21.00"
+    expect account_matches_the_bills() and charged() == 1_000
+  })
+}
+
+test "whatever fails, a tight budget holds, even if the list then changes" {
+  with_tool(() => {
+    _ = simulate(() => buy(9, "--wait 0s"))
+    set_buildings("b1,Avon,100 b2,Tyne,300 b3,Avon,400")
+    expect buy(9).exit_code <= 1
+    expect account_matches_the_bills() and charged() <= 900
+
+    expect buy().exit_code == 0 and losses() == "s1,8.00 s2,24.00"
+  })
+}
+
+test "whatever fails, the totals are never beside the gaps of another study" {
+  with_tool(() => {
+    _ = buy()
+    set_storms("s1,1 s3,5")
+    _ = simulate(() => run_command(report_command))
+    if read_file("work/report/totals.csv") is not none {
+      expect (losses(), gaps()) is ("s1,7.00 s2,21.00", "")
+        | ("s1,7.00 s3,0.00", "b1,s3,not_ordered b2,s3,not_ordered b3,s3,not_ordered")
+    }
+  })
+}
+
+test "of two runs at once, one buys and the other is turned away" {
+  with_tool(() => {
+    results = simulate(only: [], () => tasks.map_index(2, _ => buy(9)))
+    expect results.map(result => result.exit_code).sorted() == [0, 3]
+    expect Peers.started.size == 2 and account_matches_the_bills()
+  })
+}
+
+test "a service that gets a third of its calls wrong still gives the right totals" {
+  with_tool(() => {
+    Peers.memory = 1
+    set_peer("service", :flaky(33))
+    expect buy(options: "--patience 1h").exit_code == 0 and losses() == "s1,7.00 s2,21.00"
+    expect account_matches_the_bills()
+  })
+}
+
+type Small = Int where 1 <= it <= 8
+
+data Visit {
+  buildings: [Version; 4],
+  storms: [Version; 3],
+  added_budget: Small,
+  max_pairs: Small,
+  max_jobs: Small,
+  waits: Bool,
+  loses_starts: Bool,
+}
+
+// Each value is a different power of ten, or twice one, so a total shows just what went into it.
+fn named_values(prefix: Str, versions: [Version]) -> List<(Text, Int)> {
+  var found = List<(Text, Int)>()
+  for at, version in versions {
+    if version is not :absent { found.push(("{prefix}{at}", 10.pow(at) * Int(version))) }
+  }
+
+  found
+}
+
+test "over any history, each pair is in its total once or is a gap" (
+  visits: [Visit; 3],
+  memory: Small,
+) {
+  with_tool(() => {
+    Peers.memory = memory
+    var budget = 0
+    for visit in visits {
+      (buildings, storms) = (named_values("b", visit.buildings), named_values("s", visit.storms))
+      set_buildings(
+        buildings
+          .map(((id, value)) => "{id},{if id == "b1" { "Tyne" } else { "Avon" }},{value}")
+          .join(" ")
+      )
+      set_storms(storms.map(((id, rain)) => "{id},{rain}").join(" "))
+      budget += visit.added_budget * 3
+      Peers.loses_starts = visit.loses_starts
+      wait_option = if visit.waits and not visit.loses_starts { "" } else { "--wait 0s" }
+      result =
+        buy(budget, "--max-pairs {visit.max_pairs} --max-jobs {visit.max_jobs} {wait_option}")
+
+      missing = columns("work/report/gaps.csv", ["building", "storm"])
+      expected = storms.map(((storm, rain)) => {
+        counted = buildings.filter(((id, _)) => not missing.contains("{id},{storm}"))
+        "{storm},{money.TwoPlaces.units(counted.sum(((_, value)) => value * rain))}"
+      })
+
+      expect losses() == expected.join(" ")
+      expect result.exit_code == if missing.is_empty() { 0 } else { 1 }
+    }
+
+    Peers.loses_starts = false
+    expect buy().exit_code == 0 and account_matches_the_bills()
   })
 }
