@@ -12,6 +12,9 @@ import ./runner { Run }
 import ./service
 import ./study { Study }
 
+// Money is only spent by the function that proves that the budget has room for it.
+claim never uses service.Service.start except [runner.start_job]
+
 // Buys the loss to each building in each storm, and adds the losses up.
 data Options {
   dir: cli.File,  // the work folder, which keeps the jobs and the report

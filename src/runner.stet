@@ -145,9 +145,26 @@ pub fn Run.skipped(self) -> List<Skipped> {
 pub fn Run.unaffordable(self) -> i128 { @too_costly.sum(((_, price)) => i128(price)) }
 
 // The job is saved first, so that its price stays held whatever happens to the call or to this run.
+fn start_job(api: Service, store: Folder, books: Ledger, number: Size, budget: Cents) -> State {
+  require number < books.jobs.size
+  proved require books.jobs[number].is_open() and ledger.worst_case(books.jobs) <= budget
+  claim before Service.start(_, id, _) {
+    id == books.jobs[number].id
+      and last Folder.save(_, saved_number, saved) returned _
+      and saved_number == number
+      and saved == books.jobs[number]
+  }
+
+  job = books.jobs[number]
+  store.save(number, job)
+  api.start(job.id, job.work)
+}
+
 fn Run.start(edit self, number: Size) {
-  @store.save(number, @books.jobs[number])
-  @record(number, @api.start(@books.jobs[number].id, @books.jobs[number].work))
+  require number < @books.jobs.size
+  proved require @books.jobs[number].is_open() and ledger.worst_case(@books.jobs) <= @limits.budget
+
+  @record(number, start_job(@api, @store, @books, number, @limits.budget))
 }
 
 fn Run.check_on(edit self, number: Size) {
