@@ -29,6 +29,9 @@ pub type Coverage {
   claim every building, found in @places {
     every place in found { holds_building(@study, @jobs, place, building) }
   }
+  claim every number, job in @jobs {
+    is_indexed(@study, job, number, @places, job.work.buildings.size)
+  }
   claim every number, job in @jobs { matches_storms(@study, job, @columns[number]) }
 
 spec fn holds_building(study: Study, jobs: [Job], place: Place, building: Int) -> Bool {
@@ -37,11 +40,30 @@ spec fn holds_building(study: Study, jobs: [Job], place: Place, building: Int) -
     and jobs[place.job].work.buildings.get(place.row) == study.buildings.list[building].description
 }
 
+// Says that none of a job's first `count` rows is left out of `places`.
+spec fn is_indexed(
+  study: Study,
+  job: Job,
+  number: Size,
+  places: [List<Place>],
+  count: Int,
+) -> Bool {
+  every row, description in job.work.buildings {
+    every at, building in study.buildings.list {
+      if row < count and job.work.model == study.model and building.description == description {
+        at < places.size and places[at].has(Place { job: number, row })
+      }
+    }
+  }
+}
+
 spec fn matches_storms(study: Study, job: Job, columns: [Size?]) -> Bool {
   columns.size == job.work.storms.size and every column, position in columns {
     if position is some(storm) {
       storm < study.storms.list.size
         and study.storms.list[storm].description == job.work.storms[column]
+    } else {
+      every storm in study.storms.list { storm.description != job.work.storms[column] }
     }
   }
 }
@@ -59,13 +81,46 @@ pub spec fn was_computed(jobs: [Job], model: Str, building: Str, storm: Str, los
   }
 }
 
+pub spec fn includes(job: Job, model: Str, building: Str, storm: Str) -> Bool {
+  job.work.model == model
+    and (any other in job.work.buildings { other == building })
+    and (any other in job.work.storms { other == storm })
+}
+
+pub spec fn reflects(cell: Cell, job: Job) -> Bool {
+  match job.state {
+    :ended(_, :done(_)) => cell is :loss(_)
+    :unconfirmed | :running => cell is :loss(_) | :awaited(_)
+    :ended(_, _) => true
+  }
+}
+
+// Says that the cells reflect a job's first `count` columns.
+spec fn reflect_columns(cells: [Cell], job: Job, columns: [Size?], count: Int) -> Bool {
+  every column, position in columns {
+    if column < count and position is some(storm) {
+      storm < cells.size and reflects(cells[storm], job)
+    }
+  }
+}
+
 pub fn of(study: Study, jobs: [Job]) -> Coverage {
   claim identical(result.study, study) and result.jobs == jobs
 
   var places = List.filled(study.buildings.list.size, List<Place>())
   for number, job in jobs {
+    invariant every earlier in 0..number {
+      is_indexed(study, jobs[earlier], earlier, places, jobs[earlier].work.buildings.size)
+    }
+
     if job.work.model != study.model { continue }
     for row, description in job.work.buildings {
+      invariant every earlier in 0..number {
+        is_indexed(study, jobs[earlier], earlier, places, jobs[earlier].work.buildings.size)
+      }
+
+      invariant is_indexed(study, job, number, places, row)
+
       building = study.buildings.position(description) else continue
       places[building].push(Place { job: number, row })
     }
@@ -92,10 +147,34 @@ pub fn Coverage.row(self, building: Size) -> List<Cell> {
     }
   }
 
+  // Nothing that was paid for is overlooked.
+  claim every storm, cell in result {
+    every job in @jobs {
+      if includes(
+        job,
+        @study.model,
+        @study.buildings.list[building].description,
+        @study.storms.list[storm].description,
+      ) {
+        reflects(cell, job)
+      }
+    }
+  }
+
   var cells = List.filled(@study.storms.list.size, Cell.never_ordered)
-  for place in @places[building] {
+  for at, place in @places[building] {
+    invariant every seen in @places[building][..at] {
+      reflect_columns(cells, @jobs[seen.job], @columns[seen.job], @columns[seen.job].size)
+    }
+
     job = @jobs[place.job]
     for column, position in @columns[place.job] {
+      invariant every seen in @places[building][..at] {
+        reflect_columns(cells, @jobs[seen.job], @columns[seen.job], @columns[seen.job].size)
+      }
+
+      invariant reflect_columns(cells, job, @columns[place.job], column)
+
       storm = position else continue
       if job.state is :ended(_, :done(losses)) {
         cells[storm] = :loss(losses[place.row][column])

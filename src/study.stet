@@ -12,6 +12,7 @@ pub type Items { pub readonly list: List<Item> = [], positions: Map<Text, Size> 
   claim every description, at in @positions {
     at < @list.size and @list[at].description == description
   }
+  claim every at, item in @list { @positions.get(item.description) == at }
 
 pub data Study { model: Text, buildings: Items, storms: Items }
 
@@ -37,11 +38,16 @@ pub fn BadList.message(self) -> Text {
 // Finds the item that has exactly this description.
 pub fn Items.position(self, description: Str) -> Size? {
   claim if result is some(at) { at < @list.size and @list[at].description == description }
+  claim every at, item in @list {
+    if item.description == description { result == at }
+  }
 
   @positions.get(description)
 }
 
 fn Items.add(edit self, take item: Item) {
+  require not @positions.has(item.description)  // A description includes the id.
+
   @positions[item.description] = @list.size
   @list.push(item)
 }
