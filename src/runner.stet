@@ -184,6 +184,8 @@ fn Run.check_on(edit self, number: Size) {
 fn Run.record(edit self, number: Size, take state: State) {
   if state is not :unconfirmed { @has_advanced = true }
   if state == @books.jobs[number].state { return }
+
+  // allow(slow-guard): it counts a job's rows once, which is far less work than saving them.
   @books.update(number, state)
   job = @books.jobs[number]
   @store.save(number, job)
