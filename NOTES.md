@@ -12,3 +12,20 @@
 4. I don't pay again for a loss that I already have, or that a job is still working on, unless I write that job off.
 5. Every job that can cost me money is in my account, even after a crash or a lost reply.
 6. A job that runs out of memory is split, and I never pay for the same one again.
+
+## Other rules
+- Every column of a list is an input, so editing even a column of remarks buys that row again, and adding a column buys every row. Cells are compared as text, so 100 isn't 100.0. The order of rows and columns, and spaces around a cell, don't matter.
+- Basins and ids are compared exactly, with their case. A blank or repeated id, or a column with no name, refuses the whole list.
+- A loss is kept for good, so going back to an earlier list costs nothing.
+- A work folder belongs to one service. Its results are matched by the model's name, and not by the URL.
+- A piece is split by halving its buildings or its storms, whichever it has more of. No piece is ordered that includes all of one that ran out of memory.
+- A single pair that runs out of memory stays a gap until its building, its storm or the model changes.
+- A job that fails for another reason, or whose quote expires, is ordered again by the next run, and not by the one that ordered it.
+- A piece that the budget has no room for is passed over, and isn't split to fit. Cheaper ones are still bought, and so is that one if a low bill makes room.
+- A piece that the service refuses is a gap as a whole.
+- A job that may never have started is started again if all of it is still wanted and the budget allows. Otherwise it's withdrawn. Its price is held until the service says how it ended.
+- A run waits for all open jobs, even those of an earlier list, and they all count toward `--max-jobs`. `--wait` and `--patience` are checked between rounds of calls, so `--wait 0s` makes one round.
+- Only the run that met them gives `over_budget` and `refused` as reasons. `report` calls those pairs `not_ordered`, or says how their last job ended.
+- The report is only replaced at the end of `run` or `report`, so a run that's killed leaves the old one. If totals.csv is there, the other two files go with it.
+- A cell of the report that a spreadsheet would run as a formula gets a `'` in front.
+- One command at a time can use a work folder. A job's file that's unreadable, or missing from the sequence, stops every command. Deleting the newest ones can't be noticed, and forgets their spending.
