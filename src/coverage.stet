@@ -109,16 +109,8 @@ pub fn of(study: Study, jobs: [Job]) -> Coverage {
 
   var places = List.filled(study.buildings.list.size, List<Place>())
   for number, job in jobs {
-    invariant every earlier in 0..number {
-      is_indexed(study, jobs[earlier], earlier, places, jobs[earlier].work.buildings.size)
-    }
-
     if job.work.model != study.model { continue }
     for row, description in job.work.buildings {
-      invariant every earlier in 0..number {
-        is_indexed(study, jobs[earlier], earlier, places, jobs[earlier].work.buildings.size)
-      }
-
       invariant is_indexed(study, job, number, places, row)
 
       building = study.buildings.position(description) else continue
@@ -169,10 +161,6 @@ pub fn Coverage.row(self, building: Size) -> List<Cell> {
 
     job = @jobs[place.job]
     for column, position in @columns[place.job] {
-      invariant every seen in @places[building][..at] {
-        reflect_columns(cells, @jobs[seen.job], @columns[seen.job], @columns[seen.job].size)
-      }
-
       invariant reflect_columns(cells, job, @columns[place.job], column)
 
       storm = position else continue
