@@ -33,7 +33,7 @@ A study of 100,000 buildings and 500 storms takes 400 MB of disk, and 700 MB of 
 
 ## What's proved
 - **The budget.** A job is only started after it's been saved, and while all charges plus the full prices of all open jobs are within the budget. A job is reserved exactly when it fits. After that, only a bill above its price can raise that sum.
-- **Reuse.** Each loss that's used is one that the ledger holds for exactly the same model, building and storm. A pair that a finished job includes always gets a loss, and one that an open job includes is always marked as covered.
+- **Reuse.** Each loss that's used is one that the ledger holds for exactly the same model, building and storm. A pair that any job has computed always gets a loss, and one that an open job includes is always marked as covered.
 - **The totals.** Each storm's total adds each building's loss once, or counts that building as missing. The storms that are found to be missing for a building are exactly those left out.
 - **Splitting.** The halves of a piece have each of its pairs once, and no others. Any piece of more than one pair can be split.
 
