@@ -18,6 +18,7 @@ pub shared type FakeService {
   pub budget: Int = 0,
   pub memory: Int = 1_000,  // in pairs. A building named "huge" never fits.
   pub largest_request: Int = 1_000,
+  pub job_time: Duration = 8s,
   pub failing_basin: Text = "",
   pub surcharge: Int = 0,  // added to each bill that the client is shown
   pub loses_starts: Bool = false,
@@ -85,7 +86,7 @@ fn FakeService.start(edit self, order: Order, now: Moment) -> Stage {
 
   names = order.buildings.map(building => building.id) + ["x"] + order.storms.map(storm => storm.id)
   @started.push(names.join(" "))
-  :started(now + 8s, fate)
+  :started(now + @job_time, fate)
 }
 
 fn FakeService.describe(self, job: FakeJob, now: Moment) -> FakeResponse {

@@ -169,6 +169,21 @@ test "a job that fails is tried again by the next run, and not by this one" {
   })
 }
 
+test "a job that an earlier run left open, and that fails, is ordered again once" {
+  with_tool(() => {
+    set_buildings("b2,Tyne,200")
+    Peers.failing_basin = "Tyne"
+    expect buy(options: "--wait 0s").exit_code == 1 and account() == "running,0.00,4.00"
+
+    if each(true, false) {
+      expect buy().exit_code == 1 and account() == "failed,1.00,0.00 failed,1.00,0.00"
+    } else {
+      Peers.failing_basin = ""
+      expect buy().exit_code == 0 and account() == "failed,1.00,0.00 done,3.00,0.00"
+    }
+  })
+}
+
 test "a piece that the service refuses is a gap, with its reason" {
   with_tool(() => {
     set_buildings("b1,Styx,100 b2,Tyne,200")
@@ -224,7 +239,48 @@ test "after a bill above its price, nothing more is ordered and the account show
   })
 }
 
+test "a job that gives no losses can be billed above its price too" {
+  with_tool(() => {
+    status = each("failed", "out_of_memory")
+    if status == "failed" { Peers.failing_basin = "Avon" } else { Peers.memory = 2 }
+    Peers.surcharge = 501
+    result = buy(options: "--max-jobs 1")
+    expect result.exit_code == 4 and result.stderr.contains("priced at 6.00 and billed 6.01")
+    expect account() == "{status},6.01,0.00" and Peers.started.size == 1
+  })
+}
+
+test "a bill of exactly the price is fair" {
+  with_tool(() => {
+    Peers.surcharge = 100
+    expect buy(options: "--max-jobs 1").exit_code == 0
+    expect account() == "done,6.00,0.00 done,4.00,0.00"
+  })
+}
+
+test "after a bill above its price, a job that may never have started is withdrawn" {
+  with_tool(() => {
+    _ = buy(options: "--max-jobs 1 --wait 0s")
+    Peers.loses_starts = true
+    _ = buy(options: "--wait 0s")
+    expect account() == "running,0.00,6.00 outcome_unknown,0.00,4.00"
+
+    wait(1m)
+    Peers.loses_starts = false
+    Peers.surcharge = 101
+    expect buy().exit_code == 4 and Peers.started == ["b1 b3 x s1 s2"]
+    expect account() == "done,6.01,0.00 withdrawn,0.00,0.00"
+  })
+}
+
 // ## Open jobs, and a service in trouble
+
+test "a healthy job may take far longer than the patience" {
+  with_tool(() => {
+    Peers.job_time = 2m
+    expect buy(options: "--patience 10s").exit_code == 0 and losses() == "s1,7.00 s2,21.00"
+  })
+}
 
 test "a run can leave its jobs to the next one, which may have other lists" {
   with_tool(() => {
