@@ -15,7 +15,11 @@ data FakeJob { order: Order, stage: Stage }
 const fee = 100
 
 pub shared type FakeService {
+  // The client's own limits, which it mustn't pass.
   pub budget: Int = 0,
+  pub max_jobs: Int = 8,
+  pub max_pairs: Int = 100_000,
+
   pub memory: Int = 1_000,  // in pairs. A building named "huge" never fits.
   pub largest_request: Int = 1_000,
   pub job_time: Duration = 8s,
@@ -60,6 +64,10 @@ pub fn FakeService.owed(self, now: Moment) -> Int {
 // What the client owes once every job has ended.
 pub fn FakeService.billed(self) -> Int {
   @jobs.values().sum(job => if job.stage is :started(_, fate) { job.order.bill(fate) } else { 0 })
+}
+
+fn FakeService.running_count(self, now: Moment) -> Int {
+  @jobs.values().count(job => job.stage is :started(ends, _) and now < ends)
 }
 
 fn FakeService.start(edit self, order: Order, now: Moment) -> Stage {
@@ -112,6 +120,7 @@ pub FakeService is Peers {
     id = request.route[2]
     if request.route is ["PUT", "jobs", _] {
       order = json.decode<Order>(request.body) catch e { panic("a job can't be read: {e}") }
+      expect order.pair_count() <= @max_pairs and @running_count(request.at) < @max_jobs
       if order.pair_count() > @largest_request { return FakeResponse { status: 413 } }
       if order.basin == "Lethe" { return FakeResponse { status: 500 } }
       if order.basin == "Styx" {

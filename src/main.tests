@@ -138,6 +138,27 @@ test "a job that's too large to send is split for free" {
   })
 }
 
+test "--max-pairs limits the size of a job" {
+  with_tool(() => {
+    expect buy(options: "--max-pairs 3").exit_code == 0
+    expect Peers.started == ["b1 b3 x s1", "b1 b3 x s2", "b2 x s1 s2"]
+  })
+}
+
+test "--max-jobs limits the open jobs, counting those of an earlier run" {
+  with_tool(() => {
+    limit = each(1..=5)
+    Peers.max_jobs = limit
+    options = "--max-pairs 1 --max-jobs {limit}"
+    for _ in 0..2 {
+      expect buy(options: "{options} --wait 0s").exit_code == 1
+      expect account().count("running") == limit and Peers.started.size == limit
+    }
+
+    expect buy(options: options).exit_code == 0 and Peers.started.size == 6
+  })
+}
+
 test "when the lists change, only the remainder is bought" {
   with_tool(() => {
     _ = buy()
@@ -479,6 +500,8 @@ test "over any history, each pair is in its total once or is a gap" (
       set_storms(storms.map(((id, rain)) => "{id},{rain}").join(" "))
       budget += visit.added_budget * 3
       Peers.loses_starts = visit.loses_starts
+      Peers.max_jobs = visit.max_jobs
+      Peers.max_pairs = visit.max_pairs
       wait_option = if visit.waits and not visit.loses_starts { "" } else { "--wait 0s" }
       result =
         buy(budget, "--max-pairs {visit.max_pairs} --max-jobs {visit.max_jobs} {wait_option}")
@@ -494,6 +517,8 @@ test "over any history, each pair is in its total once or is a gap" (
     }
 
     Peers.loses_starts = false
+    Peers.max_jobs = 8
+    Peers.max_pairs = 100_000
     expect buy().exit_code == 0 and account_matches_the_bills()
   })
 }
