@@ -21,6 +21,20 @@ test "jobs are read back as they were last saved" {
   expect folder.load().committed == 85
 }
 
+test "a job that was loaded survives a power cut, even if its run was killed as it saved" {
+  folder = open("work")
+  folder.save(0, job_in(:running))
+
+  // This is all of a save but its last step, which is to sync the folder.
+  done = job_in(:ended(25, :done([[0, 7]])))
+  io.save("work/jobs/staged", json.encode(done))
+  io.rename("work/jobs/staged", "work/jobs/000001.json", durable: false)
+  expect folder.load().jobs == [done]
+
+  Disk.restart(each(0..10))
+  expect folder.load().jobs == [done]
+}
+
 test "a missing job is noticed" {
   folder = open("work")
   folder.save(1, job_in(:running))
