@@ -32,7 +32,8 @@ pub fn of(known: Coverage, max_pairs: MaxPairs) -> Backlog {
   backlog
 }
 
-fn Backlog.learn_from(edit self, job: Job, today: Study) {
+// Remembers a job if it ran out of memory, so that it's never ordered again.
+pub fn Backlog.learn_from(edit self, job: Job, today: Study) {
   if job.state is :ended(_, :out_of_memory)
       and pieces.wholly_wanted(job.work, today) is some(piece) {
     @too_large.add(piece)
@@ -41,7 +42,6 @@ fn Backlog.learn_from(edit self, job: Job, today: Study) {
 
 // Takes back what today's study still wants of a job that ended with no losses.
 pub fn Backlog.take_back(edit self, job: Job, today: Study) {
-  @learn_from(job, today)
   if pieces.wanted_part(job.work, today) is some(piece) { @waiting.push_front(piece) }
 }
 

@@ -30,6 +30,7 @@ test "a job that ran out of memory comes back as halves, in this run or the next
 
   var backlog = of(coverage.of(today, []), 100)
   _ = backlog.drain()
+  backlog.learn_from(failure, today)
   backlog.take_back(failure, today)
   expect backlog.drain() == halves
 }

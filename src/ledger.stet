@@ -42,6 +42,9 @@ pub fn Work.pair_count(self) -> Int { @buildings.size * @storms.size }
 
 pub fn Job.is_open(self) -> Bool { @state is not :ended(_, _) }
 
+// Ordering one of a live job's pairs again would pay for it twice.
+fn Job.is_live(self) -> Bool { @state is :unconfirmed | :running | :ended(_, :done(_)) }
+
 // A single pair that ran out of memory can't be split, so there's no point in ordering it again.
 pub fn Job.is_hopeless(self) -> Bool {
   @state is :ended(_, :out_of_memory) and @work.pair_count() == 1
@@ -130,6 +133,26 @@ pub fn Ledger.write_off(edit self, id: Str) -> Size {
   price = @jobs[number].price
   @update(number, :ended(price, :written_off))
   number
+}
+
+// Returns false if any of this job's pairs is in another job that's open or done. It reads the
+// whole ledger.
+pub fn Ledger.is_sole_buyer(self, number: Size) -> Bool {
+  require number < @jobs.size
+
+  work = @jobs[number].work
+  (buildings, storms) = (Set.of(work.buildings), Set.of(work.storms))
+  for other, job in @jobs {
+    if other != number
+        and job.is_live()
+        and job.work.model == work.model
+        and job.work.buildings.any(building => buildings.has(building))
+        and job.work.storms.any(storm => storms.has(storm)) {
+      return false
+    }
+  }
+
+  true
 }
 
 pub fn Ledger.open_jobs(self) -> List<Size> {

@@ -33,3 +33,17 @@ test "losses have to have the shape of the work" {
   expect not fits(:ended(1, :done([[5, 5]])), one_pair())
   expect not fits(:ended(1, :done([[5], [5]])), one_pair())
 }
+
+fn is_sole_beside(take work: Work, take state: State) -> Bool {
+  first = Job { id: "a", price: 1, work: one_pair(), state: :running }
+  Ledger.of([first, Job { id: "b", price: 1, work, state }]).is_sole_buyer(0)
+}
+
+test "a job is the sole buyer unless one that's open or done has one of its pairs" {
+  wider = Work { ..one_pair(), buildings: ["b2", "b1"] }
+  expect not is_sole_beside(wider, each(:unconfirmed, :running, :ended(1, :done([[5], [5]]))))
+  expect is_sole_beside(wider, :ended(1, each(:out_of_memory, :failed(""), :written_off)))
+  expect is_sole_beside(Work { ..wider, model: "m2" }, :running)
+  expect is_sole_beside(Work { ..wider, buildings: ["b2"] }, :running)
+  expect is_sole_beside(Work { ..wider, storms: ["s2"] }, :running)
+}

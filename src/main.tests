@@ -400,6 +400,49 @@ test "a job that the service has lost stays open until it's written off" {
   })
 }
 
+// ## A job's file that's restored from a backup, from when the job was still open
+
+const first_job = "work/jobs/000001.json"
+
+fn back_up_first_job() -> Text { read_file(first_job) else panic("no job was saved") }
+
+test "a restored job that ends with no losses doesn't buy again what later jobs bought" {
+  with_tool(() => {
+    set_buildings("b1,Avon,100 b3,Avon,400")
+    if each(true, false) { Peers.memory = 2 } else { Peers.failing_basin = "Avon" }
+    _ = buy(options: "--wait 0s")
+    backup = back_up_first_job()
+    Peers.failing_basin = ""
+    wait(1m)
+    _ = buy(options: each("", "--wait 0s"))  // The later jobs are done, or are still running.
+    bought = Peers.started.size
+    expect bought > 1
+
+    write_file(first_job, backup)
+    expect buy().exit_code == 0 and losses() == "s1,5.00 s2,15.00"
+    expect Peers.started.size == bought and account_matches_the_bills()
+  })
+}
+
+test "a restored job that never started is withdrawn, if a later job has bought any of it" {
+  with_tool(() => {
+    set_buildings("b1,Avon,100 b3,Avon,400")
+    Peers.loses_starts = true
+    _ = buy(options: "--wait 0s")
+    backup = back_up_first_job()
+    Peers.loses_starts = false
+    _ = run_command("write-off {columns("work/report/spending.csv", ["job"])} --dir work")
+    set_buildings("b1,Avon,100")
+    expect buy().exit_code == 0
+
+    write_file(first_job, backup)
+    set_buildings("b1,Avon,100 b3,Avon,400")
+    expect buy().exit_code == 1 and gaps() == "b3,s1,not_ordered b3,s2,not_ordered"
+    expect account() == "withdrawn,0.00,0.00 done,3.00,0.00"
+    expect buy().exit_code == 0 and Peers.started == ["b1 x s1 s2", "b3 x s1 s2"]
+  })
+}
+
 // ## Crashes, races and generated histories
 // At each start, the fake checks the budget, and that nothing is being bought twice.
 

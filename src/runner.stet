@@ -167,6 +167,12 @@ fn Run.start(edit self, number: Size) {
   @record(number, start_job(@api, @store, @books, number, @limits.budget))
 }
 
+// This run's own jobs never overlap another. But an earlier job's file may have been restored from
+// a backup, and say that it's open though it ended and its pairs were ordered again.
+fn Run.is_sole_buyer(self, number: Size) -> Bool {
+  number >= @first_new_job or @books.is_sole_buyer(number)
+}
+
 fn Run.check_on(edit self, number: Size) {
   @record(number, @api.poll(@books.jobs[number].id, @books.jobs[number].work))
   if @books.jobs[number].state is not :unconfirmed { return }
@@ -174,7 +180,7 @@ fn Run.check_on(edit self, number: Size) {
   // The study or the budget may have changed since this job was reserved. Only the service's word
   // that it's withdrawn releases its price, since a start may still be on its way.
   is_wanted = pieces.wholly_wanted(@books.jobs[number].work, @today) is not none
-  if is_wanted and @may_order() and @books.committed <= @limits.budget {
+  if is_wanted and @may_order() and @books.committed <= @limits.budget and @is_sole_buyer(number) {
     @start(number)
   } else {
     @record(number, @api.withdraw(@books.jobs[number].id, @books.jobs[number].work))
@@ -202,12 +208,13 @@ fn Run.record(edit self, number: Size, take state: State) {
   }
 
   @open_jobs.retain(other => other != number)
-  match outcome {
-    :done(_) => {}
-    :out_of_memory => @waiting.take_back(job, @today)
+  @waiting.learn_from(job, @today)
+  is_due_again = match outcome {
+    :done(_) => false
+    :out_of_memory => true
     // A run doesn't repeat its own failures, which could use up the budget for nothing.
-    :failed(_) | :withdrawn | :written_off => if number < @first_new_job {
-      @waiting.take_back(job, @today)
-    }
+    :failed(_) | :withdrawn | :written_off => number < @first_new_job
   }
+
+  if is_due_again and @is_sole_buyer(number) { @waiting.take_back(job, @today) }
 }
