@@ -2,31 +2,103 @@
 // the ledger and today's study.
 import ./coverage { Coverage }
 import ./ledger { Job }
-import ./pieces { Piece, TooLarge }
+import ./pieces { Piece, TooLarge, times_in_all, times_included, times_paired }
 import ./study { Study }
 
 pub type MaxPairs = Int where it >= 1
 
 pub type Backlog { waiting: Deque<Piece>, too_large: TooLarge, max_pairs: MaxPairs }
 
-// Puts the buildings of a basin together if they lack the same storms.
-fn remainder(known: Coverage) -> Deque<Piece> {
-  var groups = Map<(Text, List<Size>), List<Size>>()
-  for at, building in known.study.buildings.list {
-    var storms = List<Size>()
-    for storm, cell in known.row(at) {
-      if not cell.is_covered() { storms.push(storm) }
+// How many times this pair would be ordered, if the whole backlog were.
+pub spec fn Backlog.times_queued(self, building: Int, storm: Int) -> Int {
+  times_in_all(@waiting.items(), building, storm)
+}
+
+// A pair of the study has to be ordered once, unless it's been bought.
+pub spec fn times_needed(jobs: [Job], today: Study, building: Int, storm: Int) -> Int {
+  if today.has_pair(building, storm) and not coverage.is_bought(jobs, today, building, storm) {
+    1
+  } else {
+    0
+  }
+}
+
+fn storms_needed(known: Coverage, building: Size) -> List<Size> {
+  require building < known.study.buildings.list.size
+  claim every storm: Int {
+    result.count(at => at == storm) == times_needed(known.jobs, known.study, building, storm)
+  }
+
+  var storms = List<Size>()
+  for at, cell in known.row(building) {
+    invariant every storm: Int {
+      storms.count(other => other == storm)
+        == if storm < at { times_needed(known.jobs, known.study, building, storm) } else { 0 }
     }
 
-    if not storms.is_empty() { groups.get_or_insert((building.basin, storms), []).push(at) }
+    if not cell.is_covered() { storms.push(at) }
+  }
+
+  storms
+}
+
+// The buildings that have each basin and list of storms.
+type Groups = Map<(Text, List<Size>), List<Size>>
+
+spec fn times_grouped(
+  groups: [MapEntry<(Text, List<Size>), List<Size>>],
+  building: Int,
+  storm: Int,
+) -> Int {
+  groups.sum(group => times_paired(group.value, group.key.1, building, storm))
+}
+
+fn add_to_group(edit groups: Groups, basin: Str, take storms: List<Size>, at: Size) {
+  claim every building: Int, storm: Int {
+    times_grouped(groups.entry_list(), building, storm)
+      == times_grouped((old groups).entry_list(), building, storm)
+        + if building == at { (old storms).count(other => other == storm) } else { 0 }
+  }
+
+  groups.get_or_insert((basin, storms), []).push(at)
+}
+
+// Puts the buildings of a basin together if they lack the same storms.
+fn remainder(known: Coverage) -> Deque<Piece> {
+  claim every building: Int, storm: Int {
+    times_in_all(result.items(), building, storm)
+      == times_needed(known.jobs, known.study, building, storm)
+  }
+
+  var groups = Groups()
+  for at, item in known.study.buildings.list {
+    invariant every building: Int, storm: Int {
+      times_grouped(groups.entry_list(), building, storm)
+        == if building < at { times_needed(known.jobs, known.study, building, storm) } else { 0 }
+    }
+
+    storms = storms_needed(known, at)
+    if not storms.is_empty() { add_to_group(edit groups, item.basin, storms, at) }
   }
 
   var found = Deque<Piece>()
-  for (_, storms), buildings in groups { found.push_back(Piece { buildings, storms }) }
+  for (_, storms), buildings in groups {
+    invariant every building: Int, storm: Int {
+      times_in_all(found.items(), building, storm)
+        == times_grouped(groups.entry_list()[..found.size], building, storm)
+    }
+
+    found.push_back(Piece { buildings, storms })
+  }
+
   found
 }
 
 pub fn of(known: Coverage, max_pairs: MaxPairs) -> Backlog {
+  claim every building: Int, storm: Int {
+    result.times_queued(building, storm) == times_needed(known.jobs, known.study, building, storm)
+  }
+
   var backlog = Backlog { waiting: remainder(known), too_large: TooLarge.new(), max_pairs }
   for job in known.jobs { backlog.learn_from(job, known.study) }
   backlog
@@ -34,6 +106,8 @@ pub fn of(known: Coverage, max_pairs: MaxPairs) -> Backlog {
 
 // Remembers a job if it ran out of memory, so that it's never ordered again.
 pub fn Backlog.learn_from(edit self, job: Job, today: Study) {
+  claim identical(@waiting, old @waiting)
+
   if job.state is :ended(_, :out_of_memory)
       and pieces.wholly_wanted(job.work, today) is some(piece) {
     @too_large.add(piece)
@@ -42,20 +116,46 @@ pub fn Backlog.learn_from(edit self, job: Job, today: Study) {
 
 // Takes back what today's study still wants of a job that ended with no losses.
 pub fn Backlog.take_back(edit self, job: Job, today: Study) {
+  claim every building: Int, storm: Int {
+    @times_queued(building, storm)
+      == (old self).times_queued(building, storm)
+        + Int(coverage.has_pair(job.work, today, building, storm))
+  }
+
   if pieces.wanted_part(job.work, today) is some(piece) { @waiting.push_front(piece) }
 }
 
 // Puts a piece back, and sends its whole basin to the end, in case the trouble is with that basin.
 pub fn Backlog.postpone(edit self, piece: Piece, today: Study) {
+  claim every building: Int, storm: Int {
+    @times_queued(building, storm)
+      == (old self).times_queued(building, storm) + times_included(piece, building, storm)
+  }
+
   basin = piece.basin(today)
   others = @waiting.filter(other => other.basin(today) == basin)
   @waiting.retain(other => other.basin(today) != basin)
-  for other in others { @waiting.push_back(other) }
+  for at, other in others {
+    invariant every building: Int, storm: Int {
+      @times_queued(building, storm) + times_in_all(others.items()[at..], building, storm)
+        == (old self).times_queued(building, storm)
+    }
+
+    @waiting.push_back(other)
+  }
+
   @waiting.push_back(piece)
 }
 
 // Queues the halves of a piece, and returns false if it's a single pair.
 pub fn Backlog.split(edit self, piece: Piece) -> Bool {
+  claim result == not (piece.buildings.size == 1 and piece.storms.size == 1)
+  claim every building: Int, storm: Int {
+    @times_queued(building, storm)
+      == (old self).times_queued(building, storm)
+        + if result { times_included(piece, building, storm) } else { 0 }
+  }
+
   (first, second) = piece.halves() else return false
   @waiting.push_front(second)
   @waiting.push_front(first)
@@ -69,7 +169,17 @@ pub fn Backlog.next(edit self) -> Piece? {
     piece.pair_count() <= @max_pairs and not @too_large.rules_out(piece)
   }
 
+  // What's returned has left the backlog, and nothing has been added to it.
+  claim every building: Int, storm: Int {
+    @times_queued(building, storm) + pieces.times_in_any(result, building, storm)
+      <= (old self).times_queued(building, storm)
+  }
+
   loop {
+    invariant every building: Int, storm: Int {
+      @times_queued(building, storm) <= (old self).times_queued(building, storm)
+    }
+
     piece = try @waiting.pop_front()
     if piece.pair_count() <= @max_pairs and not @too_large.rules_out(piece) { return piece }
     _ = @split(piece)

@@ -1,6 +1,6 @@
 // Works out what the jobs in the ledger say about today's study. Losses are matched pair by pair,
 // so a job stays useful for its other buildings when one of them changes.
-import ./ledger { Job }
+import ./ledger { Job, Work }
 import ./money { Cents }
 import ./study { Study }
 
@@ -81,10 +81,29 @@ pub spec fn was_computed(jobs: [Job], model: Str, building: Str, storm: Str, los
   }
 }
 
-pub spec fn includes(job: Job, model: Str, building: Str, storm: Str) -> Bool {
-  job.work.model == model
-    and (any other in job.work.buildings { other == building })
-    and (any other in job.work.storms { other == storm })
+pub spec fn includes(work: Work, model: Str, building: Str, storm: Str) -> Bool {
+  work.model == model
+    and (any other in work.buildings { other == building })
+    and (any other in work.storms { other == storm })
+}
+
+// Says that a job has computed this pair, or is still open and may yet.
+pub spec fn is_bought(jobs: [Job], today: Study, building: Int, storm: Int) -> Bool {
+  any job in jobs {
+    job.state is :unconfirmed | :running | :ended(_, :done(_))
+      and has_pair(job.work, today, building, storm)
+  }
+}
+
+// The building and the storm are positions in today's study.
+pub spec fn has_pair(work: Work, today: Study, building: Int, storm: Int) -> Bool {
+  today.has_pair(building, storm)
+    and includes(
+      work,
+      today.model,
+      today.buildings.list[building].description,
+      today.storms.list[storm].description,
+    )
 }
 
 pub spec fn reflects(cell: Cell, job: Job) -> Bool {
@@ -143,7 +162,7 @@ pub fn Coverage.row(self, building: Size) -> List<Cell> {
   claim every storm, cell in result {
     every job in @jobs {
       if includes(
-        job,
+        job.work,
         @study.model,
         @study.buildings.list[building].description,
         @study.storms.list[storm].description,
@@ -151,6 +170,19 @@ pub fn Coverage.row(self, building: Size) -> List<Cell> {
         reflects(cell, job)
       }
     }
+  }
+
+  // A pair is only waited for if an open job includes it.
+  claim every storm, cell in result {
+    if cell is :awaited(number) {
+      number < @jobs.size
+        and @jobs[number].is_open()
+        and has_pair(@jobs[number].work, @study, building, storm)
+    }
+  }
+
+  claim every storm, cell in result {
+    cell.is_covered() == is_bought(@jobs, @study, building, storm)
   }
 
   var cells = List.filled(@study.storms.list.size, Cell.never_ordered)

@@ -67,6 +67,25 @@ pub spec fn worst_case(jobs: [Job]) -> Int {
   })
 }
 
+pub spec fn share_a_pair(one: Work, another: Work) -> Bool {
+  one.model == another.model
+    and (any building in one.buildings {
+      any other in another.buildings { other == building }
+    })
+    and (any storm in one.storms {
+      any other in another.storms { other == storm }
+    })
+}
+
+// Says that no other job has computed any of this job's pairs, or is still open and may yet.
+pub spec fn buys_nothing_twice(jobs: [Job], number: Int) -> Bool {
+  0 <= number < jobs.size and every other, job in jobs {
+    if other != number and job.state is :unconfirmed | :running | :ended(_, :done(_)) {
+      not share_a_pair(job.work, jobs[number].work)
+    }
+  }
+}
+
 // A job's number is its position in `jobs`, and never changes.
 pub type Ledger { pub readonly jobs: List<Job> = [], pub readonly committed: i128 = 0 }
   claim @committed == worst_case(@jobs)
@@ -139,6 +158,7 @@ pub fn Ledger.write_off(edit self, id: Str) -> Size {
 // whole ledger.
 pub fn Ledger.is_sole_buyer(self, number: Size) -> Bool {
   require number < @jobs.size
+  claim result == buys_nothing_twice(@jobs, number)
 
   work = @jobs[number].work
   (buildings, storms) = (Set.of(work.buildings), Set.of(work.storms))

@@ -12,8 +12,9 @@ import ./runner { Run }
 import ./service
 import ./study { Study }
 
-// Money is only spent by the function that proves that the budget has room for it.
+// Money is only spent by way of the two functions that require it to be safe to start a job.
 claim never uses service.Service.start except [runner.start_job]
+claim never uses runner.start_job except [runner.Run.start]
 
 // Buys the loss to each building in each storm, and adds the losses up.
 data Options {

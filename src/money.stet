@@ -7,9 +7,12 @@ pub type Cents = Int where 0 <= it <= 100_000_000_000_000
 pub type TwoPlaces = Decimal(2)
 pub type Amount = TwoPlaces where 0 <= it <= 1_000_000_000_000
 
+pub spec fn written(cents: Int) -> Text { "{cents / 100}.{cents / 10 % 10}{cents % 10}" }
+
 // Writes 1205 as 12.05.
 pub fn text(cents: i128) -> Text {
   require cents >= 0
+  claim result == written(cents)
 
   "{cents / 100}.{Int(cents % 100).zero_pad(2)}"
 }

@@ -1,6 +1,7 @@
 // A piece is the part of a study that one job would compute.
+import ./coverage
 import ./ledger { Work }
-import ./study { Study }
+import ./study { Items, Study }
 
 // Each of these buildings in each of these storms, by their positions in the study. The buildings
 // are all in one basin.
@@ -11,8 +12,26 @@ pub fn Piece.pair_count(self) -> Int { @buildings.size * @storms.size }
 
 pub fn Piece.basin(self, today: Study) -> Text { today.buildings.list[@buildings[0]].basin }
 
-spec fn times_included(piece: Piece, building: Int, storm: Int) -> Int {
-  piece.buildings.count(at => at == building) * piece.storms.count(at => at == storm)
+pub spec fn times_paired(buildings: [Size], storms: [Size], building: Int, storm: Int) -> Int {
+  claim result >= 0
+  claim (result > 0)
+    == ((any at in buildings { at == building }) and (any at in storms { at == storm }))
+
+  buildings.count(at => at == building) * storms.count(at => at == storm)
+}
+
+pub spec fn times_included(piece: Piece, building: Int, storm: Int) -> Int {
+  times_paired(piece.buildings, piece.storms, building, storm)
+}
+
+pub spec fn times_in_any(held: Piece?, building: Int, storm: Int) -> Int {
+  if held is some(piece) { times_included(piece, building, storm) } else { 0 }
+}
+
+pub spec fn times_in_all(all: [Piece], building: Int, storm: Int) -> Int {
+  claim result >= 0
+
+  all.sum(piece => times_included(piece, building, storm))
 }
 
 // Cuts the longer side in two, which keeps requests small for the pairs that they order. Returns
@@ -44,7 +63,22 @@ pub fn Piece.halves(self) -> (Piece, Piece)? {
   )
 }
 
+// Says that the work has the rows of a piece's buildings and storms, and no others.
+pub spec fn Piece.is_described_by(self, work: Work, today: Study) -> Bool {
+  work.model == today.model
+    and are_descriptions_of(work.buildings, @buildings, today.buildings)
+    and are_descriptions_of(work.storms, @storms, today.storms)
+}
+
+spec fn are_descriptions_of(descriptions: [Text], chosen: [Size], items: Items) -> Bool {
+  descriptions.size == chosen.size and every row, description in descriptions {
+    chosen[row] < items.list.size and description == items.list[chosen[row]].description
+  }
+}
+
 pub fn Piece.work(self, today: Study) -> Work {
+  claim @is_described_by(result, today)
+
   Work {
     model: today.model,
     basin: @basin(today),
@@ -53,11 +87,41 @@ pub fn Piece.work(self, today: Study) -> Work {
   }
 }
 
+// Returns where each of these is in today's list, leaving out those that have changed or gone.
+fn positions(descriptions: [Text], items: Items) -> List<Size> {
+  claim every position: Int {
+    result.count(at => at == position) == Int(
+      0 <= position < items.list.size
+        and (any other in descriptions { other == items.list[position].description })
+    )
+  }
+
+  var found = List<Size>(), seen = Set<Size>()
+  for done, description in descriptions {
+    invariant every position: Size { found.count(at => at == position) == Int(seen.has(position)) }
+    invariant every position: Int {
+      found.count(at => at == position) == Int(
+        0 <= position < items.list.size
+          and (any other in descriptions[..done] { other == items.list[position].description })
+      )
+    }
+
+    at = items.position(description) else continue
+    if seen.add(at) { found.push(at) }
+  }
+
+  found
+}
+
 // Returns the part of some work that today's study asks for, if there is any.
 pub fn wanted_part(work: Work, today: Study) -> Piece? {
+  claim every building: Int, storm: Int {
+    times_in_any(result, building, storm) == Int(coverage.has_pair(work, today, building, storm))
+  }
+
   if work.model != today.model { return none }
-  buildings = work.buildings.filter_map(description => today.buildings.position(description))
-  storms = work.storms.filter_map(description => today.storms.position(description))
+  buildings = positions(work.buildings, today.buildings)
+  storms = positions(work.storms, today.storms)
   if buildings.is_empty() or storms.is_empty() { return none }
   Piece { buildings, storms }
 }

@@ -30,3 +30,10 @@ test "only a piece that includes a whole failure is ruled out" {
   expect not too_large.rules_out(piece_of([0, 1, 3], [0, 1, 2]))
   expect not too_large.rules_out(piece_of([1, 2], [1, 2]))
 }
+
+test "work that names a building twice is only wanted once" {
+  today = study_of("b1,Avon,1", "s1,5")
+  work = piece_of([0, 0], [0]).work(today)
+  expect wanted_part(work, today) == piece_of([0], [0])
+  expect wholly_wanted(work, today) is none
+}

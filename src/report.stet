@@ -1,10 +1,11 @@
 // The three files that the user reads: the totals, the gaps and the spending account.
-import csv
 import io
 import ./coverage { Cell, Coverage }
 import ./ledger { Job }
 import ./money
 import ./pieces { Piece }
+import ./sheet { Sheet }
+import ./study { Item, Study }
 import ./totals { Total }
 
 // Why a pair has no loss. The name of each case is written in gaps.csv.
@@ -40,21 +41,40 @@ fn gap_of(cell: Cell, jobs: [Job]) -> Gap {
   gap_after(jobs[number])
 }
 
-// The cells include the service's messages, which a spreadsheet mustn't run as formulas.
-fn sheet(header: [Text]) -> csv.Writer {
-  var out = csv.Writer.for_people(',', line_ending: :lf)
-  out.write_row(header)
-  out
+spec fn totals_row(known: Coverage, storm: Int, id: Str) -> List<Text> {
+  buildings = known.study.buildings.list.size
+  counted = totals.counted_so_far(known, storm, buildings)
+  [
+    id,
+    money.written(totals.loss_so_far(known, storm, buildings)),
+    "{counted}",
+    "{buildings - counted}",
+  ]
+}
+
+// What totals.csv has to say about the first `count` storms.
+spec fn totals_table(known: Coverage, count: Int) -> List<List<Text>> {
+  [["storm", "loss", "buildings_counted", "buildings_missing"]] + range_list(0, count)
+    .map(storm => totals_row(known, storm, known.study.storms.list.get(storm)?.id else ""))
 }
 
 fn totals_csv(known: Coverage, sums: [Total]) -> Text {
-  var out = sheet(["storm", "loss", "buildings_counted", "buildings_missing"])
-  for at, total in sums {
-    storm = known.study.storms.list[at]
-    out.write_row([storm.id, money.text(total.loss), "{total.counted}", "{total.missing}"])
+  proved require sums.size == known.study.storms.list.size and every storm, total in sums {
+    totals.adds_up(total, known, storm, known.study.buildings.list.size)
   }
 
-  out.take_text()
+  claim sheet.reads_as(result, totals_table(known, known.study.storms.list.size))
+
+  var out = Sheet.new()
+  out.add_row(["storm", "loss", "buildings_counted", "buildings_missing"])
+  for at, total in sums {
+    invariant out.sent == [] and out.rows == totals_table(known, at)
+
+    storm = known.study.storms.list[at]
+    out.add_row([storm.id, money.text(total.loss), "{total.counted}", "{total.missing}"])
+  }
+
+  out.into_text()
 }
 
 // Returns, for each building, the positions in `skipped` of the pieces that include it.
@@ -67,43 +87,110 @@ fn by_building(skipped: [Skipped], building_count: Size) -> List<List<Size>> {
   found
 }
 
-// There may be a row for every pair, so this is written a building at a time.
-fn write_gaps<E>(known: Coverage, skipped: [Skipped], add: fn([u8]) fails E) {
-  add(sheet(["basin", "building", "storm", "reason", "job", "detail"]).take_text())
-  var out = csv.Writer.for_people(',', line_ending: :lf)
-  skips_of = by_building(skipped, known.study.buildings.list.size)
-  for at, building in known.study.buildings.list {
-    row = known.row(at)
-    var skip_at = List<Size?>.filled(row.size, none)
-    for skip in skips_of[at] {
-      for storm in skipped[skip].piece.storms { skip_at[storm] = skip }
+// The first three columns of gaps.csv, which say which pair a row is about.
+spec fn pairs_named(rows: [List<Text>]) -> List<List<Text>> {
+  rows.map(row => row[..min(3, row.size)])
+}
+
+spec fn pair_row(today: Study, building: Item, storm: Int) -> List<Text> {
+  [building.basin, building.id, today.storms.list.get(storm)?.id else ""]
+}
+
+// Has a row for each storm whose total leaves out this building.
+spec fn pairs_missing(known: Coverage, building: Int) -> List<List<Text>> {
+  item = known.study.buildings.list.get(building) else return []
+  range_list(0, known.study.storms.list.size)
+    .filter(storm => not totals.is_counted(known.row(building), storm))
+    .map(storm => pair_row(known.study, item, storm))
+}
+
+// The pairs that gaps.csv has to list for the first `count` buildings.
+spec fn gaps_table(known: Coverage, count: Int) -> List<List<Text>> {
+  [["basin", "building", "storm"]]
+    + range_list(0, count).flat_map(building => pairs_missing(known, building))
+}
+
+// `skips` has the positions in `skipped` of the pieces that include this building.
+fn add_gaps(edit out: Sheet, known: Coverage, at: Size, skipped: [Skipped], skips: [Size]) {
+  require at < known.study.buildings.list.size
+  claim pairs_named(out.rows) == pairs_named((old out).rows) + pairs_missing(known, at)
+
+  (building, row) = (known.study.buildings.list[at], known.row(at))
+  var skip_at = List<Size?>.filled(row.size, none)
+  for skip in skips {
+    for storm in skipped[skip].piece.storms { skip_at[storm] = skip }
+  }
+
+  missing = totals.missing_storms(row)
+  for done, storm in missing {
+    invariant pairs_named(out.rows)
+      == pairs_named((old out).rows)
+        + missing[..done].map(other => pair_row(known.study, building, other))
+
+    gap = if skip_at[storm] is some(skip) {
+      skipped[skip].gap
+    } else {
+      gap_of(row[storm], known.jobs)
     }
 
-    for storm in totals.missing_storms(row) {
-      gap = if skip_at[storm] is some(skip) {
-        skipped[skip].gap
-      } else {
-        gap_of(row[storm], known.jobs)
-      }
-
-      out.write_cell(building.basin)
-      out.write_cell(building.id)
-      out.write_cell(known.study.storms.list[storm].id)
-      out.write_cell(gap.reason.name)
-      out.write_cell(gap.job)
-      out.write_cell(gap.detail)
-      out.end_row()
-    }
-
-    add(out.take_text())
+    storm_id = known.study.storms.list[storm].id
+    out.add_cells([building.basin, building.id, storm_id, gap.reason.name, gap.job, gap.detail])
   }
 }
 
+// There may be a row for every pair, so this is written a building at a time. The sheet is only
+// returned for the claim's sake.
+fn write_gaps<E>(known: Coverage, skipped: [Skipped], add: fn([u8]) fails E) -> Sheet {
+  claim if succeeds {
+    sheet.reads_as(result.sent, result.rows)
+      and pairs_named(result.rows) == gaps_table(known, known.study.buildings.list.size)
+  }
+
+  var out = Sheet.new()
+  out.add_row(["basin", "building", "storm", "reason", "job", "detail"])
+  out.flush(add)
+  skips_of = by_building(skipped, known.study.buildings.list.size)
+  for at in 0..known.study.buildings.list.size {
+    invariant sheet.reads_as(out.sent, out.rows) and pairs_named(out.rows) == gaps_table(known, at)
+
+    add_gaps(edit out, known, at, skipped, skips_of[at])
+    out.flush(add)
+  }
+
+  out
+}
+
+spec fn spending_row(job: Job) -> List<Text> {
+  (charged, held) = if job.state is :ended(bill, _) { (bill, 0) } else { (0, job.price) }
+  [
+    job.id,
+    job.work.model,
+    job.work.basin,
+    "{job.work.buildings.size}",
+    "{job.work.storms.size}",
+    job.state.status(),
+    money.written(job.price),
+    money.written(charged),
+    money.written(held),
+  ]
+}
+
+spec fn spending_table(jobs: [Job]) -> List<List<Text>> {
+  [["job", "model", "basin", "buildings", "storms", "status", "price", "charged", "held"]]
+    + jobs.map(job => spending_row(job))
+}
+
 fn spending_csv(jobs: [Job]) -> Text {
-  var out =
-    sheet(["job", "model", "basin", "buildings", "storms", "status", "price", "charged", "held"])
-  for job in jobs {
-    out.write_row([
+  claim sheet.reads_as(result, spending_table(jobs))
+
+  var out = Sheet.new()
+  out.add_row([
+    "job", "model", "basin", "buildings", "storms", "status", "price", "charged", "held",
+  ])
+  for at, job in jobs {
+    invariant out.sent == [] and out.rows == spending_table(jobs[..at])
+
+    out.add_row([
       job.id,
       job.work.model,
       job.work.basin,
@@ -116,7 +203,7 @@ fn spending_csv(jobs: [Job]) -> Text {
     ])
   }
 
-  out.take_text()
+  out.into_text()
 }
 
 pub data Summary { counted: Int, missing: Int, charged: i128, held: i128, open_jobs: Int }
@@ -128,15 +215,47 @@ pub fn Summary.lines(self) -> List<Text> {
   ]
 }
 
+fn totals_file(place: Path) -> Path { "{place}/totals.csv" }
+
+fn gaps_file(place: Path) -> Path { "{place}/gaps.csv" }
+
+fn spending_file(place: Path) -> Path { "{place}/spending.csv" }
+
 // Replaces the report in `place`. totals.csv goes first and comes back last, so that even after a
 // crash it's never beside the gaps of another study.
 pub fn write(place: Path, known: Coverage, skipped: [Skipped] = []) -> Summary {
+  claim if succeeds {
+    any io.save(path, text, _) returned _ {
+      path == totals_file(place)
+        and sheet.reads_as(text, totals_table(known, known.study.storms.list.size))
+    }
+  }
+
+  claim if succeeds {
+    any io.save(path, text, _) returned _ {
+      path == spending_file(place) and sheet.reads_as(text, spending_table(known.jobs))
+    }
+  }
+
+  claim io.save.calls.size <= 2
+  claim write_gaps.calls.size <= 1
+  claim if succeeds {
+    any io.save_with(path, _, _) returned _ { path == gaps_file(place) }
+  }
+
+  claim if succeeds {
+    any write_gaps(_, _, _) returned out {
+      sheet.reads_as(out.sent, out.rows)
+        and pairs_named(out.rows) == gaps_table(known, known.study.buildings.list.size)
+    }
+  }
+
   sums = totals.totals(known)
   io.make_folders(place)
-  io.remove("{place}/totals.csv")
-  io.save("{place}/spending.csv", spending_csv(known.jobs))
-  io.save_with("{place}/gaps.csv", add => write_gaps(known, skipped, add))
-  io.save("{place}/totals.csv", totals_csv(known, sums))
+  io.remove(totals_file(place))
+  io.save(spending_file(place), spending_csv(known.jobs))
+  io.save_with(gaps_file(place), add => { _ = write_gaps(known, skipped, add) })
+  io.save(totals_file(place), totals_csv(known, sums))
   Summary {
     counted: sums.sum(total => total.counted),
     missing: sums.sum(total => total.missing),

@@ -2,10 +2,10 @@
 import system
 import tasks
 import uuid
-import ./backlog { Backlog, MaxPairs }
+import ./backlog { Backlog, MaxPairs, times_needed }
 import ./coverage
 import ./folder { Folder }
-import ./ledger { Ledger, State }
+import ./ledger { Job, Ledger, State, Work }
 import ./money { Cents }
 import ./pieces { Piece }
 import ./report { Gap, Skipped }
@@ -38,6 +38,35 @@ pub type Run {
   was_overcharged: Bool = false,
   warnings: Set<Text> = Set(),
   pub readonly problems: List<Text> = [],  // What the user has to take up with the service.
+}
+  // A pair that's bought isn't waiting to be ordered, and no pair is waiting twice.
+  claim every building: Int, storm: Int {
+    times_waiting(@waiting, @too_costly, building, storm)
+      <= times_needed(@books.jobs, @today, building, storm)
+  }
+  claim every number, job in @books.jobs {
+    if number >= @first_new_job and job.is_open() { ledger.buys_nothing_twice(@books.jobs, number) }
+  }
+  claim every method { @was_overcharged or not old @was_overcharged }
+  claim every method { identical(@limits, old @limits) }
+
+spec fn times_waiting(
+  waiting: Backlog,
+  too_costly: [(Piece, Cents)],
+  building: Int,
+  storm: Int,
+) -> Int {
+  waiting.times_queued(building, storm)
+    + too_costly.sum(((piece, _)) => pieces.times_included(piece, building, storm))
+}
+
+// Says that none of a piece's pairs is bought, or is waiting to be ordered in another piece.
+spec fn Run.still_needs(self, piece: Piece) -> Bool {
+  every building: Int, storm: Int {
+    times_waiting(@waiting, @too_costly, building, storm)
+        + pieces.times_included(piece, building, storm)
+      <= times_needed(@books.jobs, @today, building, storm)
+  }
 }
 
 pub fn Run.new(today: Study, store: Folder, api: Service, limits: Limits) -> Run {
@@ -105,6 +134,8 @@ fn Run.may_order(self) -> Bool { not @was_overcharged }
 
 // A job may be billed less than its price, which can make room for a piece that didn't fit before.
 fn Run.next_piece(edit self) -> Piece? {
+  claim if result is some(piece) { @still_needs(piece) }
+
   if @waiting.next() is some(piece) { return piece }
   at = try @too_costly.find_where(((_, price)) => @books.can_afford(price, @limits.budget))
   @too_costly.remove(at).0
@@ -112,8 +143,25 @@ fn Run.next_piece(edit self) -> Piece? {
 
 // Gets a price for the piece, and returns the number of its job if the budget has room for it.
 fn Run.reserve(edit self, piece: Piece) -> Size? {
+  proved require @still_needs(piece)
+  claim if fails { @still_needs(piece) }
+  claim if succeeds and result is some(number) {
+    ledger.buys_nothing_twice(@books.jobs, number)
+      and @books.jobs[number].is_open()
+      and ledger.worst_case(@books.jobs) <= @limits.budget
+  }
+
+  // What's set aside is the price that the service gave for this very job.
+  claim before Ledger.reserve(_, held_id, held_price, held_work, _) {
+    last Service.quote(_, quoted_id, quoted_work) returned :price(quoted_price)
+      and (held_id == quoted_id and held_price == quoted_price and held_work == quoted_work)
+  }
+
+  claim @was_overcharged == old @was_overcharged
+
   id = "{uuid.v4(Random.bytes(16))}"
   work = piece.work(@today)
+  proof needed_work_is_new(work, piece, @books.jobs, @today)
   quote = @api.quote(id, work)
   @has_advanced = true
   match quote {
@@ -132,6 +180,32 @@ fn Run.reserve(edit self, piece: Piece) -> Size? {
   none
 }
 
+// Goes from positions in today's study to the descriptions that the ledger holds.
+proof fn needed_work_is_new(work: Work, piece: Piece, jobs: [Job], today: Study) {
+  require piece.is_described_by(work, today)
+  require every building: Int, storm: Int {
+    pieces.times_included(piece, building, storm) <= times_needed(jobs, today, building, storm)
+  }
+
+  claim every job in jobs {
+    if job.state is :unconfirmed | :running | :ended(_, :done(_)) {
+      not ledger.share_a_pair(job.work, work)
+    }
+  }
+
+  claim every building: Int, storm: Int {
+    coverage.has_pair(work, today, building, storm)
+      == (pieces.times_included(piece, building, storm) > 0)
+  }
+
+  prove every building in piece.buildings {
+    every storm in piece.storms {
+      pieces.times_included(piece, building, storm) > 0
+        and not coverage.is_bought(jobs, today, building, storm)
+    }
+  }
+}
+
 fn Run.refuse(edit self, piece: Piece, message: Str) {
   @refused.push(Skipped { piece, gap: Gap { reason: :refused, detail: message } })
 }
@@ -148,6 +222,7 @@ pub fn Run.unaffordable(self) -> i128 { @too_costly.sum(((_, price)) => i128(pri
 fn start_job(api: Service, store: Folder, books: Ledger, number: Size, budget: Cents) -> State {
   require number < books.jobs.size
   proved require books.jobs[number].is_open() and ledger.worst_case(books.jobs) <= budget
+  proved require ledger.buys_nothing_twice(books.jobs, number)
   claim before Service.start(_, id, _) {
     id == books.jobs[number].id
       and last Folder.save(_, saved_number, saved) returned _
@@ -163,6 +238,8 @@ fn start_job(api: Service, store: Folder, books: Ledger, number: Size, budget: C
 fn Run.start(edit self, number: Size) {
   require number < @books.jobs.size
   proved require @books.jobs[number].is_open() and ledger.worst_case(@books.jobs) <= @limits.budget
+  proved require ledger.buys_nothing_twice(@books.jobs, number)
+  proved require not @was_overcharged
 
   @record(number, start_job(@api, @store, @books, number, @limits.budget))
 }
@@ -188,6 +265,11 @@ fn Run.check_on(edit self, number: Size) {
 }
 
 fn Run.record(edit self, number: Size, take state: State) {
+  // However a job ends, a bill above its price is noticed.
+  claim if succeeds and (old @books).jobs[number].is_open() and old state is :ended(bill, _) {
+    bill <= (old @books).jobs[number].price or @was_overcharged
+  }
+
   if state is not :unconfirmed { @has_advanced = true }
   if state == @books.jobs[number].state { return }
 

@@ -16,6 +16,10 @@ pub type Items { pub readonly list: List<Item> = [], positions: Map<Text, Size> 
 
 pub data Study { model: Text, buildings: Items, storms: Items }
 
+pub spec fn Study.has_pair(self, building: Int, storm: Int) -> Bool {
+  0 <= building < @buildings.list.size and 0 <= storm < @storms.list.size
+}
+
 pub type Kind = buildings | storms
 
 pub type BadList =

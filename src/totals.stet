@@ -8,14 +8,22 @@ spec fn loss_in(row: [Cell], storm: Int) -> Int {
   if row.get(storm) is some(:loss(loss)) { loss } else { 0 }
 }
 
-spec fn is_counted(row: [Cell], storm: Int) -> Bool { row.get(storm) is some(:loss(_)) }
+pub spec fn is_counted(row: [Cell], storm: Int) -> Bool { row.get(storm) is some(:loss(_)) }
+
+// The sum of the losses that are known for the first `count` buildings.
+pub spec fn loss_so_far(known: Coverage, storm: Int, count: Int) -> Int {
+  range_list(0, count).sum(building => loss_in(known.row(building), storm))
+}
+
+pub spec fn counted_so_far(known: Coverage, storm: Int, count: Int) -> Int {
+  range_list(0, count).count(building => is_counted(known.row(building), storm))
+}
 
 // Says that `total` has the loss of each of the first `count` buildings once, or else counts that
 // building as missing.
-spec fn adds_up(total: Total, known: Coverage, storm: Int, count: Int) -> Bool {
-  total.loss == range_list(0, count).sum(building => loss_in(known.row(building), storm))
-    and total.counted
-      == range_list(0, count).count(building => is_counted(known.row(building), storm))
+pub spec fn adds_up(total: Total, known: Coverage, storm: Int, count: Int) -> Bool {
+  total.loss == loss_so_far(known, storm, count)
+    and total.counted == counted_so_far(known, storm, count)
     and total.counted + total.missing == count
 }
 
