@@ -73,3 +73,36 @@ test "each pair that's still needed is in exactly one piece" (
 
   expect plan.all(piece => piece.pair_count() <= max_pairs)
 }
+
+test "no piece includes all of a job that ran out of memory" (
+  choice: Choice,
+  cuts: List<([Bool; 4], [Bool; 3])>,
+) {
+  // Each job has some of today's rows, which a job with versions of its own would seldom have.
+  today = choice.study()
+  whole = job_for(today, :ended(5, :out_of_memory))
+  var jobs = List<Job>()
+  for (keeps_building, keeps_storm) in cuts {
+    buildings = kept(whole.work.buildings, keeps_building)
+    storms = kept(whole.work.storms, keeps_storm)
+    if buildings.is_empty() or storms.is_empty() { continue }
+    jobs.push(Job { ..whole, work: ledger.Work { ..whole.work, buildings, storms } })
+  }
+
+  for piece in planned(today, jobs) {
+    work = piece.work(today)
+    expect not jobs.any(job => {
+      job.work.buildings.all(building => work.buildings.has(building))
+        and job.work.storms.all(storm => work.storms.has(storm))
+    })
+  }
+}
+
+fn kept(rows: [Text], keeps: [Bool]) -> List<Text> {
+  var found = List<Text>()
+  for at, row in reverse rows {
+    if keeps[at] { found.push(row) }
+  }
+
+  found
+}

@@ -26,7 +26,8 @@ pub shared type FakeService {
   pub failing_basin: Text = "",
   pub surcharge: Int = 0,  // added to each bill that the client is shown
   pub loses_starts: Bool = false,
-  pub started: List<Text> = [],  // each like "b1 b2 x s1"
+  pub quotes_expire: Bool = false,  // before they can be started
+  pub started: List<Text> = [],     // each like "b1 b2 x s1"
   jobs: Map<Text, FakeJob> = Map(),
   bought: Set<(Text, Building, Storm)> = Set(),
   ran_out: List<Order> = [],
@@ -35,6 +36,12 @@ pub shared type FakeService {
 pub fn FakeService.new() -> FakeService { FakeService {} }
 
 fn Order.pair_count(self) -> Int { @buildings.size * @storms.size }
+
+fn Order.includes_all_of(self, other: Order) -> Bool {
+  @model == other.model
+    and other.buildings.all(building => @buildings.has(building))
+    and other.storms.all(storm => @storms.has(storm))
+}
 
 fn Order.price(self) -> Int { fee * (@pair_count() + 2) }
 
@@ -72,7 +79,7 @@ fn FakeService.running_count(self, now: Moment) -> Int {
 
 fn FakeService.start(edit self, order: Order, now: Moment) -> Stage {
   expect @owed(now) + order.price() <= @budget
-  expect not @ran_out.has(order)
+  expect not @ran_out.any(failure => order.includes_all_of(failure))
   expect order.buildings.all(building => building.basin == order.basin)
 
   fate: Fate = if order.pair_count() > @memory
@@ -135,6 +142,10 @@ pub FakeService is Peers {
     }
 
     var job = copy @jobs.get(id) else return FakeResponse { status: 404 }
+    if job.stage is :quoted and @quotes_expire and request.route[0] != "PUT" {
+      job.stage = :withdrawn
+    }
+
     if job.stage is :quoted {
       if request.route is ["POST", "jobs", _, "start"] { job.stage = @start(job.order, request.at) }
       if request.route is ["POST", "jobs", _, "withdraw"] { job.stage = :withdrawn }

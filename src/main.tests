@@ -87,6 +87,13 @@ test "bad input exits with 2" {
   })
 }
 
+test "a model needs a name" {
+  with_tool(() => {
+    result = run_command("report buildings.csv storms.csv --dir work --model=")
+    expect result.exit_code == 2 and result.stderr.contains("can't be blank")
+  })
+}
+
 test "a damaged work folder exits with 3" {
   with_tool(() => {
     write_file("work/jobs/000001.json", "")
@@ -190,6 +197,16 @@ test "a job that fails is tried again by the next run, and not by this one" {
   })
 }
 
+test "a job whose quote expires is ordered again by the next run, and not by this one" {
+  with_tool(() => {
+    Peers.quotes_expire = true
+    expect buy().exit_code == 1 and account() == "withdrawn,0.00,0.00 withdrawn,0.00,0.00"
+
+    Peers.quotes_expire = false
+    expect buy().exit_code == 0 and Peers.started.size == 2
+  })
+}
+
 test "a job that an earlier run left open, and that fails, is ordered again once" {
   with_tool(() => {
     set_buildings("b2,Tyne,200")
@@ -226,6 +243,16 @@ test "what doesn't fit the budget is a gap, and what does is still bought" {
     expect result.exit_code == 1 and losses() == "s1,2.00 s2,6.00"
     expect result.stdout.ends_with("Over budget: the rest was quoted at 6.00.\n")
     expect gaps() == "b1,s1,over_budget b1,s2,over_budget b3,s1,over_budget b3,s2,over_budget"
+  })
+}
+
+test "a building's gaps can have different reasons, and all that didn't fit is added up" {
+  with_tool(() => {
+    set_buildings("b2,Tyne,200")
+    set_storms("s1,1 s2,3 s3,5")
+    result = buy(3, "--max-pairs 1 --wait 0s")
+    expect gaps() == "b2,s1,running b2,s2,over_budget b2,s3,over_budget"
+    expect result.stdout.ends_with("Over budget: the rest was quoted at 6.00.\n")
   })
 }
 
@@ -303,6 +330,20 @@ test "a healthy job may take far longer than the patience" {
   })
 }
 
+fn seconds_to_buy(options: Str) -> Int {
+  began = Clock.now()
+  _ = buy(options: options)
+  (Clock.now() - began).seconds()
+}
+
+test "a run polls as often as it's told to, and makes each round that fits in its wait" {
+  with_tool(() => {
+    Peers.job_time = 1m
+    expect seconds_to_buy("--poll-every 7s --wait 30s") == 28 and gaps().count("running") == 6
+    expect seconds_to_buy("--poll-every 50s --wait 1h") == 50 and gaps() == ""
+  })
+}
+
 test "a run can leave its jobs to the next one, which may have other lists" {
   with_tool(() => {
     Peers.memory = 2
@@ -324,6 +365,17 @@ test "a job whose start went unanswered holds its price, until the next run star
 
     Peers.loses_starts = false
     expect buy(9).exit_code == 0 and account() == "done,5.00,0.00 done,3.00,0.00"
+  })
+}
+
+test "such a job is started again if it takes the budget to the cent" {
+  with_tool(() => {
+    set_buildings("b2,Tyne,200")
+    Peers.loses_starts = true
+    _ = buy(4, "--wait 0s")
+
+    Peers.loses_starts = false
+    expect buy(4).exit_code == 0 and account() == "done,3.00,0.00"
   })
 }
 
@@ -379,6 +431,18 @@ test "a bad token ends the run at once" {
     result = buy()
     expect result.exit_code == 4
     expect result.stderr == "flood: check FLOOD_TOKEN: the service answered with status 401\n"
+  })
+}
+
+test "a token that's refused while jobs are open ends the run, and their prices stay held" {
+  with_tool(() => {
+    _ = buy(options: "--wait 0s")
+    status = each(401, 403)
+    set_peer("service", :status(status))
+    result = buy()
+    expect result.exit_code == 4
+    expect result.stderr == "flood: check FLOOD_TOKEN: the service answered with status {status}\n"
+    expect account() == "running,0.00,6.00 running,0.00,4.00"
   })
 }
 

@@ -43,6 +43,15 @@ test "each state of a job is read" {
   expect polled_with(200, `{"state":"withdrawn"}`) == :ended(0, :withdrawn)
 }
 
+test "the losses of a large job can be read, even with each on an indented line" {
+  work = Work { ..two_pairs(), storms: List.filled_by(40_000, at => "s{at}") }
+  losses = List.filled(40_000, Text("\n            100000000000000")).join(",")
+  body = `{"state":"done","charged_cents":4,"losses_cents":[[` + losses + "]]}"
+  var http = web.FakeHttp { replies: [web.reply(200, body)] }
+  state = with Http = edit http { sample_service().poll("j1", work) }
+  expect state is :ended(4, :done(_))
+}
+
 test "an answer that's in doubt never ends a job" {
   expect polled_with(each(404, 409, 500), `{"state":"withdrawn"}`) fails Trouble {
     is_denied: false,
