@@ -32,15 +32,27 @@ The exit code is 0 if nothing is missing, 1 if there are gaps, 2 for bad input, 
 A study of 100,000 buildings and 500 storms takes 400 MB of disk, and 700 MB of memory to report on.
 
 ## What's proved
-- **The budget.** A job is only started after it's been saved, and while all charges plus the full prices of all open jobs are within the budget. A job is reserved exactly when it fits. After that, only a bill above its price can raise that sum.
-- **Reuse.** Each loss that's used is one that the ledger holds for exactly the same model, building and storm. A pair that any job has computed always gets a loss, and one that an open job includes is always marked as covered.
-- **The totals.** Each storm's total adds each building's loss once, or counts that building as missing. The storms that are found to be missing for a building are exactly those left out.
+- **The budget.** A job is only started after it's been saved, and while all charges plus the full prices of all open jobs are within the budget. A job is reserved exactly when it fits, at the price that was quoted for it. After that, only a bill above its price can raise that sum. Once a run has recorded such a bill, however that job ended, it starts nothing more.
+- **Nothing is bought twice.** No job is started if another job in the ledger has computed one of its pairs, or is still open and includes one. That covers halves, repeats and restarts, whatever the ledger held when it was loaded. A run's first plan has each of the other pairs exactly once.
+- **Reuse.** Each loss that's used is one that the ledger holds for exactly the same model, building and storm. A pair that any job has computed always gets a loss.
+- **totals.csv.** It has a row for each storm, whose total adds each building's loss once, or counts that building as missing.
+- **gaps.csv.** It names the basin, building and storm of each pair that the totals leave out, once, and of no other.
+- **spending.csv.** It has a row for each job in the ledger, with its price, and its bill or else its full price as held.
 - **Splitting.** The halves of a piece have each of its pairs once, and no others. Any piece of more than one pair can be split.
 
+The proofs start from the lists and the ledger once they've been read, and from the service's answers once they've been decoded. Those of the three files are about their text as a CSV reader sees it, apart from a `'` before a formula. For totals.csv and spending.csv, that's the text that's saved. gaps.csv is written in parts, and its proof stops at the parts that `Sheet.flush` passes on.
+
+## What's checked as it runs
+- The shape of a job's losses, as they arrive and as they're loaded.
+- That no other job has any pair of a job that an earlier run left open, before that job is started or ordered again. The proof that nothing is bought twice relies on this check for those jobs.
+
 ## What's only tested
-- That a row's description has all of its cells, that the service's answers are read correctly, and that saved jobs are read back. The shape of a job's losses is checked as they arrive and as they're loaded.
-- That the plan orders each uncovered pair once, and never repeats a job that ran out of memory.
-- Writing the totals, the gaps and the account to their files.
-- Whole runs, against a fake service that fails the test if the budget is passed or a pair is bought twice. They include kills, power cuts, disk faults, lost replies, two runs at once and generated histories of changing lists. One script runs 2 million pairs over a real socket.
+- That a row's description has all of its cells, that the service is sent those rows, and that its answers are read correctly and recorded for the right job.
+- That saved jobs are read back, even after a power cut, and that the options and the ledger are passed on correctly from the command line to the run and the report.
+- That a run goes on to order all of its plan that the budget allows, orders an earlier run's failures again, and never repeats a job that ran out of memory.
+- `--max-jobs`, `--max-pairs`, `--poll-every`, `--wait` and `--patience`.
+- The reason, job and detail of each gap, the name of each job's status, and that the parts of gaps.csv reach its file.
+- The summary that's printed, and the exit code.
+- Whole runs, against a fake service that fails the test if a limit is passed or a pair is bought twice. They include kills, power cuts, disk faults, lost replies, restored backups, two runs at once and generated histories of changing lists. One script runs 2 million pairs over a real socket.
 
 All of it relies on the service keeping the promises in SERVICE.md.

@@ -44,9 +44,11 @@ pub type Run {
     times_waiting(@waiting, @too_costly, building, storm)
       <= times_needed(@books.jobs, @today, building, storm)
   }
+  // So this run's own open jobs overlap no other.
   claim every number, job in @books.jobs {
     if number >= @first_new_job and job.is_open() { ledger.buys_nothing_twice(@books.jobs, number) }
   }
+  // A run never forgets a bill above its price, and never changes the user's limits.
   claim every method { @was_overcharged or not old @was_overcharged }
   claim every method { identical(@limits, old @limits) }
 
