@@ -129,7 +129,7 @@ pub FakeService is Peers {
       order = json.decode<Order>(request.body) catch e { panic("a job can't be read: {e}") }
       expect order.pair_count() <= @max_pairs and @running_count(request.at) < @max_jobs
       if order.pair_count() > @largest_request { return FakeResponse { status: 413 } }
-      if order.basin == "Lethe" { return FakeResponse { status: 500 } }
+      if order.basin.starts_with("Lethe") { return FakeResponse { status: 500 } }
       if order.basin == "Styx" {
         return FakeResponse { status: 422, body: `{"message":"no such basin"}` }
       }

@@ -425,6 +425,30 @@ test "a basin that can't be quoted doesn't hold up the others" {
   })
 }
 
+test "a run of one round gets past a basin that can't be quoted" {
+  with_tool(() => {
+    set_buildings("b1,Lethe,1 b2,Tyne,200")
+    expect buy(options: "--wait 0s").exit_code == 1
+    expect Peers.started == ["b2 x s1 s2"]
+  })
+}
+
+test "a run gets past more such basins than its patience has rounds" {
+  with_tool(() => {
+    set_buildings("{List.filled_by(10, at => "a{at},Lethe{at},1").join(" ")} b2,Tyne,200")
+    expect buy(options: "--patience 20s").exit_code == 4
+    expect losses() == "s1,2.00 s2,6.00"
+  })
+}
+
+test "money that a bill leaves over is used, even beside such a basin" {
+  with_tool(() => {
+    set_buildings("b1,Avon,100 b2,Tyne,200 b3,Lethe,1")
+    expect buy(7, "--patience 20s").exit_code == 4
+    expect gaps() == "b3,s1,not_ordered b3,s2,not_ordered"
+  })
+}
+
 test "a bad token ends the run at once" {
   with_tool(() => {
     set_peer("service", :status(401))
