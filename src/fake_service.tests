@@ -24,6 +24,8 @@ pub shared type FakeService {
   pub largest_request: Int = 1_000,
   pub job_time: Duration = 8s,
   pub failing_basin: Text = "",
+  pub unquotable: List<Text> = [],  // the ids of buildings that no job can get a price with
+  pub quote_failure: FakeResponse = FakeResponse { status: 500 },  // what such a job gets instead
   pub surcharge: Int = 0,  // added to each bill that the client is shown
   pub loses_starts: Bool = false,
   pub quotes_expire: Bool = false,  // before they can be started
@@ -129,7 +131,11 @@ pub FakeService is Peers {
       order = json.decode<Order>(request.body) catch e { panic("a job can't be read: {e}") }
       expect order.pair_count() <= @max_pairs and @running_count(request.at) < @max_jobs
       if order.pair_count() > @largest_request { return FakeResponse { status: 413 } }
-      if order.basin.starts_with("Lethe") { return FakeResponse { status: 500 } }
+      if order.basin.starts_with("Lethe")
+          or order.buildings.any(building => @unquotable.has(building.id)) {
+        return @quote_failure
+      }
+
       if order.basin == "Styx" {
         return FakeResponse { status: 422, body: `{"message":"no such basin"}` }
       }

@@ -2,8 +2,8 @@
 import csv
 import tasks
 import server/scenarios {
-  CommandResult, Peers, peer_address, read_file, run_command, set_peer, start_command, wait,
-  write_file,
+  CommandResult, FakeResponse, Peers, peer_address, read_file, run_command, set_peer, start_command,
+  wait, write_file,
 }
 import ./fake_service { FakeService }
 import ./samples { Version }
@@ -651,5 +651,52 @@ test "over any history, each pair is in its total once or is a gap" (
     Peers.max_jobs = 8
     Peers.max_pairs = 100_000
     expect buy().exit_code == 0 and account_matches_the_bills()
+  })
+}
+
+data Site { is_in_avon: Bool, can_be_quoted: Bool }
+type QuoteFailure = server_error | busy | no_answer | nonsense
+
+table QuoteFailure.response(self) -> FakeResponse {
+  :server_error => FakeResponse { status: 500 }
+  :busy         => FakeResponse { status: 503 }
+  :no_answer    => FakeResponse { status: 0 }
+  :nonsense     => FakeResponse { body: "<html>" }
+}
+
+test "whichever pieces can't be quoted, all of the others are bought" (
+  sites: [Site; 5],
+  failure: QuoteFailure,
+  max_jobs: Small,
+  has_spare_money: Bool,
+  waits: Bool,
+) {
+  with_tool(() => {
+    var rows = List<Text>()
+    for at, site in sites {
+      rows.push("b{at},{if site.is_in_avon { "Avon" } else { "Tyne" }},100")
+      if not site.can_be_quoted { Peers.unquotable.push("b{at}") }
+    }
+
+    set_buildings(rows.join(" "))
+    set_storms("s1,1")
+    Peers.quote_failure = failure.response()
+    Peers.max_jobs = max_jobs
+
+    // Each piece is one pair, whose price is 3.00 and whose bill is 2.00.
+    quotable = sites.count(site => site.can_be_quoted)
+    budget = if has_spare_money { 1_000 } else { 2 * quotable + 1 }
+    options = "--max-pairs 1 --max-jobs {max_jobs} --patience 20s"
+    if waits {
+      _ = buy(budget, options)
+    } else {
+      for _ in 0..=quotable {
+        _ = buy(budget, "{options} --wait 0s")
+        wait(1m)
+      }
+    }
+
+    expect losses() == "s1,{quotable}.00"
+    expect gaps() == Peers.unquotable.map(id => "{id},s1,not_ordered").join(" ")
   })
 }
