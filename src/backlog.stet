@@ -7,11 +7,16 @@ import ./study { Study }
 
 pub type MaxPairs = Int where it >= 1
 
-pub type Backlog { waiting: Deque<Piece>, too_large: TooLarge, max_pairs: MaxPairs }
+pub type Backlog {
+  waiting: Deque<Piece>,
+  postponed: List<Piece> = [],  // `next` passes over these until `resume` is called.
+  too_large: TooLarge,
+  max_pairs: MaxPairs,
+}
 
 // How many times this pair would be ordered, if the whole backlog were.
 pub spec fn Backlog.times_queued(self, building: Int, storm: Int) -> Int {
-  times_in_all(@waiting.items(), building, storm)
+  times_in_all(@waiting.items(), building, storm) + times_in_all(@postponed, building, storm)
 }
 
 // A pair of the study has to be ordered once, unless it's been bought.
@@ -106,7 +111,7 @@ pub fn of(known: Coverage, max_pairs: MaxPairs) -> Backlog {
 
 // Remembers a job if it ran out of memory, so that it's never ordered again.
 pub fn Backlog.learn_from(edit self, job: Job, today: Study) {
-  claim identical(@waiting, old @waiting)
+  claim identical(@waiting, old @waiting) and identical(@postponed, old @postponed)
 
   if job.state is :ended(_, :out_of_memory)
       and pieces.wholly_wanted(job.work, today) is some(piece) {
@@ -125,7 +130,8 @@ pub fn Backlog.take_back(edit self, job: Job, today: Study) {
   if pieces.wanted_part(job.work, today) is some(piece) { @waiting.push_front(piece) }
 }
 
-// Puts a piece back, and sends its whole basin to the end, in case the trouble is with that basin.
+// Sets a piece aside, and sends the rest of its basin to the end, in case the trouble is with that
+// basin.
 pub fn Backlog.postpone(edit self, piece: Piece, today: Study) {
   claim every building: Int, storm: Int {
     @times_queued(building, storm)
@@ -144,7 +150,28 @@ pub fn Backlog.postpone(edit self, piece: Piece, today: Study) {
     @waiting.push_back(other)
   }
 
-  @waiting.push_back(piece)
+  @postponed.push(piece)
+}
+
+pub fn Backlog.has_postponed(self) -> Bool { not @postponed.is_empty() }
+
+// Queues the postponed pieces again, behind all the others.
+pub fn Backlog.resume(edit self) {
+  claim every building: Int, storm: Int {
+    @times_queued(building, storm) == (old self).times_queued(building, storm)
+  }
+
+  for at, piece in @postponed {
+    invariant every building: Int, storm: Int {
+      times_in_all(@waiting.items(), building, storm)
+        == times_in_all((old @waiting).items(), building, storm)
+          + times_in_all(@postponed[..at], building, storm)
+    }
+
+    @waiting.push_back(piece)
+  }
+
+  @postponed.clear()
 }
 
 // Queues the halves of a piece, and returns false if it's a single pair.

@@ -449,6 +449,36 @@ test "money that a bill leaves over is used, even beside such a basin" {
   })
 }
 
+fn set_many_basins() {
+  set_buildings(List.filled_by(200, at => "b{at},basin{at},1").join(" "))
+}
+
+test "however many pieces are waiting, a run gives up once its patience has passed" {
+  with_tool(() => {
+    set_many_basins()
+    set_peer("service", each(:down, :status(503)))
+    expect 60 <= seconds_to_buy("--patience 1m") <= 75
+  })
+}
+
+test "a round doesn't go through every piece when the service can't be reached" {
+  with_tool(() => {
+    set_many_basins()
+    set_peer("service", :down)
+    expect seconds_to_buy("--wait 0s") <= 3
+  })
+}
+
+test "quotes that fail for longer than the patience don't end a run whose job is healthy" {
+  with_tool(() => {
+    set_buildings("b2,Tyne,200 {List.filled_by(10, at => "a{at},Lethe,1").join(" ")}")
+    Peers.quote_failure = FakeResponse { status: 500, delay_ms: 8_000 }
+    Peers.job_time = 2m
+    expect buy(options: "--max-pairs 2 --patience 10s").exit_code == 4
+    expect losses() == "s1,2.00 s2,6.00"
+  })
+}
+
 test "a bad token ends the run at once" {
   with_tool(() => {
     set_peer("service", :status(401))

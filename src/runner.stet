@@ -35,6 +35,7 @@ pub type Run {
   too_costly: List<(Piece, Cents)> = [],
   refused: List<Skipped> = [],
   has_advanced: Bool = false,  // In this turn, a quote came or a job was seen to have started.
+  stalled_since: MonotonicTime? = none,
   was_overcharged: Bool = false,
   warnings: Set<Text> = Set(),
   pub readonly problems: List<Text> = [],  // What the user has to take up with the service.
@@ -82,7 +83,6 @@ pub fn Run.new(today: Study, store: Folder, api: Service, limits: Limits) -> Run
 // prices held, and the next run takes them up.
 pub fn Run.finish(edit self) {
   began = Clock.monotonic()
-  var stalled_since: MonotonicTime? = none
   loop {
     @has_advanced = false
     is_finished = @take_turn() catch Trouble(denial) {
@@ -91,15 +91,27 @@ pub fn Run.finish(edit self) {
 
     if is_finished { return }
 
-    now = Clock.monotonic()
-    stalled_since = if @has_advanced { none } else { stalled_since else now }
-    if stalled_since is some(since) and now - since >= @limits.patience {
+    if not @has_advanced and @note_stall() >= @limits.patience {
       return @give_up("gave up after {@limits.patience} with no progress")
     }
 
-    if @limits.wait is some(wait) and now - began + @limits.poll_every > wait { return }
+    elapsed = Clock.monotonic() - began
+    if @limits.wait is some(wait) and elapsed + @limits.poll_every > wait { return }
     if tasks.sleep(@limits.poll_every) is not :woke { return }
   }
+}
+
+fn Run.note_progress(edit self) {
+  @has_advanced = true
+  @stalled_since = none
+}
+
+// Returns how long it is since the first stall that no progress has followed.
+fn Run.note_stall(edit self) -> Duration {
+  now = Clock.monotonic()
+  since = @stalled_since else now
+  @stalled_since = since
+  now - since
 }
 
 fn Run.give_up(edit self, take message: Text) { @problems.push(message) }
@@ -110,18 +122,22 @@ fn Run.take_turn(edit self) -> Bool {
     @check_on(number) catch Trouble(trouble) { @tolerate("job {@books.jobs[number].id}", trouble) }
   }
 
+  @waiting.resume()
   while @may_order() and @open_jobs.size < @limits.max_jobs and @next_piece() is some(piece) {
     ordered = @reserve(piece) catch Trouble(trouble) {
       @waiting.postpone(piece, @today)
       @tolerate("a quote for {piece.basin(@today)}", trouble)
-      return false
+
+      // The trouble may be with this piece alone, so the others still get their turn.
+      if trouble.is_unreachable or @note_stall() >= @limits.patience { return false }
+      continue
     }
 
     number = ordered else continue
     @start(number) catch Trouble(trouble) { @tolerate("job {@books.jobs[number].id}", trouble) }
   }
 
-  @open_jobs.is_empty()
+  @open_jobs.is_empty() and not @waiting.has_postponed()
 }
 
 // The call will be made again in the next turn, unless the token is bad.
@@ -165,7 +181,7 @@ fn Run.reserve(edit self, piece: Piece) -> Size? {
   work = piece.work(@today)
   proof needed_work_is_new(work, piece, @books.jobs, @today)
   quote = @api.quote(id, work)
-  @has_advanced = true
+  @note_progress()
   match quote {
     :price(price) => {
       if @books.reserve(id, price, work, @limits.budget) is some(number) {
@@ -272,7 +288,7 @@ fn Run.record(edit self, number: Size, take state: State) {
     bill <= (old @books).jobs[number].price or @was_overcharged
   }
 
-  if state is not :unconfirmed { @has_advanced = true }
+  if state is not :unconfirmed { @note_progress() }
   if state == @books.jobs[number].state { return }
 
   // allow(slow-guard): it counts a job's rows once, which is far less work than saving them.

@@ -13,7 +13,7 @@ pub fn from_settings() -> Service {
 }
 
 // A call that got no usable answer, and may or may not have taken effect.
-pub data Trouble { message: Text, is_denied: Bool = false }
+pub data Trouble { message: Text, is_denied: Bool = false, is_unreachable: Bool = false }
 
 data Price { price_cents: Cents }
 data Results { charged_cents: Cents, losses_cents: List<List<Cents>> }
@@ -33,7 +33,7 @@ Reply is Json { tag = :member("state") }
 fn Service.send(self, path: Url, call: web.Request) -> web.Response {
   match @api.send(path, call) {
     :response(response) => response
-    other => fail Trouble { message: other.describe() }
+    other => fail Trouble { message: other.describe(), is_unreachable: other is :not_sent(_) }
   }
 }
 
