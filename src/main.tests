@@ -561,6 +561,23 @@ test "a restored job that never started is withdrawn, if a later job has bought 
   })
 }
 
+test "a restored job that never started is withdrawn, if its work has since run out of memory" {
+  with_tool(() => {
+    set_buildings("huge,Avon,100")
+    set_storms("s1,1")
+    Peers.loses_starts = true
+    _ = buy(options: "--wait 0s")
+    backup = back_up_first_job()
+    Peers.loses_starts = false
+    _ = run_command("write-off {columns("work/report/spending.csv", ["job"])} --dir work")
+    _ = buy()
+
+    write_file(first_job, backup)
+    expect buy().exit_code == 1 and gaps() == "huge,s1,too_large"
+    expect account() == "withdrawn,0.00,0.00 out_of_memory,1.00,0.00"
+  })
+}
+
 // ## Crashes, races and generated histories
 // At each start, the fake checks the budget, and that nothing is being bought twice.
 
