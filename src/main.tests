@@ -747,3 +747,46 @@ test "whichever pieces can't be quoted, all of the others are bought" (
     expect gaps() == Peers.unquotable.map(id => "{id},s1,not_ordered").join(" ")
   })
 }
+
+type LaterFate = done | failed | out_of_memory
+
+test "whatever happened since its backup, a restored job pays for nothing again" (
+  later_buildings: [Bool; 2],
+  later_rounds: Small,
+  max_pairs: Small,
+) {
+  with_tool(() => {
+    (had_started, later_fate) = (each(true, false), each(LaterFate.all))
+    buildings: List<Text> = ["b1,Avon,100", "b3,Avon,400"]
+    set_buildings(buildings.join(" "))
+    Peers.failing_basin = "Avon"
+    Peers.loses_starts = not had_started
+    _ = buy(options: "--wait 0s")
+    backup = back_up_first_job()
+    if not had_started {
+      _ = run_command("write-off {columns("work/report/spending.csv", ["job"])} --dir work")
+    }
+
+    Peers.loses_starts = false
+    if later_fate is not :failed { Peers.failing_basin = "" }
+    if later_fate is :out_of_memory { Peers.memory = 0 }
+    set_buildings(
+      List.filled_by(2, at => if later_buildings[at] { buildings[at] } else { "" }).join(" ")
+    )
+    for _ in 0..later_rounds {
+      wait(1m)
+      _ = buy(options: "--max-pairs {max_pairs} --wait 0s")
+    }
+
+    write_file(first_job, backup)
+    set_buildings(buildings.join(" "))
+    Peers.failing_basin = ""
+    for _ in 0..2 { _ = buy() }
+    expect account_matches_the_bills()
+    if later_fate is :out_of_memory {
+      expect gaps().count("too_large") == 4
+    } else {
+      expect losses() == "s1,5.00 s2,15.00"
+    }
+  })
+}
