@@ -25,7 +25,7 @@
 - A piece that the service refuses is a gap as a whole.
 - A piece whose quote fails is tried again in the next round. Meanwhile the round goes on to the other pieces, unless the service can't be reached or quotes have been failing for all of `--patience`.
 - A job that may never have started is started again if all of it is still wanted and the budget allows. Otherwise it's withdrawn. Its price is held until the service says how it ended.
-- A job's file that's restored from a backup may say that it's open when it had ended. If another job has since bought or ordered any of its pairs, it's never started or ordered again, and the rest of its pairs wait for the next run.
+- A job's file that's restored from a backup may say that it's open when it had ended. If another job has since bought or ordered any of its pairs, it's never started or ordered again, and the rest of its pairs wait for the next run. Nor is it started if it includes all of a job that has since run out of memory.
 - A run waits for all open jobs, even those of an earlier list, and they all count toward `--max-jobs`. It only stops for `--wait` or `--patience` between rounds of calls, so `--wait 0s` makes one round.
 - Only the run that met them gives `over_budget` and `refused` as reasons. `report` calls those pairs `not_ordered`, or says how their last job ended.
 - The report is only replaced at the end of `run` or `report`, so a run that's killed leaves the old one. If totals.csv is there, the other two files go with it.

@@ -119,6 +119,8 @@ pub fn Backlog.learn_from(edit self, job: Job, today: Study) {
   }
 }
 
+pub fn Backlog.would_run_out(self, piece: Piece) -> Bool { @too_large.rules_out(piece) }
+
 // Takes back what today's study still wants of a job that ended with no losses.
 pub fn Backlog.take_back(edit self, job: Job, today: Study) {
   claim every building: Int, storm: Int {

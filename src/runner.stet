@@ -274,7 +274,8 @@ fn Run.check_on(edit self, number: Size) {
 
   // The study or the budget may have changed since this job was reserved. Only the service's word
   // that it's withdrawn releases its price, since a start may still be on its way.
-  is_wanted = pieces.wholly_wanted(@books.jobs[number].work, @today) is not none
+  is_wanted = pieces.wholly_wanted(@books.jobs[number].work, @today) is some(piece)
+    and not @waiting.would_run_out(piece)
   if is_wanted and @may_order() and @books.committed <= @limits.budget and @is_sole_buyer(number) {
     @start(number)
   } else {
