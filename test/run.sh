@@ -18,6 +18,16 @@ printf 'id,rain\ns1,2\n' > storms.csv
 expect_exit 1 "$PROGRAM" report buildings.csv storms.csv --dir studies/work --model m1
 grep -qx 'Avon,b1,s1,not_ordered,,' studies/work/report/gaps.csv
 
+# A list may have no path of its own, as with a shell's <(...) or a long here-document.
+cat buildings.csv | expect_exit 1 "$PROGRAM" report /dev/fd/0 storms.csv --dir piped --model m1
+cmp piped/report/gaps.csv studies/work/report/gaps.csv
+
+cp storms.csv deleted.csv
+exec 3< deleted.csv
+rm deleted.csv
+expect_exit 1 "$PROGRAM" report buildings.csv /dev/fd/3 --dir deleted --model m1
+cmp deleted/report/gaps.csv studies/work/report/gaps.csv
+
 expect_exit 2 "$PROGRAM" report missing.csv storms.csv --dir work --model m1
 grep -q 'no such file or folder' err
 
