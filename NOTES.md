@@ -29,5 +29,6 @@
 - A run waits for all open jobs, even those of an earlier list, and they all count toward `--max-jobs`. It only stops for `--wait` or `--patience` between rounds of calls, so `--wait 0s` makes one round.
 - Only the run that met them gives `over_budget` and `refused` as reasons. `report` calls those pairs `not_ordered`, or says how their last job ended.
 - The report is only replaced at the end of `run` or `report`, so a run that's killed leaves the old one. If totals.csv is there, the other two files go with it.
+- A list that's one of the report's three files is refused, since it would be overwritten.
 - A cell of the report that a spreadsheet would run as a formula gets a `'` in front.
 - One command at a time can use a work folder. A job's file that's unreadable, or missing from the sequence, stops every command. Deleting the newest ones can't be noticed, and forgets their spending.

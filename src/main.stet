@@ -63,8 +63,8 @@ fn report_folder(dir: Path) -> Path { "{dir}/report" }
 
 fn read_list(file: Path, kind: study.Kind, dir: Path) -> study.Items {
   text = io.read_text(file) catch e { fail BadInput { message: "{e}" } }
-  if io.is_within(file, report_folder(dir)) {
-    fail BadInput { message: "{file} is in the report's folder, where it could be overwritten" }
+  if report.would_overwrite(report_folder(dir), file) {
+    fail BadInput { message: "{file} is one of the report's files, so it would be overwritten" }
   }
 
   study.parse(text, kind) catch e { fail BadInput { message: "{file}: {e.message()}" } }

@@ -87,6 +87,16 @@ test "bad input exits with 2" {
   })
 }
 
+test "a list in the report's folder is never overwritten" {
+  with_tool(() => {
+    name = each("totals", "gaps", "spending", "storms")
+    write_file("work/report/{name}.csv", "id,rain\ns1,2\n")
+    result = run_command("report buildings.csv work/report/{name}.csv --dir work --model m1")
+    expect result.exit_code == if name == "storms" { 1 } else { 2 }
+    expect read_file("work/report/{name}.csv") == "id,rain\ns1,2\n"
+  })
+}
+
 test "a model needs a name" {
   with_tool(() => {
     result = run_command("report buildings.csv storms.csv --dir work --model=")

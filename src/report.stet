@@ -221,6 +221,12 @@ fn gaps_file(place: Path) -> Path { "{place}/gaps.csv" }
 
 fn spending_file(place: Path) -> Path { "{place}/spending.csv" }
 
+pub fn would_overwrite(place: Path, file: Path) -> Bool {
+  io.is_same_file(file, totals_file(place))
+    or io.is_same_file(file, gaps_file(place))
+    or io.is_same_file(file, spending_file(place))
+}
+
 // Replaces the report in `place`. totals.csv goes first and comes back last, so that even after a
 // crash it's never beside the gaps of another study.
 pub fn write(place: Path, known: Coverage, skipped: [Skipped] = []) -> Summary {
