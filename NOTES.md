@@ -3,7 +3,11 @@
 ## Open questions
 - **Which service is it?** SPEC.md names none, so SERVICE.md defines the calls that this program makes. A real service may need an adapter. It has to offer a firm price before a job starts, a start that's safe to repeat, and a loss for each building and storm that doesn't depend on the rest of the job.
 - **Is the budget for one run, or for all of them?** It's taken to be for all runs on one work folder, so that running the command again can't spend it again.
-- **What if the service bills more than its price?** No client can prevent that, and it may pass the budget. The account shows the real bill, and that run orders nothing more.
+- **What if the service bills more than its price?** No client can prevent that, and it may pass the budget. The account shows the real bill, and that run orders nothing more. The next run does order again, so scheduled runs can be overbilled one after another. It could refuse until the user has accepted the bill.
+- **Should deleting the newest jobs be noticed?** It isn't, and their spending is forgotten, so the budget can be passed. A count of jobs in a second file would catch that, but a folder that was restored whole could only be caught by asking the service for its account.
+- **Should a piece that's refused, or that fails, be split to find the bad row?** It isn't, so one bad building leaves its whole piece as a gap, and each run pays again for a job that always fails. Splitting would buy the rest, but would take a call or a fee for every pair if the whole basin were bad.
+- **Should a piece be split to fit the budget?** It isn't, since each job may have a fee of its own. So a budget that's just below a piece's price buys none of it, unless `--max-pairs` is lowered.
+- **Should `--wait` and `--patience` cut a round short?** Each open job is polled in every round, so that none is starved, and a call that hangs takes 3 minutes. With 8 open jobs and a service that hangs, a run takes 24 minutes to stop for `--wait`, and 49 for the default patience of 5.
 
 ## Rules that must always hold
 1. Each building's loss in each storm is in that storm's total exactly once, or else is in the list of gaps.
@@ -31,4 +35,4 @@
 - The report is only replaced at the end of `run` or `report`, so a run that's killed leaves the old one. If totals.csv is there, the other two files go with it.
 - A list that's one of the report's three files is refused, since it would be overwritten.
 - A cell of the report that a spreadsheet would run as a formula gets a `'` in front.
-- One command at a time can use a work folder. A job's file that's unreadable, or missing from the sequence, stops every command. Deleting the newest ones can't be noticed, and forgets their spending.
+- One command at a time can use a work folder. A job's file that's unreadable, or missing from the sequence, stops every command.

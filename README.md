@@ -33,7 +33,7 @@ A study of 100,000 buildings and 500 storms takes 400 MB of disk, and 700 MB of 
 
 ## What's proved
 - **The budget.** A job is only started after it's been saved, and while all charges plus the full prices of all open jobs are within the budget. A job is reserved exactly when it fits, at the price that was quoted for it. After that, only a bill above its price can raise that sum. Once a run has recorded such a bill, however that job ended, it starts nothing more.
-- **Nothing is bought twice.** No job is started if another job in the ledger has computed one of its pairs, or is still open and includes one. That covers halves, repeats and restarts, whatever the ledger held when it was loaded. A run's first plan has each of the other pairs exactly once.
+- **Nothing is bought twice.** No job is started if another job in the ledger has computed one of its pairs, or is still open and includes one. That covers halves, repeats and restarts, whatever the ledger held when it was loaded. A job that you write off no longer counts, even if the service did compute it. A run's first plan has each of the other pairs exactly once.
 - **Reuse.** Each loss that's used is one that the ledger holds for exactly the same model, building and storm. A pair that any job has computed always gets a loss.
 - **totals.csv.** It has a row for each storm, whose total adds each building's loss once, or counts that building as missing.
 - **gaps.csv.** It names the basin, building and storm of each pair that the totals leave out, once, and of no other.
@@ -48,11 +48,13 @@ The proofs start from the lists and the ledger once they've been read, and from 
 
 ## What's only tested
 - That a row's description has all of its cells, that the service is sent those rows, and that its answers are read correctly and recorded for the right job.
+- That each job's buildings are in one basin.
+- That quoting, polling and withdrawing each make the call that SERVICE.md gives, and so never start a job.
 - That saved jobs are read back, even after a power cut, and that the options and the ledger are passed on correctly from the command line to the run and the report.
-- That a run goes on to order all of its plan that the budget allows, orders an earlier run's failures again, and never repeats a job that ran out of memory.
+- That a run goes on to order all of its plan that the budget allows, even if some pieces can't be quoted, orders an earlier run's failures again, and never repeats a job that ran out of memory.
 - `--max-jobs`, `--max-pairs`, `--poll-every`, `--wait` and `--patience`.
 - The reason, job and detail of each gap, the name of each job's status, and that the parts of gaps.csv reach its file.
 - The summary that's printed, and the exit code.
 - Whole runs, against a fake service that fails the test if a limit is passed or a pair is bought twice. They include kills, power cuts, disk faults, lost replies, restored backups, two runs at once and generated histories of changing lists. One script runs 2 million pairs over a real socket.
 
-All of it relies on the service keeping the promises in SERVICE.md.
+All of it relies on the service keeping the promises in SERVICE.md, and on the work folder keeping its jobs. If its newest jobs are deleted, or it's replaced by an older copy, their spending is forgotten, and the budget can be spent again.

@@ -27,7 +27,7 @@ It may be answered with 413, if the job should be split, or with 400 or 422 and 
 `losses_cents` has a row for each building, with a loss for each storm, in the order that they were sent. Amounts are whole numbers from 0 to 10^14.
 
 ## What the service has to promise
-- It charges only for a job that was started, once, and no more than its price.
+- It charges only for a job that was started, once, and no more than the price that its `PUT` gave.
 - The last four states are final. So a start that arrives after a withdrawal does nothing.
 - It remembers each job until the client has seen it end. A quote that expires becomes `withdrawn`.
 - A loss depends only on the model's name and on the rows of that building and that storm. A model that changes gets a new name.
