@@ -1,12 +1,9 @@
 # Notes
 
 ## Open questions
-- **Which service is it?** SPEC.md names none, so SERVICE.md defines the calls that this program makes. A real service may need an adapter. It has to offer a firm price before a job starts, a start that's safe to repeat, and a loss for each building and storm that doesn't depend on the rest of the job.
-- **Is the budget for one run, or for all of them?** It's taken to be for all runs on one work folder, so that running the command again can't spend it again.
 - **What if the service bills more than its price?** No client can prevent that, and it may pass the budget. The account shows the real bill, and that run orders nothing more. The next run does order again, so scheduled runs can be overbilled one after another. It could refuse until the user has accepted the bill.
 - **Should deleting the newest jobs be noticed?** It isn't, and their spending is forgotten, so the budget can be passed. A count of jobs in a second file would catch that, but a folder that was restored whole could only be caught by asking the service for its account.
 - **Should a piece that's refused, or that fails, be split to find the bad row?** It isn't, so one bad building leaves its whole piece as a gap, and each run pays again for a job that always fails. Splitting would buy the rest, but would take a call or a fee for every pair if the whole basin were bad.
-- **Should a piece be split to fit the budget?** It isn't, since each job may have a fee of its own. So a budget that's just below a piece's price buys none of it, unless `--max-pairs` is lowered.
 - **Should `--wait` and `--patience` cut a round short?** Each open job is polled in every round, so that none is starved, and a call that hangs takes 3 minutes. With 8 open jobs and a service that hangs, a run takes 24 minutes to stop for `--wait`, and 49 for the default patience of 5.
 
 ## Rules that must always hold
@@ -16,6 +13,8 @@
 4. I don't pay again for a loss that I already have, or that a job is still working on, unless I write that job off.
 5. Every job that can cost me money is in my account, even after a crash or a lost reply.
 6. A job that runs out of memory is split, and I never pay for the same one again.
+7. No job starts while a bill above its price is unaccepted, or a job's file is missing.
+8. Looking for refused rows never spends money.
 
 ## Other rules
 - Every column of a list is an input, so editing even a column of remarks buys that row again, and adding a column buys every row. Cells are compared as text, so 100 isn't 100.0. The order of rows and columns, and spaces around a cell, don't matter.
@@ -24,8 +23,8 @@
 - A work folder belongs to one service. Its results are matched by the model's name, and not by the URL.
 - A piece is split by halving its buildings or its storms, whichever it has more of. No piece is ordered that includes all of one that ran out of memory.
 - A single pair that runs out of memory stays a gap until its building, its storm or the model changes.
-- A job that fails for another reason, or whose quote expires, is ordered again by the next run, and not by the one that ordered it.
-- A piece that the budget has no room for is passed over, and isn't split to fit. Cheaper ones are still bought, and so is that one if a low bill makes room.
+- A job that fails for another reason, or whose quote expires, is ordered again whole by the next run, and not by the one that ordered it.
+- A piece that the budget has no room for is passed over, and isn't split to fit, since each job may have a fee. Cheaper ones are still bought, and so is that one if a low bill makes room.
 - A piece that the service refuses is a gap as a whole.
 - A piece whose quote fails is tried again in the next round. Meanwhile the round goes on to the other pieces, unless the service can't be reached or quotes have been failing for all of `--patience`.
 - A job that may never have started is started again if all of it is still wanted and the budget allows. Otherwise it's withdrawn. Its price is held until the service says how it ended.
