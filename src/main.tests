@@ -2,8 +2,8 @@
 import csv
 import tasks
 import server/scenarios {
-  CommandResult, FakeResponse, Peers, peer_address, read_file, run_command, set_peer, start_command,
-  wait, write_file,
+  CommandResult, FakeResponse, Peers, peer_address, read_file, remove_file, run_command, set_peer,
+  start_command, wait, write_file,
 }
 import ./fake_service { FakeService }
 import ./samples { Version }
@@ -585,6 +585,18 @@ test "a restored job that never started is withdrawn, if its work has since run 
     write_file(first_job, backup)
     expect buy().exit_code == 1 and gaps() == "huge,s1,too_large"
     expect account() == "withdrawn,0.00,0.00 out_of_memory,1.00,0.00"
+  })
+}
+
+// ## Job files that are missing
+
+test "deleting the newest job's file doesn't let its money be spent again" {
+  with_tool(() => {
+    expect buy(9).exit_code == 0
+    remove_file("work/jobs/000002.json")
+    result = buy(9)
+    expect result.exit_code == 3 and result.stderr.contains("jobs/000002.json is missing")
+    expect Peers.started.size == 2
   })
 }
 
