@@ -30,6 +30,7 @@ pub shared type FakeService {
   pub loses_starts: Bool = false,
   pub quotes_expire: Bool = false,  // before they can be started
   pub started: List<Text> = [],     // each like "b1 b2 x s1"
+  pub calls: Int = 0,
   jobs: Map<Text, FakeJob> = Map(),
   bought: Set<(Text, Building, Storm)> = Set(),
   ran_out: List<Order> = [],
@@ -122,6 +123,7 @@ fn FakeService.describe(self, job: FakeJob, now: Moment) -> FakeResponse {
 
 pub FakeService is Peers {
   fn respond(edit self, request: PeerRequest) -> FakeResponse {
+    @calls += 1
     if request.header("authorization") != "Bearer placeholder-token" {
       return FakeResponse { status: 401 }
     }
