@@ -2,7 +2,7 @@
 
 ## Open questions
 - **What if the service bills more than its price?** No client can prevent that, and it may pass the budget. The account shows the real bill, and that run orders nothing more. The next run does order again, so scheduled runs can be overbilled one after another. It could refuse until the user has accepted the bill.
-- **Should deleting the newest jobs be noticed?** It isn't, and their spending is forgotten, so the budget can be passed. A count of jobs in a second file would catch that, but a folder that was restored whole could only be caught by asking the service for its account.
+- **What if a job's file is lost for good?** Every command stops until it's restored, and no command gives it up. The only way on is a new work folder, with a budget that's lower by what was spent.
 - **Should a piece that's refused, or that fails, be split to find the bad row?** It isn't, so one bad building leaves its whole piece as a gap, and each run pays again for a job that always fails. Splitting would buy the rest, but would take a call or a fee for every pair if the whole basin were bad.
 - **Should `--wait` and `--patience` cut a round short?** Each open job is polled in every round, so that none is starved, and a call that hangs takes 3 minutes. With 8 open jobs and a service that hangs, a run takes 24 minutes to stop for `--wait`, and 49 for the default patience of 5.
 
@@ -34,4 +34,4 @@
 - The report is only replaced at the end of `run` or `report`, so a run that's killed leaves the old one. If totals.csv is there, the other two files go with it.
 - A list that's one of the report's three files is refused, since it would be overwritten.
 - A cell of the report that a spreadsheet would run as a formula gets a `'` in front.
-- One command at a time can use a work folder. A job's file that's unreadable, or missing from the sequence, stops every command.
+- One command at a time can use a work folder. A job's file that's unreadable or missing stops every command, as does an unreadable job-count.txt. A file that goes missing during a run stops it before its next start, with exit code 3 and no new report.

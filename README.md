@@ -27,6 +27,8 @@ To see what still holds for a list, without calling the service:
 
 If the service loses a job, its price stays held and its pairs stay missing. `write-off JOB --dir FOLDER` counts that price as spent, and lets the next run order them again.
 
+The work folder has a file for each job in jobs/, and their number in job-count.txt. If a job's file is missing, every command stops and names it, until you restore it.
+
 The exit code is 0 if nothing is missing, 1 if there are gaps, 2 for bad input, 3 if the work folder can't be used, and 4 if the service kept failing, refused the token or billed above a price.
 
 A study of 100,000 buildings and 500 storms takes 400 MB of disk, and 700 MB of memory to report on.
@@ -57,4 +59,4 @@ The proofs start from the lists and the ledger once they've been read, and from 
 - The summary that's printed, and the exit code.
 - Whole runs, against a fake service that fails the test if a limit is passed or a pair is bought twice. They include kills, power cuts, disk faults, lost replies, restored backups, two runs at once and generated histories of changing lists. One script runs 2 million pairs over a real socket.
 
-All of it relies on the service keeping the promises in SERVICE.md, and on the work folder keeping its jobs. If its newest jobs are deleted, or it's replaced by an older copy, their spending is forgotten, and the budget can be spent again.
+All of it relies on the service keeping the promises in SERVICE.md, and on the work folder. If that's replaced whole by an older copy, or job-count.txt is deleted along with the newest jobs, their spending is forgotten, and the budget can be spent again.

@@ -1,5 +1,7 @@
 // The work folder, which keeps the ledger between runs. Each job has a file of its own in jobs/,
 // which is replaced whole, so a crash leaves a job in its old state or in its new one.
+// Beside jobs/, job-count.txt says how many jobs there are, so that even the newest is missed. It's
+// only raised once their files are durable, so a crash can leave it too low, but never too high.
 import io
 import json
 import ./ledger { Job, Ledger }
@@ -7,18 +9,26 @@ import ./ledger { Job, Ledger }
 // No other run can open the folder until this is dropped.
 pub unique type Folder { pub readonly path: Path, lock: io.Lock }
 
-pub type Unusable = in_use | missing_job(file: Text) | damaged_job(file: Text, reason: Text)
+pub type Unusable =
+  | in_use
+  | missing_job(file: Text)
+  | damaged_job(file: Text, reason: Text)
+  | damaged_count
 
 pub fn Unusable.message(self) -> Text {
   match self {
     :in_use => "another run is using the work folder"
     :missing_job(file) => "jobs/{file} is missing from the work folder, so restore it"
     :damaged_job(file, reason) => "jobs/{file} is damaged, so restore it: {reason}"
+    :damaged_count => "job-count.txt is damaged, so restore it"
   }
 }
 
+fn count_file(path: Path) -> Path { "{path}/job-count.txt" }
+
 pub fn open(path: Path) -> Folder {
-  io.make_folders("{path}/jobs")
+  // If jobs/ has gone missing, an empty one would be in the way of moving it back.
+  if not io.exists(count_file(path)) { io.make_folders("{path}/jobs") }
   lock = io.lock("{path}/", 0s) catch io.Error { reason: :busy, .. } { fail Unusable.in_use }
   Folder { path, lock }
 }
@@ -29,14 +39,51 @@ fn is_job_file(name: Str) -> Bool {
   name.strip_suffix(".json") is some(digits) and digits.parse_digits(10) is not none
 }
 
+// The inverse of `file_name`.
+fn job_number(name: Str) -> Size? {
+  position = try (try name.strip_suffix(".json")).to_int()
+  if position >= 1 and Size.of(position - 1) is some(number) and file_name(number) == name {
+    return number
+  }
+
+  none
+}
+
+// A folder that has no jobs, or that an older version wrote, has no count.
+fn Folder.job_count(self) -> Size {
+  saved = io.read(count_file(@path)) catch io.Error { reason: :missing, .. } { return 0 }
+  count = saved.trim().to_int() else fail Unusable.damaged_count
+  Size.of(count) else fail Unusable.damaged_count
+}
+
+// This job's file has to be durable already.
+fn Folder.count_job(self, number: Size) {
+  if number >= @job_count() { io.save(count_file(@path), "{number + 1}\n") }
+}
+
+// Fails unless each of the first `count` jobs has its file.
+pub fn Folder.check_files(self, count: Size) {
+  for number in 0..count {
+    file = file_name(number)
+    if not io.exists("{@path}/jobs/{file}") { fail Unusable.missing_job(file) }
+  }
+}
+
 // A job that can't be read is never skipped, since its money would then be spent again.
 pub fn Folder.load(self) -> Ledger {
   // The last run may have been killed before its last save was durable.
-  io.sync("{@path}/jobs")
+  io.sync(@path)
+  var names = List<Text>()
+  if io.exists("{@path}/jobs") {
+    io.sync("{@path}/jobs")
+    names = io.list_names("{@path}/jobs")
+  }
 
-  count = io.list_names("{@path}/jobs").count(name => is_job_file(name))
+  // This comes before any refusal, which the user might answer by deleting a file.
+  if names.filter_map(name => job_number(name)).max() is some(newest) { @count_job(newest) }
+
   var jobs = List<Job>()
-  for number in 0..count {
+  for number in 0..max(@job_count(), names.count(name => is_job_file(name))) {
     file = file_name(number)
     saved = io.read("{@path}/jobs/{file}") catch io.Error { reason: :missing, .. } {
       fail Unusable.missing_job(file)
@@ -50,4 +97,5 @@ pub fn Folder.load(self) -> Ledger {
 
 pub fn Folder.save(self, number: Size, job: Job) {
   io.save("{@path}/jobs/{file_name(number)}", json.encode(job))
+  @count_job(number)
 }

@@ -41,6 +41,36 @@ test "a missing job is noticed" {
   expect folder.load() fails Unusable.missing_job("000001.json")
 }
 
+test "a damaged count is noticed" {
+  folder = open("work")
+  io.save("work/job-count.txt", each("", "two", "-1"))
+  expect folder.load() fails Unusable.damaged_count
+}
+
+test "a file that's only named like a job's does no harm once it's removed" {
+  folder = open("work")
+  folder.save(0, job_in(:running))
+  io.save("work/jobs/2027.json", "")
+  expect folder.load() fails Unusable.missing_job("000002.json")
+
+  io.remove("work/jobs/2027.json")
+  expect folder.load().jobs.size == 1
+}
+
+test "a power cut while an old folder is first counted never has a job missed" {
+  folder = open("work")
+  io.save("work/jobs/000001.json", json.encode(job_in(:running)))
+
+  // Its last run was killed before this save was durable.
+  io.save("work/jobs/staged", json.encode(job_in(:unconfirmed)))
+  io.rename("work/jobs/staged", "work/jobs/000002.json", durable: false)
+
+  Disk.power_loss_after = each(0..10)
+  _ = folder.load() catch _ {}
+  Disk.restart(each(0..10))
+  expect folder.load().jobs.size >= 1
+}
+
 test "a damaged job is noticed" {
   folder = open("work")
   saved = json.encode(job_in(:ended(25, :done([[0, 7]]))))

@@ -248,8 +248,14 @@ fn start_job(api: Service, store: Folder, books: Ledger, number: Size, budget: C
       and saved == books.jobs[number]
   }
 
+  // Even a file that goes missing during a run stops the spending.
+  claim before Service.start(_, _, _) {
+    last Folder.check_files(_, count) returned _ and count == books.jobs.size
+  }
+
   job = books.jobs[number]
   store.save(number, job)
+  store.check_files(books.jobs.size)
   api.start(job.id, job.work)
 }
 
