@@ -9,9 +9,9 @@ data Order is Json { model: Text, basin: Text, buildings: List<Building>, storms
 
 type Fate = done | out_of_memory | failed
 type Stage = quoted | started(ends: Moment, fate: Fate) | withdrawn
-data FakeJob { order: Order, stage: Stage }
+data FakeJob { order: Order, price: Int, stage: Stage }
 
-// A job's bill is a fee and the same again for each pair. Its price has room for one more fee.
+// A job's bill is a fee and a charge for each pair. Its price has room for one more fee.
 const fee = 100
 
 pub shared type FakeService {
@@ -20,6 +20,7 @@ pub shared type FakeService {
   pub max_jobs: Int = 8,
   pub max_pairs: Int = 100_000,
 
+  pub pair_price: Int = 100,
   pub memory: Int = 1_000,  // in pairs. A building named "huge" never fits.
   pub largest_request: Int = 1_000,
   pub job_time: Duration = 8s,
@@ -46,10 +47,8 @@ fn Order.includes_all_of(self, other: Order) -> Bool {
     and other.storms.all(storm => @storms.has(storm))
 }
 
-fn Order.price(self) -> Int { fee * (@pair_count() + 2) }
-
-fn Order.bill(self, fate: Fate) -> Int {
-  if fate is :done { @price() - fee } else { fee }
+fn FakeJob.bill(self, fate: Fate) -> Int {
+  if fate is :done { @price - fee } else { fee }
 }
 
 fn number(text: Str) -> Int { text.to_int() else panic("the tests' lists hold numbers") }
@@ -66,22 +65,23 @@ pub fn FakeService.forget_everything(edit self) { self = FakeService {} }
 // What the client owes, counting each job that's still running at its full price.
 pub fn FakeService.owed(self, now: Moment) -> Int {
   @jobs.values().sum(job => match job.stage {
-    :started(ends, fate) => if now < ends { job.order.price() } else { job.order.bill(fate) }
+    :started(ends, fate) => if now < ends { job.price } else { job.bill(fate) }
     :quoted | :withdrawn => 0
   })
 }
 
 // What the client owes once every job has ended.
 pub fn FakeService.billed(self) -> Int {
-  @jobs.values().sum(job => if job.stage is :started(_, fate) { job.order.bill(fate) } else { 0 })
+  @jobs.values().sum(job => if job.stage is :started(_, fate) { job.bill(fate) } else { 0 })
 }
 
 fn FakeService.running_count(self, now: Moment) -> Int {
   @jobs.values().count(job => job.stage is :started(ends, _) and now < ends)
 }
 
-fn FakeService.start(edit self, order: Order, now: Moment) -> Stage {
-  expect @owed(now) + order.price() <= @budget
+fn FakeService.start(edit self, job: FakeJob, now: Moment) -> Stage {
+  order = job.order
+  expect @owed(now) + job.price <= @budget
   expect not @ran_out.any(failure => order.includes_all_of(failure))
   expect order.buildings.all(building => building.basin == order.basin)
 
@@ -109,12 +109,12 @@ fn FakeService.start(edit self, order: Order, now: Moment) -> Stage {
 
 fn FakeService.describe(self, job: FakeJob, now: Moment) -> FakeResponse {
   reply = match job.stage {
-    :quoted => json.object().put("state", "quoted").put("price_cents", job.order.price())
+    :quoted => json.object().put("state", "quoted").put("price_cents", job.price)
     :withdrawn => json.object().put("state", "withdrawn")
     :started(ends, _) if now < ends => json.object().put("state", "running")
     :started(_, fate) => json.object()
       .put("state", fate.name)
-      .put("charged_cents", job.order.bill(fate) + @surcharge)
+      .put("charged_cents", job.bill(fate) + @surcharge)
       .put("losses_cents", job.order.losses())
   }
 
@@ -142,7 +142,8 @@ pub FakeService is Peers {
         return FakeResponse { status: 422, body: `{"message":"no such basin"}` }
       }
 
-      expect @jobs.get_or_insert(id, FakeJob { order, stage: :quoted }).order == order
+      price = 2 * fee + @pair_price * order.pair_count()
+      expect @jobs.get_or_insert(id, FakeJob { order, price, stage: :quoted }).order == order
     }
 
     if @loses_starts and request.route is ["POST", "jobs", _, "start"] {
@@ -155,7 +156,7 @@ pub FakeService is Peers {
     }
 
     if job.stage is :quoted {
-      if request.route is ["POST", "jobs", _, "start"] { job.stage = @start(job.order, request.at) }
+      if request.route is ["POST", "jobs", _, "start"] { job.stage = @start(job, request.at) }
       if request.route is ["POST", "jobs", _, "withdraw"] { job.stage = :withdrawn }
     }
 

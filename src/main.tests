@@ -332,6 +332,23 @@ test "after a bill above its price, a job that may never have started is withdra
   })
 }
 
+// Each is priced at 2.00 and billed 4.50.
+fn set_three_inflated_basins() {
+  set_buildings("b1,Avon,100 b2,Tees,200 b3,Wye,400")
+  set_storms("s1,1")
+  Peers.pair_price = 0
+  Peers.surcharge = 350
+}
+
+test "after a bill above its price, the next run orders nothing either" {
+  with_tool(() => {
+    set_three_inflated_basins()
+    for _ in 0..2 {
+      expect buy(7, "--max-jobs 1").exit_code == 4 and account() == "done,4.50,0.00"
+    }
+  })
+}
+
 // ## Open jobs, and a service in trouble
 
 test "a healthy job may take far longer than the patience" {
