@@ -67,6 +67,13 @@ pub spec fn worst_case(jobs: [Job]) -> Int {
   })
 }
 
+// Says that no job, whichever run ordered it and however it ended, was billed above its price.
+pub spec fn all_bills_are_agreed(jobs: [Job]) -> Bool {
+  every job in jobs {
+    if job.state is :ended(bill, _) { bill <= job.price }
+  }
+}
+
 pub spec fn share_a_pair(one: Work, another: Work) -> Bool {
   one.model == another.model
     and (any building in one.buildings {

@@ -241,6 +241,7 @@ fn start_job(api: Service, store: Folder, books: Ledger, number: Size, budget: C
   require number < books.jobs.size
   proved require books.jobs[number].is_open() and ledger.worst_case(books.jobs) <= budget
   proved require ledger.buys_nothing_twice(books.jobs, number)
+  proved require ledger.all_bills_are_agreed(books.jobs)
   claim before Service.start(_, id, _) {
     id == books.jobs[number].id
       and last Folder.save(_, saved_number, saved) returned _
@@ -264,6 +265,7 @@ fn Run.start(edit self, number: Size) {
   proved require @books.jobs[number].is_open() and ledger.worst_case(@books.jobs) <= @limits.budget
   proved require ledger.buys_nothing_twice(@books.jobs, number)
   proved require not @was_overcharged
+  proved require ledger.all_bills_are_agreed(@books.jobs)
 
   @record(number, start_job(@api, @store, @books, number, @limits.budget))
 }
