@@ -1,7 +1,6 @@
 # Notes
 
 ## Open questions
-- **What if the service bills more than its price?** No client can prevent that, and it may pass the budget. The account shows the real bill, and that run orders nothing more. The next run does order again, so scheduled runs can be overbilled one after another. It could refuse until the user has accepted the bill.
 - **What if a job's file is lost for good?** Every command stops until it's restored, and no command gives it up. The only way on is a new work folder, with a budget that's lower by what was spent.
 - **Should a piece that's refused, or that fails, be split to find the bad row?** It isn't, so one bad building leaves its whole piece as a gap, and each run pays again for a job that always fails. Splitting would buy the rest, but would take a call or a fee for every pair if the whole basin were bad.
 - **Should `--wait` and `--patience` cut a round short?** Each open job is polled in every round, so that none is starved, and a call that hangs takes 3 minutes. With 8 open jobs and a service that hangs, a run takes 24 minutes to stop for `--wait`, and 49 for the default patience of 5.
@@ -27,7 +26,8 @@
 - A piece that the budget has no room for is passed over, and isn't split to fit, since each job may have a fee. Cheaper ones are still bought, and so is that one if a low bill makes room.
 - A piece that the service refuses is a gap as a whole.
 - A piece whose quote fails is tried again in the next round. Meanwhile the round goes on to the other pieces, unless the service can't be reached or quotes have been failing for all of `--patience`.
-- A job that may never have started is started again if all of it is still wanted and the budget allows. Otherwise it's withdrawn. Its price is held until the service says how it ended.
+- A bill above its price may pass the budget, which no client can prevent. Its acceptance is kept in its job's file, so restoring an older copy of that file asks for it again.
+- A job that may never have started is started again if all of it is still wanted, the budget allows and no bill is unaccepted. Otherwise it's withdrawn. Its price is held until the service says how it ended.
 - A job's file that's restored from a backup may say that it's open when it had ended. If another job has since bought or ordered any of its pairs, it's never started or ordered again, and the rest of its pairs wait for the next run. Nor is it started if it includes all of a job that has since run out of memory.
 - A run waits for all open jobs, even those of an earlier list, and they all count toward `--max-jobs`. It only stops for `--wait` or `--patience` between rounds of calls, so `--wait 0s` makes one round.
 - Only the run that met them gives `over_budget` and `refused` as reasons. `report` calls those pairs `not_ordered`, or says how their last job ended.

@@ -27,14 +27,17 @@ To see what still holds for a list, without calling the service:
 
 If the service loses a job, its price stays held and its pairs stay missing. `write-off JOB --dir FOLDER` counts that price as spent, and lets the next run order them again.
 
+If the service bills more than a price, all ordering on that folder stops until you accept the bill, with `accept-bill JOB --dir FOLDER`. Meanwhile `run` still collects open jobs and writes the report, and names each such job.
+
 The work folder has a file for each job in jobs/, and their number in job-count.txt. If a job's file is missing, every command stops and names it, until you restore it.
 
-The exit code is 0 if nothing is missing, 1 if there are gaps, 2 for bad input, 3 if the work folder can't be used, and 4 if the service kept failing, refused the token or billed above a price.
+The exit code is 0 if nothing is missing, 1 if there are gaps, 2 for bad input, 3 if the work folder can't be used, and 4 if the service kept failing or refused the token, or a bill above its price is unaccepted.
 
 A study of 100,000 buildings and 500 storms takes 400 MB of disk, and 700 MB of memory to report on.
 
 ## What's proved
-- **The budget.** A job is only started after it's been saved, and while all charges plus the full prices of all open jobs are within the budget. A job is reserved exactly when it fits, at the price that was quoted for it. After that, only a bill above its price can raise that sum. Once a run has recorded such a bill, however that job ended, it starts nothing more.
+- **The budget.** A job is only started after it's been saved, and while all charges plus the full prices of all open jobs are within the budget. A job is reserved exactly when it fits, at the price that was quoted for it. After that, only a bill above its price can raise that sum.
+- **Bills above their price.** No job is started while the ledger has such a bill that's unaccepted, however its job ended and whichever run ordered it. Only `accept-bill` accepts one, and that changes nothing else in the ledger.
 - **Nothing is bought twice.** No job is started if another job in the ledger has computed one of its pairs, or is still open and includes one. That covers halves, repeats and restarts, whatever the ledger held when it was loaded. A job that you write off no longer counts, even if the service did compute it. A run's first plan has each of the other pairs exactly once.
 - **Reuse.** Each loss that's used is one that the ledger holds for exactly the same model, building and storm. A pair that any job has computed always gets a loss.
 - **totals.csv.** It has a row for each storm, whose total adds each building's loss once, or counts that building as missing.

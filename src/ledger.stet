@@ -28,8 +28,9 @@ pub table State.status(self) -> Str {
   :ended(_, :written_off)   => "written_off"
 }
 
-pub data Job { id: Text, price: Cents, work: Work, state: State }
-  where fits(state, work), "the losses don't match the job's buildings and storms"
+pub data Job { id: Text, price: Cents, work: Work, state: State, accepted_bill: Cents? = none }
+  where fits(state, work), "the losses don't match the job's buildings and storms",
+    accepted_bill is none or state is :ended(_, _), "an open job has no bill to accept"
 
 pub Job is Json { is_saved = true }
 
@@ -59,6 +60,10 @@ pub fn Job.held(self) -> Cents {
   if @is_open() { @price } else { 0 }
 }
 
+pub fn Job.has_unaccepted_bill(self) -> Bool {
+  @charged() > @price and @accepted_bill != @charged()
+}
+
 // The most that these jobs can cost, if the service keeps to its prices.
 pub spec fn worst_case(jobs: [Job]) -> Int {
   jobs.sum(job => match job.state {
@@ -67,10 +72,11 @@ pub spec fn worst_case(jobs: [Job]) -> Int {
   })
 }
 
-// Says that no job, whichever run ordered it and however it ended, was billed above its price.
+// Says that each bill is within its price or was accepted, whichever run ordered the job and
+// however it ended.
 pub spec fn all_bills_are_agreed(jobs: [Job]) -> Bool {
   every job in jobs {
-    if job.state is :ended(bill, _) { bill <= job.price }
+    if job.state is :ended(bill, _) { bill <= job.price or job.accepted_bill == bill }
   }
 }
 
@@ -94,14 +100,21 @@ pub spec fn buys_nothing_twice(jobs: [Job], number: Int) -> Bool {
 }
 
 // A job's number is its position in `jobs`, and never changes.
-pub type Ledger { pub readonly jobs: List<Job> = [], pub readonly committed: i128 = 0 }
+pub type Ledger {
+  pub readonly jobs: List<Job> = [],
+  pub readonly committed: i128 = 0,
+  pub readonly unaccepted_bills: Int = 0,
+}
   claim @committed == worst_case(@jobs)
+  claim @unaccepted_bills == @jobs.count(job => job.has_unaccepted_bill())
+  claim (@unaccepted_bills == 0) == all_bills_are_agreed(@jobs)
 
 pub fn Ledger.of(take jobs: List<Job>) -> Ledger {
   claim result.jobs == old jobs
 
   committed = jobs.sum(job => i128(job.charged() + job.held()))
-  Ledger { jobs, committed }
+  unaccepted_bills = jobs.count(job => job.has_unaccepted_bill())
+  Ledger { jobs, committed, unaccepted_bills }
 }
 
 pub fn Ledger.can_afford(self, price: Cents, budget: Cents) -> Bool { @committed + price <= budget }
@@ -146,6 +159,7 @@ pub fn Ledger.update(edit self, number: Size, take state: State) {
   @committed -= job.price
   job.state = state
   @committed += job.charged() + job.held()
+  if job.has_unaccepted_bill() { @unaccepted_bills += 1 }
 }
 
 pub type CantWriteOff = no_such_job | has_ended
@@ -158,6 +172,28 @@ pub fn Ledger.write_off(edit self, id: Str) -> Size {
   if not @jobs[number].is_open() { fail CantWriteOff.has_ended }
   price = @jobs[number].price
   @update(number, :ended(price, :written_off))
+  number
+}
+
+pub type CantAccept = no_such_job | is_open | within_price
+
+// Accepts a bill that's above its price, and returns the number of its job.
+pub fn Ledger.accept_bill(edit self, id: Str) -> Size {
+  claim if fails { @jobs == old @jobs }
+  claim if succeeds {
+    @jobs.size == (old @jobs).size
+      and result < @jobs.size
+      and @jobs[result].id == id
+      and @jobs[result] == Job { ..(old @jobs)[result], accepted_bill: @jobs[result].charged() }
+      and every other in 0..@jobs.size { other == result or @jobs[other] == (old @jobs)[other] }
+  }
+
+  number = @jobs.find_where(job => job.id == id) else fail CantAccept.no_such_job
+  edit job = @jobs[number]
+  :ended(bill, _) = job.state else fail CantAccept.is_open
+  if bill <= job.price { fail CantAccept.within_price }
+  if job.has_unaccepted_bill() { @unaccepted_bills -= 1 }
+  job.accepted_bill = bill
   number
 }
 

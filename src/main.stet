@@ -6,6 +6,7 @@ import system
 import ./backlog
 import ./coverage { Coverage }
 import ./folder { Folder }
+import ./ledger { Job }
 import ./money
 import ./report
 import ./runner { Run }
@@ -15,6 +16,9 @@ import ./study { Study }
 // Money is only spent by way of the two functions that require it to be safe to start a job.
 claim never uses service.Service.start except [runner.start_job]
 claim never uses runner.start_job except [runner.Run.start]
+
+// Only the user can accept a bill.
+claim never uses ledger.Ledger.accept_bill except [accept_bill]
 
 // Buys the loss to each building in each storm, and adds the losses up.
 data Options {
@@ -26,6 +30,7 @@ type Command =
   | run(buildings: cli.File, storms: cli.File, RunOptions)  // buy what's missing, and report
   | report(buildings: cli.File, storms: cli.File, ReportOptions)  // report on what's been bought
   | write_off(job: Text)  // stop waiting for a job, and count its full price as spent
+  | accept_bill(job: Text)  // accept a bill above its price, so that ordering can go on
 
 type Model = Text where not it.is_blank(), "can't be blank"
 
@@ -84,6 +89,11 @@ fn publish(store: Folder, known: Coverage, skipped: [report.Skipped] = []) -> Ex
   if summary.missing == 0 { :complete } else { :has_gaps }
 }
 
+fn describe_unaccepted_bill(job: Job, dir: Path) -> Text {
+  "stopped ordering, as job {job.id} was priced at {money.text(job.price)} and billed {money.text(job.charged())}."
+    + " To accept that bill, run: flood accept-bill {job.id} --dir {dir}"
+}
+
 fn buy_and_publish(today: Study, dir: Path, options: RunOptions) -> Exit {
   api = service.from_settings() catch e { fail BadInput { message: "{e}" } }
   limits = runner.Limits {
@@ -103,8 +113,14 @@ fn buy_and_publish(today: Study, dir: Path, options: RunOptions) -> Exit {
     Console.print("Over budget: the rest was quoted at {money.text(run.unaffordable())}.")
   }
 
-  for problem in run.problems { Log.line("flood: {system.unquoted_line(problem)}") }
-  if run.problems.is_empty() { exit } else { :bad_service }
+  var problems = List<Text>()
+  for job in run.books.jobs {
+    if job.has_unaccepted_bill() { problems.push(describe_unaccepted_bill(job, dir)) }
+  }
+
+  problems.extend(run.problems)
+  for problem in problems { Log.line("flood: {system.unquoted_line(problem)}") }
+  if problems.is_empty() { exit } else { :bad_service }
 }
 
 fn write_off(dir: Path, id: Str) {
@@ -125,6 +141,26 @@ fn write_off(dir: Path, id: Str) {
   )
 }
 
+fn accept_bill(dir: Path, id: Str) {
+  store = folder.open(dir)
+  var books = store.load()
+  number = books.accept_bill(id) catch e {
+    fail BadInput {
+      message: match e {
+        :no_such_job => "there's no job {id}"
+        :is_open => "job {id} is still open, so it has no bill"
+        :within_price => "job {id} was billed no more than its price"
+      },
+    }
+  }
+
+  job = books.jobs[number]
+  store.save(number, job)
+  Console.print(
+    "Accepted a bill of {money.text(job.charged())} for a job priced at {money.text(job.price)}."
+  )
+}
+
 fn perform(options: Options) -> Exit {
   dir = options.dir.path()
   match options.command {
@@ -138,6 +174,10 @@ fn perform(options: Options) -> Exit {
     }
     :write_off(id) => {
       write_off(dir, id)
+      :complete
+    }
+    :accept_bill(id) => {
+      accept_bill(dir, id)
       :complete
     }
   }

@@ -3,8 +3,8 @@ import csv
 import io
 import tasks
 import server/scenarios {
-  CommandResult, FakeResponse, Peers, main_host, peer_address, read_file, remove_file, run_command,
-  set_peer, start_command, wait, write_file,
+  CommandResult, FakeResponse, Peers, check_all_or_nothing, main_host, peer_address, read_file,
+  remove_file, run_command, set_peer, start_command, wait, write_file,
 }
 import ./fake_service { FakeService }
 import ./samples { Version }
@@ -349,6 +349,135 @@ test "after a bill above its price, the next run orders nothing either" {
   })
 }
 
+fn job_ids() -> List<Text> {
+  columns("work/report/spending.csv", ["job"]).words().map(id => Text(id))
+}
+
+fn accept(id: Str) -> CommandResult { run_command("accept-bill {id} --dir work") }
+
+fn complaint_about(id: Str) -> Text {
+  "flood: stopped ordering, as job {id} was priced at 2.00 and billed 4.50."
+    + " To accept that bill, run: flood accept-bill {id} --dir work\n"
+}
+
+test "accepting a bill lets ordering go on, until the next such bill" {
+  with_tool(() => {
+    set_three_inflated_basins()
+    _ = buy(7, "--max-jobs 1")
+    expect accept(job_ids()[0]).exit_code == 0
+
+    result = buy(7, "--max-jobs 1")
+    expect result.exit_code == 4 and account() == "done,4.50,0.00 done,4.50,0.00"
+    expect result.stderr.ends_with(complaint_about(job_ids()[1]))
+    expect result.stderr.count("accept-bill") == 1
+  })
+}
+
+test "each bill has to be accepted, and meanwhile open jobs are still collected" {
+  with_tool(() => {
+    set_three_inflated_basins()
+    _ = buy(options: "--max-jobs 1 --wait 0s")
+    wait(5s)
+    _ = buy(options: "--max-jobs 2 --wait 0s")
+    wait(5s)
+    expect buy(options: "--wait 0s").exit_code == 4
+    expect account() == "done,4.50,0.00 running,0.00,2.00"
+
+    expect buy().exit_code == 4 and account() == "done,4.50,0.00 done,4.50,0.00"
+    ids = job_ids()
+    expect buy().stderr == complaint_about(ids[0]) + complaint_about(ids[1])
+    expect run_command(report_command).exit_code == 1
+
+    first = each(0, 1)
+    _ = accept(ids[first])
+    _ = accept(ids[first])
+    expect buy().stderr == complaint_about(ids[1 - first]) and Peers.started.size == 2
+
+    // The last bill is still reported, though nothing is left to order.
+    _ = accept(ids[1 - first])
+    for _ in 0..2 { expect buy().exit_code == 4 and gaps() == "" }
+    expect run_command(report_command).exit_code == 0
+    _ = accept(job_ids()[2])
+    expect buy().exit_code == 0
+  })
+}
+
+test "whatever fails, no run orders after a bill above its price" {
+  with_tool(() => {
+    set_three_inflated_basins()
+    _ = simulate(() => buy(7, "--max-jobs 1"))
+    expect buy(7, "--max-jobs 1").exit_code == 4 and Peers.started.size == 1
+  })
+}
+
+// Writes a job's file as it was before bills could be accepted. Its price is 2.00.
+fn write_old_job(number: Int, id: Str, building: Str, basin: Str, state: Str) {
+  row = `"{\"basin\":\"` + basin + `\",\"id\":\"` + building + `\"}"`
+  work =
+    `{"model":"m","basin":"` + basin + `","buildings":[` + row + `],"storms":["{\"id\":\"s1\"}"]}`
+  write_file(
+    "work/jobs/00000{number}.json",
+    `{"id":"` + id + `","price":200,"work":` + work + `,"state":` + state + "}",
+  )
+}
+
+fn write_old_folder() {
+  write_file("buildings.csv", "id,basin\nb1,Avon\nb2,Tees\nb3,Wye\n")
+  write_file("storms.csv", "id\ns1\n")
+  write_old_job(1, "job-a", "b1", "Avon", `{"ended":[450,{"done":[[10000]]}]}`)
+  write_old_job(2, "job-b", "b2", "Tees", `{"ended":[200,{"done":[[2550]]}]}`)
+  write_old_job(3, "job-c", "b3", "Wye", `"running"`)
+}
+
+test "accept-bill only takes a bill above its price, and changes no amount" {
+  with_tool(() => {
+    write_old_folder()
+    for _ in 0..2 {
+      expect accept("job-a")
+        == CommandResult { stdout: "Accepted a bill of 4.50 for a job priced at 2.00.\n" }
+    }
+
+    for id in ["job-b", "job-c", "job-z"] {
+      result = accept(id)
+      expect result.exit_code == 2 and result.stdout == "" and result.stderr.contains(id)
+    }
+
+    expect run_command("report buildings.csv storms.csv --dir work --model m") == CommandResult {
+      exit_code: 1,
+      stdout: "Pairs: 2 counted, 1 missing.\nSpending: 6.50 charged, 2.00 held for 1 open job.\n",
+    }
+
+    expect Peers.calls == 0
+  })
+}
+
+test "a bill in an old folder stops ordering, even one cent over for a job with no losses" {
+  with_tool(() => {
+    write_old_job(1, "job-d", "b1", "Avon", `{"ended":[201,"out_of_memory"]}`)
+    expect buy().exit_code == 4 and Peers.calls == 0
+    expect accept("job-d")
+      == CommandResult { stdout: "Accepted a bill of 2.01 for a job priced at 2.00.\n" }
+    expect buy().exit_code == 0
+  })
+}
+
+test "a bill can't be accepted while another job's file is missing" {
+  with_tool(() => {
+    write_old_folder()
+    remove_file("work/jobs/000002.json")
+    result = accept("job-a")
+    expect result.exit_code == 3 and result.stdout == "" and result.stderr.contains("000002.json")
+  })
+}
+
+test "a bill is accepted for good, or not at all" {
+  with_tool(() => {
+    set_three_inflated_basins()
+    _ = buy(7, "--max-jobs 1")
+    check_all_or_nothing("accept-bill {job_ids()[0]} --dir work")
+  })
+}
+
 // ## Open jobs, and a service in trouble
 
 test "a healthy job may take far longer than the patience" {
@@ -630,6 +759,7 @@ fn expect_every_command_to_stop(missing_file: Str) {
     "run buildings.csv storms.csv --dir work --model m2 --budget 1000",
     "report buildings.csv storms.csv --dir work --model m2",
     "write-off some-job --dir work",
+    "accept-bill some-job --dir work",
   ]
   for command in commands {
     expect run_command(command) == CommandResult {
@@ -658,7 +788,7 @@ test "whichever jobs' files go missing, every command stops until they're back" 
     _ = buy(options: if waits { "" } else { "--wait 0s" })
     if is_old_folder {
       make_folder_old()
-      _ = run_command(each(report_command, "write-off some-job --dir work"))
+      _ = run_command(each(report_command, "write-off x --dir work", "accept-bill x --dir work"))
     }
 
     var files = List<Text>()

@@ -36,7 +36,6 @@ pub type Run {
   refused: List<Skipped> = [],
   has_advanced: Bool = false,  // In this turn, a quote came or a job was seen to have started.
   stalled_since: MonotonicTime? = none,
-  was_overcharged: Bool = false,
   warnings: Set<Text> = Set(),
   pub readonly problems: List<Text> = [],  // What the user has to take up with the service.
 }
@@ -50,7 +49,7 @@ pub type Run {
     if number >= @first_new_job and job.is_open() { ledger.buys_nothing_twice(@books.jobs, number) }
   }
   // A run never forgets a bill above its price, and never changes the user's limits.
-  claim every method { @was_overcharged or not old @was_overcharged }
+  claim every method { @books.unaccepted_bills >= old @books.unaccepted_bills }
   claim every method { identical(@limits, old @limits) }
 
 spec fn times_waiting(
@@ -147,8 +146,9 @@ fn Run.tolerate(edit self, subject: Str, trouble: Trouble) {
   if @warnings.add(warning) { Log.line("will try again: {system.unquoted_line(warning)}") }
 }
 
-// Once the service has billed more than a price, its prices no longer protect the budget.
-fn Run.may_order(self) -> Bool { not @was_overcharged }
+// Once the service has billed more than a price, its prices no longer protect the budget. Only
+// the user can decide to go on.
+fn Run.may_order(self) -> Bool { @books.unaccepted_bills == 0 }
 
 // A job may be billed less than its price, which can make room for a piece that didn't fit before.
 fn Run.next_piece(edit self) -> Piece? {
@@ -175,7 +175,7 @@ fn Run.reserve(edit self, piece: Piece) -> Size? {
       and (held_id == quoted_id and held_price == quoted_price and held_work == quoted_work)
   }
 
-  claim @was_overcharged == old @was_overcharged
+  claim @books.unaccepted_bills == old @books.unaccepted_bills
 
   id = "{uuid.v4(Random.bytes(16))}"
   work = piece.work(@today)
@@ -264,7 +264,6 @@ fn Run.start(edit self, number: Size) {
   require number < @books.jobs.size
   proved require @books.jobs[number].is_open() and ledger.worst_case(@books.jobs) <= @limits.budget
   proved require ledger.buys_nothing_twice(@books.jobs, number)
-  proved require not @was_overcharged
   proved require ledger.all_bills_are_agreed(@books.jobs)
 
   @record(number, start_job(@api, @store, @books, number, @limits.budget))
@@ -294,7 +293,7 @@ fn Run.check_on(edit self, number: Size) {
 fn Run.record(edit self, number: Size, take state: State) {
   // However a job ends, a bill above its price is noticed.
   claim if succeeds and (old @books).jobs[number].is_open() and old state is :ended(bill, _) {
-    bill <= (old @books).jobs[number].price or @was_overcharged
+    bill <= (old @books).jobs[number].price or not ledger.all_bills_are_agreed(@books.jobs)
   }
 
   if state is not :unconfirmed { @note_progress() }
@@ -308,14 +307,7 @@ fn Run.record(edit self, number: Size, take state: State) {
     "job {job.id} ({job.work.basin}, {job.work.buildings.size} by {job.work.storms.size}): {job.state.status()}"
   )
 
-  :ended(charged, outcome) = job.state else return
-  if charged > job.price {
-    @was_overcharged = true
-    @problems.push(
-      "stopped ordering, as job {job.id} was priced at {money.text(job.price)} and billed {money.text(charged)}"
-    )
-  }
-
+  :ended(_, outcome) = job.state else return
   @open_jobs.retain(other => other != number)
   @waiting.learn_from(job, @today)
   is_due_again = match outcome {
