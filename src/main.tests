@@ -636,6 +636,20 @@ test "quotes that fail for longer than the patience don't end a run whose job is
   })
 }
 
+test "a silent service doesn't hold a run with eight open jobs far past its limit" {
+  with_tool(() => {
+    set_buildings(List.filled_by(8, at => "b{at},basin{at},1").join(" "))
+    _ = buy(options: "--wait 0s")
+    set_peer("service", :stall)
+
+    (limit, exit_code) = each(("--wait 10s", 1), ("--patience 10s", 4))
+    began = Clock.now()
+    expect buy(options: limit).exit_code == exit_code
+    expect Clock.now() - began <= 160s
+    expect account().count("running,0.00,4.00") == 8
+  })
+}
+
 test "a bad token ends the run at once" {
   with_tool(() => {
     set_peer("service", :status(401))
