@@ -10,6 +10,9 @@ data Order is Json { model: Text, basin: Text, buildings: List<Building>, storms
 type Fate = done | out_of_memory | failed
 type Stage = quoted | started(ends: Moment, fate: Fate) | withdrawn
 data FakeJob { order: Order, price: Int, stage: Stage }
+pub type Call = quote | start | poll
+
+const no_answer = FakeResponse { delay_ms: 100_000_000 }
 
 // A job's bill is a fee and a charge for each pair. Its price has room for one more fee.
 const fee = 100
@@ -32,6 +35,9 @@ pub shared type FakeService {
   pub quotes_expire: Bool = false,  // before they can be started
   pub started: List<Text> = [],     // each like "b1 b2 x s1"
   pub calls: Int = 0,
+  pub last_answered_call: Int? = none,  // It takes the later ones, but never answers them.
+  pub silent_since: Moment? = none,
+  pub hangs: List<(Call, Text)> = [],  // Such a call about a job with this building always hangs.
   jobs: Map<Text, FakeJob> = Map(),
   bought: Set<(Text, Building, Storm)> = Set(),
   ran_out: List<Order> = [],
@@ -121,9 +127,18 @@ fn FakeService.describe(self, job: FakeJob, now: Moment) -> FakeResponse {
   FakeResponse { body: reply.finish() }
 }
 
+fn FakeService.hangs_on(self, call: Call, order: Order) -> Bool {
+  @hangs.any(((other, id)) => other == call and order.buildings.any(building => building.id == id))
+}
+
 pub FakeService is Peers {
   fn respond(edit self, request: PeerRequest) -> FakeResponse {
     @calls += 1
+    if @last_answered_call is some(last) and @calls > last {
+      @silent_since = @silent_since else request.at
+      return no_answer
+    }
+
     if request.header("authorization") != "Bearer placeholder-token" {
       return FakeResponse { status: 401 }
     }
@@ -132,6 +147,7 @@ pub FakeService is Peers {
     if request.route is ["PUT", "jobs", _] {
       order = json.decode<Order>(request.body) catch e { panic("a job can't be read: {e}") }
       expect order.pair_count() <= @max_pairs and @running_count(request.at) < @max_jobs
+      if @hangs_on(:quote, order) { return no_answer }
       if order.pair_count() > @largest_request { return FakeResponse { status: 413 } }
       if order.basin.starts_with("Lethe")
           or order.buildings.any(building => @unquotable.has(building.id)) {
@@ -151,6 +167,11 @@ pub FakeService is Peers {
     }
 
     var job = copy @jobs.get(id) else return FakeResponse { status: 404 }
+    if request.route is ["GET", ..] and @hangs_on(:poll, job.order)
+        or request.route is ["POST", _, _, "start"] and @hangs_on(:start, job.order) {
+      return no_answer
+    }
+
     if job.stage is :quoted and @quotes_expire and request.route[0] != "PUT" {
       job.stage = :withdrawn
     }

@@ -606,13 +606,13 @@ test "money that a bill leaves over is used, even beside such a basin" {
   })
 }
 
-fn set_many_basins() {
-  set_buildings(List.filled_by(200, at => "b{at},basin{at},1").join(" "))
+fn set_basins(count: Size) {
+  set_buildings(List.filled_by(count, at => "b{at},basin{at},1").join(" "))
 }
 
 test "however many pieces are waiting, a run gives up once its patience has passed" {
   with_tool(() => {
-    set_many_basins()
+    set_basins(200)
     set_peer("service", each(:down, :status(503)))
     expect 60 <= seconds_to_buy("--patience 1m") <= 75
   })
@@ -620,7 +620,7 @@ test "however many pieces are waiting, a run gives up once its patience has pass
 
 test "a round doesn't go through every piece when the service can't be reached" {
   with_tool(() => {
-    set_many_basins()
+    set_basins(200)
     set_peer("service", :down)
     expect seconds_to_buy("--wait 0s") <= 3
   })
@@ -638,7 +638,7 @@ test "quotes that fail for longer than the patience don't end a run whose job is
 
 test "a silent service doesn't hold a run with eight open jobs far past its limit" {
   with_tool(() => {
-    set_buildings(List.filled_by(8, at => "b{at},basin{at},1").join(" "))
+    set_basins(8)
     _ = buy(options: "--wait 0s")
     set_peer("service", :stall)
 
@@ -647,6 +647,116 @@ test "a silent service doesn't hold a run with eight open jobs far past its limi
     expect buy(options: limit).exit_code == exit_code
     expect Clock.now() - began <= 160s
     expect account().count("running,0.00,4.00") == 8
+  })
+}
+
+type Few = Int where 0 <= it <= 12
+
+table Span | length: Duration {
+  second   | 1s
+  short    | 10s
+  minute   | 61s
+  medium   | 130s
+  long     | 5m
+  hour     | 1h
+}
+
+test "whenever the service falls silent, a run ends within 150 seconds of its limit" (
+  open_jobs: Few,
+  waiting_pieces: Few,
+  answered_calls: Few,
+  loses_starts: Bool,
+  limit: Span,
+  poll_every: Span,
+) {
+  with_tool(() => {
+    Peers.max_jobs = 30
+    Peers.job_time = 1_000h
+    Peers.loses_starts = loses_starts
+    set_basins(open_jobs)
+    _ = buy(options: "--max-jobs 30 --wait 0s")
+
+    set_basins(open_jobs + waiting_pieces + 1)
+    Peers.loses_starts = false
+    Peers.last_answered_call = Peers.calls + answered_calls
+    is_wait = each(true, false)
+    limits = if is_wait { "--patience 10h --wait" } else { "--patience" }
+
+    // A limit of hours is only tried with rounds that are far apart, which keeps the test quick.
+    pause = max(poll_every.length, limit.length / 20)
+    began = Clock.now()
+    result = buy(options: "--max-jobs 30 --poll-every {pause} {limits} {limit.length}")
+
+    expect result.exit_code == if is_wait { 1 } else { 4 }
+    expect account().count(",0.00,4.00") >= max(open_jobs, Peers.started.size)
+    if Peers.silent_since is some(since) {
+      limit_passed = if is_wait { max(began + limit.length, since) } else { since + limit.length }
+      expect Clock.now() <= limit_passed + 150s
+      expect is_wait or Clock.now() >= limit_passed - 1s
+    }
+  })
+}
+
+test "a run of one round makes all of it, however slowly the service answers" {
+  with_tool(() => {
+    set_basins(4)
+    _ = buy(options: "--wait 0s")
+
+    set_basins(8)
+    set_peer("service", :slow(59s))
+    expect buy(options: "--wait 0s --patience 1s").exit_code == 1
+    expect account().count("done") == 4 and Peers.started.size == 8
+  })
+}
+
+test "a service that answers with errors isn't taken for a silent one" {
+  with_tool(() => {
+    set_buildings("{List.filled_by(6, at => "a{at},Lethe{at},1").join(" ")} b2,Tyne,200")
+    Peers.quote_failure = FakeResponse { status: each(500, 503), delay_ms: 15_000 }
+    expect buy(options: "--wait 0s").exit_code == 1 and Peers.started == ["b2 x s1 s2"]
+  })
+}
+
+type Place = Int where 0 <= it <= 2
+
+test "whichever job or quote always hangs, repeated runs collect and buy the rest" (
+  stuck_job: Place?,
+  stuck_piece: (fake_service.Call, Place)?,
+  is_slow: Bool,
+  waits: Bool,
+) {
+  with_tool(() => {
+    set_basins(3)
+    set_storms("s1,1")
+    _ = buy(options: "--wait 0s")
+
+    set_basins(6)
+    if stuck_job is some(at) { Peers.hangs.push((:poll, "b{at}")) }
+    if stuck_piece is some((call, at)) { Peers.hangs.push((call, "b{at + 3}")) }
+    if is_slow {
+      set_peer("service", :slow(if Peers.hangs.size < 2 { 59s } else { 3s }))
+    }
+
+    for _ in 0..2 {
+      wait(1m)
+      _ = buy(options: if waits { "--patience 10s" } else { "--wait 0s" })
+    }
+
+    expect columns("work/report/gaps.csv", ["building"])
+      == Peers.hangs.map(hang => hang.1).join(" ")
+  })
+}
+
+test "a few jobs in a row that hang don't keep a prompt service from the rest" {
+  with_tool(() => {
+    set_basins(6)
+    _ = buy(options: "--wait 0s")
+    wait(1m)
+
+    set_basins(7)
+    Peers.hangs = List.filled_by(5, at => (fake_service.Call.poll, "b{at}"))
+    _ = buy(options: "--wait 0s")
+    expect account().count("done") == 1 and Peers.started.size == 7
   })
 }
 
