@@ -3,7 +3,6 @@
 ## Open questions
 - **What if a job's file is lost for good?** Every command stops until it's restored, and no command gives it up. The only way on is a new work folder, with a budget that's lower by what was spent.
 - **Should a piece that's refused, or that fails, be split to find the bad row?** It isn't, so one bad building leaves its whole piece as a gap, and each run pays again for a job that always fails. Splitting would buy the rest, but would take a call or a fee for every pair if the whole basin were bad.
-- **Should `--wait` and `--patience` cut a round short?** Each open job is polled in every round, so that none is starved, and a call that hangs takes 3 minutes. With 8 open jobs and a service that hangs, a run takes 24 minutes to stop for `--wait`, and 49 for the default patience of 5.
 
 ## Rules that must always hold
 1. Each building's loss in each storm is in that storm's total exactly once, or else is in the list of gaps.
@@ -29,7 +28,11 @@
 - A bill above its price may pass the budget, which no client can prevent. Its acceptance is kept in its job's file, so restoring an older copy of that file asks for it again.
 - A job that may never have started is started again if all of it is still wanted, the budget allows and no bill is unaccepted. Otherwise it's withdrawn. Its price is held until the service says how it ended.
 - A job's file that's restored from a backup may say that it's open when it had ended. If another job has since bought or ordered any of its pairs, it's never started or ordered again, and the rest of its pairs wait for the next run. Nor is it started if it includes all of a job that has since run out of memory.
-- A run waits for all open jobs, even those of an earlier list, and they all count toward `--max-jobs`. It only stops for `--wait` or `--patience` between rounds of calls, so `--wait 0s` makes one round.
+- A run waits for all open jobs, even those of an earlier list, and they all count toward `--max-jobs`. So with `--max-jobs 1`, a job that always hangs has to be written off before more is bought.
+- A call has 60 seconds, for up to three attempts. One that hangs is made again in the next round.
+- While the service answers, even with errors, a run only stops for `--wait` or `--patience` between rounds of calls, so `--wait 0s` makes one round. Each call in it that hangs adds a minute.
+- Once a limit has passed, 135 seconds with no answer end the round, and the limit that passed first gives the exit code. In that time two calls get their full minute and four more get a few seconds, so six calls in a row that always hang are taken for a silent service.
+- If a round's last call got no answer, the next round doesn't wait for `--poll-every` past the end of `--patience`.
 - Only the run that met them gives `over_budget` and `refused` as reasons. `report` calls those pairs `not_ordered`, or says how their last job ended.
 - The report is only replaced at the end of `run` or `report`, so a run that's killed leaves the old one. If totals.csv is there, the other two files go with it.
 - A list that's one of the report's three files is refused, since it would be overwritten.

@@ -29,6 +29,8 @@ If the service loses a job, its price stays held and its pairs stay missing. `wr
 
 If the service bills more than a price, all ordering on that folder stops until you accept the bill, with `accept-bill JOB --dir FOLDER`. Meanwhile `run` still collects open jobs and writes the report, and names each such job.
 
+If the service falls silent, a run ends at most 150 seconds after its `--wait` or `--patience`, with the report written and the open jobs' prices still held.
+
 The work folder has a file for each job in jobs/, and their number in job-count.txt. If a job's file is missing, every command stops and names it, until you restore it.
 
 The exit code is 0 if nothing is missing, 1 if there are gaps, 2 for bad input, 3 if the work folder can't be used, and 4 if the service kept failing or refused the token, or a bill above its price is unaccepted.

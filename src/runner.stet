@@ -11,6 +11,7 @@ import ./pieces { Piece }
 import ./report { Gap, Skipped }
 import ./service { Service, Trouble }
 import ./study { Study }
+import ./timer { OutOfTime, Timer }
 
 pub type MaxJobs = Int where it >= 1
 
@@ -28,6 +29,7 @@ pub type Run {
   store: read Folder,
   api: read Service,
   limits: Limits,
+  timer: Timer,
   pub readonly books: Ledger,
   waiting: Backlog,
   open_jobs: List<Size>,
@@ -35,7 +37,6 @@ pub type Run {
   too_costly: List<(Piece, Cents)> = [],
   refused: List<Skipped> = [],
   has_advanced: Bool = false,  // In this turn, a quote came or a job was seen to have started.
-  stalled_since: MonotonicTime? = none,
   warnings: Set<Text> = Set(),
   pub readonly problems: List<Text> = [],  // What the user has to take up with the service.
 }
@@ -75,45 +76,44 @@ pub fn Run.new(today: Study, store: Folder, api: Service, limits: Limits) -> Run
   books = store.load()
   waiting = backlog.of(coverage.of(today, books.jobs), limits.max_pairs)
   (open_jobs, first_new_job) = (books.open_jobs(), books.jobs.size)
-  Run { today, store, api, limits, books, waiting, open_jobs, first_new_job }
+  clock = Timer(Clock.monotonic(), limits.wait, limits.patience)
+  Run { today, store, api, limits, timer: clock, books, waiting, open_jobs, first_new_job }
 }
 
 // Works until nothing is left to do, or it's time to stop. Jobs that are still open keep their
 // prices held, and the next run takes them up.
 pub fn Run.finish(edit self) {
-  began = Clock.monotonic()
   loop {
     @has_advanced = false
-    is_finished = @take_turn() catch Trouble(denial) {
-      return @give_up("check FLOOD_TOKEN: {denial.message}")
+    is_finished = @take_turn() catch e {
+      return match e {
+        Trouble(denial) => @give_up("check FLOOD_TOKEN: {denial.message}")
+        OutOfTime(limit) => if limit is :patience { @lose_patience() }
+        else => fail e
+      }
     }
 
     if is_finished { return }
+    if not @has_advanced and @timer.note_stall(Clock.monotonic()) { return @lose_patience() }
 
-    if not @has_advanced and @note_stall() >= @limits.patience {
-      return @give_up("gave up after {@limits.patience} with no progress")
-    }
-
-    elapsed = Clock.monotonic() - began
-    if @limits.wait is some(wait) and elapsed + @limits.poll_every > wait { return }
-    if tasks.sleep(@limits.poll_every) is not :woke { return }
+    pause = @timer.pause(Clock.monotonic(), @limits.poll_every) else return
+    if tasks.sleep(pause) is not :woke { return }
   }
 }
 
 fn Run.note_progress(edit self) {
   @has_advanced = true
-  @stalled_since = none
+  @timer.note_progress()
 }
 
-// Returns how long it is since the first stall that no progress has followed.
-fn Run.note_stall(edit self) -> Duration {
-  now = Clock.monotonic()
-  since = @stalled_since else now
-  @stalled_since = since
-  now - since
-}
+// Returns the service, for one call.
+fn Run.begin_call(edit self) -> Service { @api.within(@timer.begin_call(Clock.monotonic())) }
 
 fn Run.give_up(edit self, take message: Text) { @problems.push(message) }
+
+fn Run.lose_patience(edit self) {
+  @give_up("gave up after {@limits.patience} with no progress")
+}
 
 // Polls each open job, and fills the free slots. Returns true if nothing is left to do.
 fn Run.take_turn(edit self) -> Bool {
@@ -128,7 +128,7 @@ fn Run.take_turn(edit self) -> Bool {
       @tolerate("a quote for {piece.basin(@today)}", trouble)
 
       // The trouble may be with this piece alone, so the others still get their turn.
-      if trouble.is_unreachable or @note_stall() >= @limits.patience { return false }
+      if trouble.is_unreachable or @timer.note_stall(Clock.monotonic()) { return false }
       continue
     }
 
@@ -142,6 +142,7 @@ fn Run.take_turn(edit self) -> Bool {
 // The call will be made again in the next turn, unless the token is bad.
 fn Run.tolerate(edit self, subject: Str, trouble: Trouble) {
   if trouble.is_denied { fail trouble }
+  if not trouble.is_unanswered { @timer.note_answer() }
   warning = "{subject}: {trouble.message}"
   if @warnings.add(warning) { Log.line("will try again: {system.unquoted_line(warning)}") }
 }
@@ -180,7 +181,8 @@ fn Run.reserve(edit self, piece: Piece) -> Size? {
   id = "{uuid.v4(Random.bytes(16))}"
   work = piece.work(@today)
   proof needed_work_is_new(work, piece, @books.jobs, @today)
-  quote = @api.quote(id, work)
+  quote = @begin_call().quote(id, work)
+  @timer.note_answer()
   @note_progress()
   match quote {
     :price(price) => {
@@ -266,7 +268,8 @@ fn Run.start(edit self, number: Size) {
   proved require ledger.buys_nothing_twice(@books.jobs, number)
   proved require ledger.all_bills_are_agreed(@books.jobs)
 
-  @record(number, start_job(@api, @store, @books, number, @limits.budget))
+  api = @begin_call()
+  @record(number, start_job(api, @store, @books, number, @limits.budget))
 }
 
 // This run's own jobs never overlap another. But an earlier job's file may have been restored from
@@ -276,7 +279,7 @@ fn Run.is_sole_buyer(self, number: Size) -> Bool {
 }
 
 fn Run.check_on(edit self, number: Size) {
-  @record(number, @api.poll(@books.jobs[number].id, @books.jobs[number].work))
+  @record(number, @begin_call().poll(@books.jobs[number].id, @books.jobs[number].work))
   if @books.jobs[number].state is not :unconfirmed { return }
 
   // The study or the budget may have changed since this job was reserved. Only the service's word
@@ -286,7 +289,7 @@ fn Run.check_on(edit self, number: Size) {
   if is_wanted and @may_order() and @books.committed <= @limits.budget and @is_sole_buyer(number) {
     @start(number)
   } else {
-    @record(number, @api.withdraw(@books.jobs[number].id, @books.jobs[number].work))
+    @record(number, @begin_call().withdraw(@books.jobs[number].id, @books.jobs[number].work))
   }
 }
 
@@ -296,6 +299,7 @@ fn Run.record(edit self, number: Size, take state: State) {
     bill <= (old @books).jobs[number].price or not ledger.all_bills_are_agreed(@books.jobs)
   }
 
+  @timer.note_answer()
   if state is not :unconfirmed { @note_progress() }
   if state == @books.jobs[number].state { return }
 

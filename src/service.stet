@@ -7,13 +7,29 @@ import ./money { Cents }
 pub type Service { api: web.Client }
 
 pub fn from_settings() -> Service {
-  api = web.from_env(url: "FLOOD_URL", bearer: "FLOOD_TOKEN")
-  retry = web.Retry { max_attempts: 3, first_delay: 1s }
-  Service { api: web.Client { ..api, timeout: 60s, retry } }
+  Service { api: web.from_env(url: "FLOOD_URL", bearer: "FLOOD_TOKEN") }
+}
+
+// Returns the service with a time limit for each call, which covers all of its attempts.
+pub fn Service.within(self, limit: Duration) -> Service {
+  // Without `keep_last_response`, three 503s in a row would look like no answer at all.
+  retry = web.Retry {
+    max_attempts: 3,
+    first_delay: 1s,
+    time_limit: limit,
+    keep_last_response: true,
+  }
+
+  Service { api: web.Client { ..@api, timeout: limit, retry } }
 }
 
 // A call that got no usable answer, and may or may not have taken effect.
-pub data Trouble { message: Text, is_denied: Bool = false, is_unreachable: Bool = false }
+pub data Trouble {
+  message: Text,
+  is_denied: Bool = false,
+  is_unreachable: Bool = false,
+  is_unanswered: Bool = false,
+}
 
 data Price { price_cents: Cents }
 data Results { charged_cents: Cents, losses_cents: List<List<Cents>> }
@@ -33,7 +49,11 @@ Reply is Json { tag = :member("state") }
 fn Service.send(self, path: Url, call: web.Request) -> web.Response {
   match @api.send(path, call) {
     :response(response) => response
-    other => fail Trouble { message: other.describe(), is_unreachable: other is :not_sent(_) }
+    other => fail Trouble {
+      message: other.describe(),
+      is_unreachable: other is :not_sent(_),
+      is_unanswered: true,
+    }
   }
 }
 
