@@ -30,6 +30,7 @@ pub shared type FakeService {
   pub failing_basin: Text = "",
   pub unquotable: List<Text> = [],  // the ids of buildings that no job can get a price with
   pub quote_failure: FakeResponse = FakeResponse { status: 500 },  // what such a job gets instead
+  pub refused_rows: List<Text> = [],  // the ids of buildings and storms that get a job refused
   pub surcharge: Int = 0,  // added to each bill that the client is shown
   pub loses_starts: Bool = false,
   pub quotes_expire: Bool = false,  // before they can be started
@@ -131,6 +132,17 @@ fn FakeService.hangs_on(self, call: Call, order: Order) -> Bool {
   @hangs.any(((other, id)) => other == call and order.buildings.any(building => building.id == id))
 }
 
+// Like most services, it only names the first fault that it finds.
+fn FakeService.objection(self, order: Order) -> Text? {
+  if order.basin == "Styx" { return "no such basin" }
+  if order.buildings.first_where(row => @refused_rows.has(row.id)) is some(building) {
+    return "can't place building {building.id}"
+  }
+
+  storm = try order.storms.first_where(row => @refused_rows.has(row.id))
+  "can't model storm {storm.id}"
+}
+
 pub FakeService is Peers {
   fn respond(edit self, request: PeerRequest) -> FakeResponse {
     @calls += 1
@@ -154,8 +166,8 @@ pub FakeService is Peers {
         return @quote_failure
       }
 
-      if order.basin == "Styx" {
-        return FakeResponse { status: 422, body: `{"message":"no such basin"}` }
+      if @objection(order) is some(message) {
+        return FakeResponse { status: 422, body: json.object().put("message", message).finish() }
       }
 
       price = 2 * fee + @pair_price * order.pair_count()

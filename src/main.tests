@@ -245,6 +245,51 @@ test "a piece that the service refuses is a gap, with its reason" {
   })
 }
 
+// ## Rows that the service refuses
+
+// The buildings are b1, b2 and so on, and the storms s1, s2 and so on.
+fn set_one_basin(buildings: Size, storms: Size, basin: Str = "Avon") {
+  set_buildings(List.filled_by(buildings, at => "b{at + 1},{basin},1").join(" "))
+  set_storms(List.filled_by(storms, at => "s{at + 1},1").join(" "))
+}
+
+// A job is priced and billed at 2.00, plus 0.01 a pair.
+fn set_large_basin(basin: Str = "Avon") {
+  set_one_basin(500, 100, basin)
+  Peers.pair_price = 1
+  Peers.surcharge = 100
+  Peers.memory = 50_000
+  Peers.largest_request = 50_000
+}
+
+fn explained_gaps() -> Text {
+  columns("work/report/gaps.csv", ["building", "storm", "reason", "detail"])
+}
+
+fn purchases() -> Text {
+  columns("work/report/spending.csv", ["buildings", "storms", "charged"])
+}
+
+test "one refused building doesn't cost the rest of its basin" {
+  set_time_limit(120s)
+  with_tool(() => {
+    set_large_basin()
+    Peers.refused_rows = ["b17"]
+    its_pairs = List.filled_by(100, at => "b17,s{at + 1},refused,can't place building b17")
+    for _ in 0..2 {
+      result = buy()
+      expect result.exit_code == 1 and result.stdout.contains("49,900 counted, 100 missing")
+      expect purchases() == "499,100,501.00" and Peers.started.size == 1
+      expect explained_gaps() == its_pairs.join(" ")
+    }
+
+    corrected = (read_file("buildings.csv") else "").replace("b17,Avon,1", "b17,Avon,2")
+    write_file("buildings.csv", corrected)
+    Peers.refused_rows = []
+    expect buy().exit_code == 0 and purchases() == "499,100,501.00 1,100,3.00"
+  })
+}
+
 // ## The budget
 // Avon's price is 6.00 and its bill 5.00. Tyne's are 4.00 and 3.00.
 
