@@ -159,7 +159,6 @@ pub FakeService is Peers {
     if request.route is ["PUT", "jobs", _] {
       order = json.decode<Order>(request.body) catch e { panic("a job can't be read: {e}") }
       expect order.pair_count() <= @max_pairs and @running_count(request.at) < @max_jobs
-      if @hangs_on(:quote, order) { return no_answer }
       if order.pair_count() > @largest_request { return FakeResponse { status: 413 } }
       if order.basin.starts_with("Lethe")
           or order.buildings.any(building => @unquotable.has(building.id)) {
@@ -170,6 +169,7 @@ pub FakeService is Peers {
         return FakeResponse { status: 422, body: json.object().put("message", message).finish() }
       }
 
+      if @hangs_on(:quote, order) { return no_answer }
       price = 2 * fee + @pair_price * order.pair_count()
       expect @jobs.get_or_insert(id, FakeJob { order, price, stage: :quoted }).order == order
     }
