@@ -2,7 +2,6 @@
 
 ## Open questions
 - **What if a job's file is lost for good?** Every command stops until it's restored, and no command gives it up. The only way on is a new work folder, with a budget that's lower by what was spent.
-- **Should a piece that's refused, or that fails, be split to find the bad row?** It isn't, so one bad building leaves its whole piece as a gap, and each run pays again for a job that always fails. Splitting would buy the rest, but would take a call or a fee for every pair if the whole basin were bad.
 
 ## Rules that must always hold
 1. Each building's loss in each storm is in that storm's total exactly once, or else is in the list of gaps.
@@ -23,7 +22,7 @@
 - A single pair that runs out of memory stays a gap until its building, its storm or the model changes.
 - A job that fails for another reason, or whose quote expires, is ordered again whole by the next run, and not by the one that ordered it.
 - A piece that the budget has no room for is passed over, and isn't split to fit, since each job may have a fee. Cheaper ones are still bought, and so is that one if a low bill makes room.
-- A piece that the service refuses is a gap as a whole.
+- Refused rows are looked for in each piece, after any cut for `--max-pairs` or for size. A pair whose building and storm are both refused has the building's message. The quotes of a search are left to expire, and one that fails is made again in the next round.
 - A piece whose quote fails is tried again in the next round. Meanwhile the round goes on to the other pieces, unless the service can't be reached or quotes have been failing for all of `--patience`.
 - A bill above its price may pass the budget, which no client can prevent. Its acceptance is kept in its job's file, so restoring an older copy of that file asks for it again.
 - A job that may never have started is started again if all of it is still wanted, the budget allows and no bill is unaccepted. Otherwise it's withdrawn. Its price is held until the service says how it ended.

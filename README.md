@@ -37,14 +37,23 @@ The exit code is 0 if nothing is missing, 1 if there are gaps, 2 for bad input, 
 
 A study of 100,000 buildings and 500 storms takes 400 MB of disk, and 700 MB of memory to report on.
 
+## Rows that the service refuses
+If the service refuses a piece, `run` finds the buildings and storms that are to blame by asking for quotes, which are free. Their pairs are `refused`, with the service's message, and the rest of the piece is bought as one job. Each run looks again, so a row that you correct is bought by the next.
+
+The rule is that **a row is to blame if it's refused beside rows that were accepted, and if that blames no row, the whole piece stays refused.** It has these limits:
+- The search starts from one accepted pair, and tries up to 29 that are spread over the piece. If all of those are refused, so is the piece, and a row that wasn't tried may have another row's message. That can't hide a good pair if the piece has at most 29 pairs, or if fewer than 29 rows are refused and they're all buildings, all storms, or in a piece with at least 29 of each. If it does, take the rows that you know are bad out of the list, or lower `--max-pairs`.
+- Buildings that are only refused together leave their whole piece refused, and so do such storms.
+- If a building is only refused in one storm, one of the two is blamed for all of its pairs. The next run looks among those.
+
 ## What's proved
-- **The budget.** A job is only started after it's been saved, and while all charges plus the full prices of all open jobs are within the budget. A job is reserved exactly when it fits, at the price that was quoted for it. After that, only a bill above its price can raise that sum.
+- **The budget.** A job is only started after it's been saved and a file has been found for every job, and while all charges plus the full prices of all open jobs are within the budget. A job is reserved exactly when it fits, at the price that was quoted for it. After that, only a bill above its price can raise that sum.
 - **Bills above their price.** No job is started while the ledger has such a bill that's unaccepted, however its job ended and whichever run ordered it. Only `accept-bill` accepts one, and that changes nothing else in the ledger.
 - **Nothing is bought twice.** No job is started if another job in the ledger has computed one of its pairs, or is still open and includes one. That covers halves, repeats and restarts, whatever the ledger held when it was loaded. A job that you write off no longer counts, even if the service did compute it. A run's first plan has each of the other pairs exactly once.
 - **Reuse.** Each loss that's used is one that the ledger holds for exactly the same model, building and storm. A pair that any job has computed always gets a loss.
 - **totals.csv.** It has a row for each storm, whose total adds each building's loss once, or counts that building as missing.
 - **gaps.csv.** It names the basin, building and storm of each pair that the totals leave out, once, and of no other.
 - **spending.csv.** It has a row for each job in the ledger, with its price, and its bill or else its full price as held.
+- **Refused rows.** Looking for them starts no job and changes nothing in the ledger. What's left of the piece has each pair whose building and storm aren't blamed, once, and no others. Finding the right rows is only tested.
 - **Splitting.** The halves of a piece have each of its pairs once, and no others. Any piece of more than one pair can be split.
 
 The proofs start from the lists and the ledger once they've been read, and from the service's answers once they've been decoded. Those of the three files are about their text as a CSV reader sees it, apart from a `'` before a formula. For totals.csv and spending.csv, that's the text that's saved. gaps.csv is written in parts, and its proof stops at the parts that `Sheet.flush` passes on.
@@ -59,7 +68,9 @@ The proofs start from the lists and the ledger once they've been read, and from 
 - That quoting, polling and withdrawing each make the call that SERVICE.md gives, and so never start a job.
 - That saved jobs are read back, even after a power cut, and that the options and the ledger are passed on correctly from the command line to the run and the report.
 - That a run goes on to order all of its plan that the budget allows, even if some pieces can't be quoted, orders an earlier run's failures again, and never repeats a job that ran out of memory.
-- `--max-jobs`, `--max-pairs`, `--poll-every`, `--wait` and `--patience`.
+- That every command notices a missing job's file, that no crash makes one seem missing, and that an accepted bill is saved.
+- Which rows are blamed for a refusal, their messages, and the limit of 30 quotes for a piece of which nothing is accepted.
+- `--max-jobs`, `--max-pairs`, `--poll-every`, `--wait` and `--patience`. It's proved that the time allowed for a call ends within 150 seconds of either limit, or of the start of a later silence. That calls and the run keep to it is only tested.
 - The reason, job and detail of each gap, the name of each job's status, and that the parts of gaps.csv reach its file.
 - The summary that's printed, and the exit code.
 - Whole runs, against a fake service that fails the test if a limit is passed or a pair is bought twice. They include kills, power cuts, disk faults, lost replies, restored backups, two runs at once and generated histories of changing lists. One script runs 2 million pairs over a real socket.

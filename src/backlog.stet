@@ -132,6 +132,16 @@ pub fn Backlog.take_back(edit self, job: Job, today: Study) {
   if pieces.wanted_part(job.work, today) is some(piece) { @waiting.push_front(piece) }
 }
 
+// Queues a piece ahead of all the others.
+pub fn Backlog.put_first(edit self, take piece: Piece) {
+  claim every building: Int, storm: Int {
+    @times_queued(building, storm)
+      == (old self).times_queued(building, storm) + times_included(old piece, building, storm)
+  }
+
+  @waiting.push_front(piece)
+}
+
 // Sets a piece aside, and sends the rest of its basin to the end, in case the trouble is with that
 // basin.
 pub fn Backlog.postpone(edit self, piece: Piece, today: Study) {

@@ -8,10 +8,13 @@ import ./folder { Folder }
 import ./ledger { Job, Ledger, State, Work }
 import ./money { Cents }
 import ./pieces { Piece }
+import ./refusals { Search }
 import ./report { Gap, Skipped }
-import ./service { Service, Trouble }
+import ./service { Quote, Service, Trouble }
 import ./study { Study }
 import ./timer { OutOfTime, Timer }
+
+const too_large_message = "it's too large to send"
 
 pub type MaxJobs = Int where it >= 1
 
@@ -36,6 +39,7 @@ pub type Run {
   first_new_job: Size,  // Jobs before this one were ordered by earlier runs.
   too_costly: List<(Piece, Cents)> = [],
   refused: List<Skipped> = [],
+  searches: Map<Piece, Search> = Map(),  // Those that a failed quote has interrupted.
   has_advanced: Bool = false,  // In this turn, a quote came or a job was seen to have started.
   warnings: Set<Text> = Set(),
   pub readonly problems: List<Text> = [],  // What the user has to take up with the service.
@@ -178,13 +182,16 @@ fn Run.reserve(edit self, piece: Piece) -> Size? {
 
   claim @books.unaccepted_bills == old @books.unaccepted_bills
 
-  id = "{uuid.v4(Random.bytes(16))}"
+  // Being refused again would count as progress, and the run might never lose its patience.
+  if @searches.swap_remove(piece) is some(search) {
+    @leave_out_refused_rows(piece, search)
+    return none
+  }
+
+  id = new_id()
   work = piece.work(@today)
   proof needed_work_is_new(work, piece, @books.jobs, @today)
-  quote = @begin_call().quote(id, work)
-  @timer.note_answer()
-  @note_progress()
-  match quote {
+  match @quote(id, work) {
     :price(price) => {
       if @books.reserve(id, price, work, @limits.budget) is some(number) {
         @open_jobs.push(number)
@@ -193,11 +200,47 @@ fn Run.reserve(edit self, piece: Piece) -> Size? {
 
       @too_costly.push((piece, price))
     }
-    :too_large => if not @waiting.split(piece) { @refuse(piece, "it's too large to send") }
-    :refused(message) => @refuse(piece, message)
+    :too_large => if not @waiting.split(piece) { @refuse(piece, too_large_message) }
+    :refused(message) => @leave_out_refused_rows(piece, Search(piece, message))
   }
 
   none
+}
+
+fn new_id() -> Text { "{uuid.v4(Random.bytes(16))}" }
+
+fn Run.quote(edit self, id: Str, work: Work) -> Quote {
+  quote = @begin_call().quote(id, work)
+  @timer.note_answer()
+  @note_progress()
+  quote
+}
+
+// Makes gaps of the rows that get a piece refused, and queues the rest of it as one piece.
+fn Run.leave_out_refused_rows(edit self, piece: Piece, take search: Search) {
+  proved require @still_needs(piece)
+  claim if fails { @still_needs(piece) }
+
+  // Looking for them never spends money, or even sets any aside.
+  claim Service.start never called
+  claim identical(@books, old @books)
+
+  blame = search.run(probe => @objection_to(probe)) catch Trouble(trouble) {
+    @searches[piece] = search
+    fail trouble
+  }
+
+  for (refused, message) in blame.refused_parts(piece) { @refuse(refused, message) }
+  if blame.rest_of(piece) is some(rest) { @waiting.put_first(rest) }
+}
+
+// Returns the service's message if it refuses this part of a piece. The quote is left to expire.
+fn Run.objection_to(edit self, probe: Piece) -> Text? {
+  match @quote(new_id(), probe.work(@today)) {
+    :price(_) => none
+    :too_large => if probe.pair_count() == 1 { too_large_message } else { none }
+    :refused(message) => message
+  }
 }
 
 // Goes from positions in today's study to the descriptions that the ledger holds.
