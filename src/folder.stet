@@ -61,12 +61,15 @@ fn Folder.count_job(self, number: Size) {
   if number >= @job_count() { io.save(count_file(@path), "{number + 1}\n") }
 }
 
-// Fails unless each of the first `count` jobs has its file.
+// Fails unless each of the first `count` jobs has its file. This runs before every start, and one
+// listing is far quicker than asking after each file.
 pub fn Folder.check_files(self, count: Size) {
-  for number in 0..count {
-    file = file_name(number)
-    if not io.exists("{@path}/jobs/{file}") { fail Unusable.missing_job(file) }
+  var is_there = List.filled(count, false)
+  for name in io.list_names("{@path}/jobs") {
+    if job_number(name) is some(number) and number < count { is_there[number] = true }
   }
+
+  if is_there.find(false) is some(number) { fail Unusable.missing_job(file_name(number)) }
 }
 
 // A job that can't be read is never skipped, since its money would then be spent again.
