@@ -29,7 +29,7 @@ If the service loses a job, its price stays held and its pairs stay missing. `wr
 
 If the service bills more than a price, all ordering on that folder stops until you accept the bill, with `accept-bill JOB --dir FOLDER`. Meanwhile `run` still collects open jobs and writes the report, and names each such job.
 
-If the service falls silent, a run ends at most 150 seconds after its `--wait` or `--patience`, with the report written and the open jobs' prices still held.
+If the service falls silent, a run ends at most 150 seconds after its `--wait` or `--patience`, with the report written and the open jobs' prices still held. That leaves 15 seconds for the report, which is about what 50 million gaps take.
 
 The work folder has a file for each job in jobs/, and their number in job-count.txt. If a job's file is missing, every command stops and names it, until you restore it.
 
@@ -73,6 +73,6 @@ The proofs start from the lists and the ledger once they've been read, and from 
 - `--max-jobs`, `--max-pairs`, `--poll-every`, `--wait` and `--patience`. It's proved that the time allowed for a call ends within 150 seconds of either limit, or of the start of a later silence. That calls and the run keep to it is only tested.
 - The reason, job and detail of each gap, the name of each job's status, and that the parts of gaps.csv reach its file.
 - The summary that's printed, and the exit code.
-- Whole runs, against a fake service that fails the test if a limit is passed or a pair is bought twice. They include kills, power cuts, disk faults, lost replies, restored backups, two runs at once and generated histories of changing lists. One script runs 2 million pairs over a real socket.
+- Whole runs, against a fake service that fails the test if a limit is passed or a pair is bought twice. They include kills, power cuts, disk faults, lost replies, restored backups, two runs at once and generated histories of changing lists. One script runs 2 million pairs over a real socket, and slow/silent_service.py times runs against one that never answers.
 
 All of it relies on the service keeping the promises in SERVICE.md, and on the work folder. If that's replaced whole by an older copy, or job-count.txt is deleted along with the newest jobs, their spending is forgotten, and the budget can be spent again.
