@@ -41,7 +41,7 @@ A study of 100,000 buildings and 500 storms takes 400 MB of disk, and 700 MB of 
 If the service refuses a piece, `run` finds the buildings and storms that are to blame by asking for quotes, which are free. Their pairs are `refused`, with the service's message, and the rest of the piece is bought as one job. Each run looks again, so a row that you correct is bought by the next.
 
 The rule is that **a row is to blame if it's refused beside rows that were accepted, and if that blames no row, the whole piece stays refused.** It has these limits:
-- The search starts from one accepted pair, and tries up to 29 that are spread over the piece. If all of those are refused, so is the piece, and a row that wasn't tried may have another row's message. That can't hide a good pair if the piece has at most 29 pairs, or if fewer than 29 rows are refused and they're all buildings, all storms, or in a piece with at least 29 of each. If it does, take the rows that you know are bad out of the list, or lower `--max-pairs`.
+- The search starts from one accepted pair, and tries up to 29 that are spread over the piece. If all of those are refused, so is the piece, and in a larger piece some gaps may then have another row's message. No good pair is missed if the piece has at most 29 pairs, or if fewer than 29 rows are refused and they're all buildings, all storms, or in a piece with at least 29 of each. If good pairs are missed, take the rows that you know are bad out of the list, or lower `--max-pairs`.
 - Buildings that are only refused together leave their whole piece refused, and so do such storms.
 - If a building is only refused in one storm, one of the two is blamed for all of its pairs. The next run looks among those.
 

@@ -99,24 +99,35 @@ fn sample_pairs(piece: Piece) -> List<(Size, Size)> {
 data RefusedPair { building: Size, storm: Size, message: Text }
 
 // Leaves the whole piece refused. A later run's piece is often just the rows that were refused
-// before, so a row that was sampled still gets its own message.
+// before, so each sample's message still goes to the row that it seems to be about. The other pairs
+// have the piece's own.
 fn Search.blame_all(self, samples: [RefusedPair]) -> Blame {
-  by_building = samples.map(sample => (sample.building, sample.message))
-  by_storm = samples.map(sample => (sample.storm, sample.message))
-
-  // The messages are about the side whose rows repeat them more. In a tie, it's the longer side.
-  if (Set.of(by_building).size, @piece.storms.size)
-      <= (Set.of(by_storm).size, @piece.buildings.size) {
-    Blame { buildings: messages_for(@piece.buildings, by_building, @message) }
-  } else {
-    Blame { storms: messages_for(@piece.storms, by_storm, @message) }
+  var blame = Blame { storms: Map.of(@piece.storms, storm => (storm, @message)) }
+  for sample in samples {
+    if is_about_building(sample, samples) {
+      blame.buildings[sample.building] = sample.message
+    } else {
+      blame.storms[sample.storm] = sample.message
+    }
   }
+
+  blame
 }
 
-fn messages_for(rows: [Size], sampled: [(Size, Text)], general: Str) -> Messages {
-  var messages = Map.of(rows, row => (row, Text(general)))
-  for (row, message) in sampled { messages[row] = message }
-  messages
+// A refused row draws the same message whatever it's tried with.
+fn is_about_building(sample: RefusedPair, samples: [RefusedPair]) -> Bool {
+  of_building = samples.filter(other => other.building == sample.building)
+  if not mostly_drew(of_building, sample.message) { return false }
+  if of_building.size > 1 { return true }
+
+  // One try shows nothing by itself, so it depends on whether the storms repeat their messages.
+  of_storm = samples.filter(other => other.storm == sample.storm)
+  storms_repeat = Set.of(samples.map(other => (other.storm, other.message))).size < samples.size
+  not (storms_repeat and mostly_drew(of_storm, sample.message))
+}
+
+fn mostly_drew(samples: [RefusedPair], message: Str) -> Bool {
+  2 * samples.count(sample => sample.message == message) > samples.size
 }
 
 fn rows_left(rows: [Size], refused: Messages) -> List<Size> {

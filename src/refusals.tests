@@ -29,6 +29,23 @@ fn exact_blame(buildings: [Size], storms: [Size]) -> Blame {
   }
 }
 
+// Returns the message of each refused pair, in order of building and then of storm.
+fn Blame.messages(self, piece: Piece) -> List<Text> {
+  var found = List<((Size, Size), Text)>()
+  for (refused, message) in @refused_parts(piece) {
+    for building in refused.buildings {
+      for storm in refused.storms { found.push(((building, storm), message)) }
+    }
+  }
+
+  found.sorted_by(entry => entry.0).map(entry => entry.1)
+}
+
+fn expect_exact_messages(piece: Piece, buildings: [Size], storms: [Size]) {
+  expect search_refusing(piece, buildings, storms).0.messages(piece)
+    == exact_blame(buildings, storms).messages(piece)
+}
+
 type Side = Int where 1 <= it <= 70
 type Rows = List<u8> where it.size <= 14
 
@@ -74,14 +91,33 @@ test "a piece of which nothing is accepted takes at most 30 quotes" (
   piece = piece_of(buildings, storms)
   (blame, quotes) = search(piece, _ => "no such model")
   expect quotes <= 30 and blame.rest_of(piece) is none
-  expect blame.refused_parts(piece) == [(piece, "no such model")]
+  expect blame.messages(piece) == List.filled(piece.pair_count(), Text("no such model"))
 }
 
 test "a piece of only refused buildings, or only refused storms, has a message for each" {
   (few, others) = (each(2, 10, 28), each(1, 2, 20, 500))
   rows = piece_of(few, 1).buildings
-  expect search_refusing(piece_of(few, others), rows, []).0 == exact_blame(rows, [])
-  expect search_refusing(piece_of(others, few), [], rows).0 == exact_blame([], rows)
+  expect_exact_messages(piece_of(few, others), rows, [])
+  expect_exact_messages(piece_of(others, few), [], rows)
+}
+
+test "in a small piece, each pair has its own row's message, even if none is accepted" {
+  piece = piece_of(each(1..=5), each(1..=5))
+  for buildings in 0..=piece.buildings.size {
+    for storms in 0..=piece.storms.size {
+      if buildings + storms == 0 { continue }
+      expect_exact_messages(piece, piece.buildings[..buildings], piece.storms[..storms])
+    }
+  }
+}
+
+test "refused buildings keep their messages if the service names a refused storm first" {
+  piece = piece_of(2, 100)
+  (blame, _) = search(piece, probe => {
+    objection_to(probe, [], [0]) else objection_to(probe, piece.buildings, [])
+  })
+
+  expect blame.messages(piece) == exact_blame(piece.buildings, []).messages(piece)
 }
 
 test "buildings that are only refused together leave their piece refused" {
