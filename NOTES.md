@@ -37,3 +37,4 @@
 - A list that's one of the report's three files is refused, since it would be overwritten.
 - A cell of the report that a spreadsheet would run as a formula gets a `'` in front.
 - One command at a time can use a work folder. A job's file that's unreadable or missing stops every command, as does an unreadable job-count.txt. A file that goes missing during a run stops it before its next start, with exit code 3 and no new report.
+- Any file in jobs/ that's named like 000123.json is taken as proof of that many jobs, even after it's removed. If it was a stray, delete job-count.txt, and the next command counts again.
