@@ -1,7 +1,7 @@
 # Notes
 
 ## Open questions
-- **What if a job's file is lost for good?** Every command stops until it's restored, and no command gives it up. The only way on is a new work folder, with a budget that's lower by what was spent.
+- **Should a `rate` column in the list of storms be kept from the service?** For now it's an input like any other column, even if that list is also given as `--rates`. So it's sent, and revising it buys that storm again. Rates are only free to revise in a file of their own.
 
 ## Rules that must always hold
 1. Each building's loss in each storm is in that storm's total exactly once, or else is in the list of gaps.
@@ -12,6 +12,9 @@
 6. A job that runs out of memory is split, and I never pay for the same one again.
 7. No job starts while a bill above its price is unaccepted, or a job's file is missing.
 8. Looking for refused rows never spends money.
+9. The buildings' annual losses add up exactly to their basin's, and the basins' to the study's. Each pair is in them once, or is counted as missing.
+10. A figure that leaves out a pair always shows that it does, and buying that pair can never lower it.
+11. The rates that `--rates` reads are never sent to the service, and never affect what's bought.
 
 ## Other rules
 - Every column of a list is an input, so editing even a column of remarks buys that row again, and adding a column buys every row. Cells are compared as text, so 100 isn't 100.0. The order of rows and columns, and spaces around a cell, don't matter.
@@ -33,8 +36,12 @@
 - Once a limit has passed, 135 seconds with no answer end the round, and the limit that passed first gives the exit code. In that time two calls get their full minute and four more get a few seconds, so six calls in a row that always hang are taken for a silent service.
 - If a round's last call got no answer, the next round doesn't wait for `--poll-every` past the end of `--patience`.
 - Only the run that met them gives `over_budget` and `refused` as reasons. `report` calls those pairs `not_ordered`, or says how their last job ended.
-- The report is only replaced at the end of `run` or `report`, so a run that's killed leaves the old one. If totals.csv is there, the other two files go with it.
-- A list that's one of the report's three files is refused, since it would be overwritten.
+- The report is only replaced at the end of `run` or `report`, so a run that's killed leaves the old one. If totals.csv is there, the report's other files are all from the same command.
+- A list or a rates file that's one of the report's five files is refused, with or without `--rates`, since it would be overwritten or removed.
+- A rate has to be from 0 to 100 as it's written, before it's rounded. So 100.0000000000000001 and -1E-20 are refused, and 1E-20 is 0.
+- A rates file may have columns with no name, unlike a list. As in a list, no two columns may have the same name.
+- A missing pair is counted, and gives `at least`, even if its storm's rate is 0.
+- Spaces around a period don't matter. A period is only digits, so 1e3 and 10.0 are refused.
 - A cell of the report that a spreadsheet would run as a formula gets a `'` in front.
 - One command at a time can use a work folder. A job's file that's unreadable or missing stops every command, as does an unreadable job-count.txt. A file that goes missing during a run stops it before its next start, with exit code 3 and no new report.
 - Any file in jobs/ that's named like 000123.json is taken as proof of that many jobs, even after it's removed. If it was a stray, delete job-count.txt, and the next command counts again.

@@ -31,7 +31,7 @@ If the service bills more than a price, all ordering on that folder stops until 
 
 If the service falls silent, a run ends at most 150 seconds after its `--wait` or `--patience`, with the report written and the open jobs' prices still held. That leaves 15 seconds for the report, which is about what 50 million gaps take.
 
-The work folder has a file for each job in jobs/, and their number in job-count.txt. If a job's file is missing, every command stops and names it, until you restore it.
+The work folder has a file for each job in jobs/, and their number in job-count.txt. If a job's file is missing, every command stops and names it, until you restore it. If it's lost for good, the way on is a new folder, with a budget that's lower by what the old one was charged or still held.
 
 The exit code is 0 if nothing is missing, 1 if there are gaps, 2 for bad input, 3 if the work folder can't be used, and 4 if the service kept failing or refused the token, or a bill above its price is unaccepted.
 
