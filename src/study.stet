@@ -61,24 +61,35 @@ pub fn parse(text: Str, kind: Kind) -> Items {
   read_rows(text, kind) catch csv.ParseError(reason) { fail BadList.not_csv(reason) }
 }
 
-fn read_rows(text: Str, kind: Kind) -> Items {
+pub fn read_header(text: Str, required: [Text]) -> csv.Reader {
   var rows = csv.named_reader(text, ',')
   rows.rename_columns(name => name.trim())
-  required: List<Text> = if kind is :buildings { ["id", "basin"] } else { ["id"] }
   for name in required {
     if not rows.names.has(name) { fail BadList.missing_column(name) }
   }
 
+  rows
+}
+
+// Returns the current row's id, and adds it to `ids`.
+pub fn check_row(rows: csv.Reader, required: [Text], edit ids: Set<Text>) -> Text {
+  for name in required {
+    if cell(rows, name).is_empty() { fail BadList.blank(rows.line, name) }
+  }
+
+  id = cell(rows, "id")
+  if not ids.add(id) { fail BadList.repeated_id(rows.line, id) }
+  id
+}
+
+fn read_rows(text: Str, kind: Kind) -> Items {
+  required: List<Text> = if kind is :buildings { ["id", "basin"] } else { ["id"] }
+  var rows = read_header(text, required)
   if rows.names.has("") { fail BadList.unnamed_column }
   names = rows.names.sorted()
   var items = Items {}, ids = Set<Text>()
   while rows.next() {
-    for name in required {
-      if cell(rows, name).is_empty() { fail BadList.blank(rows.line, name) }
-    }
-
-    id = cell(rows, "id")
-    if not ids.add(id) { fail BadList.repeated_id(rows.line, id) }
+    id = check_row(rows, required, edit ids)
     basin = if kind is :buildings { cell(rows, "basin") } else { "" }
     description = json.encode(Map.of(names, name => (name, cell(rows, name))))
     items.add(Item { id, basin, description })
@@ -87,6 +98,6 @@ fn read_rows(text: Str, kind: Kind) -> Items {
   items
 }
 
-fn cell(rows: csv.Reader, name: Str) -> Text {
+pub fn cell(rows: csv.Reader, name: Str) -> Text {
   (rows.get(name) else panic("each row has every column of the header")).trim()
 }
