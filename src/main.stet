@@ -3,11 +3,13 @@ import cli
 import client
 import io
 import system
+import ./annual { Basis }
 import ./backlog
 import ./coverage { Coverage }
 import ./folder { Folder }
 import ./ledger { Job }
 import ./money
+import ./rates
 import ./report
 import ./runner { Run }
 import ./service
@@ -44,10 +46,12 @@ data RunOptions {
   poll_every: Interval = 5s,  // how often to ask after the open jobs
   patience: Interval = 5m,  // give up after the service has been failing for this long
   wait: Duration?,  // stop waiting after this long, and leave the open jobs to the next run
+  rates: cli.File?,  // a CSV file of each storm's id and yearly rate, to report annual losses
 }
 
 data ReportOptions {
-  model: Model,  // the version of the service's flood model
+  model: Model,      // the version of the service's flood model
+  rates: cli.File?,  // a CSV file of each storm's id and yearly rate, to report annual losses
 }
 
 Options is cli.Cli { dir as "--dir FOLDER", command as "COMMAND" }
@@ -66,12 +70,17 @@ type BadInput { message: Text }
 
 fn report_folder(dir: Path) -> Path { "{dir}/report" }
 
-fn read_list(file: Path, kind: study.Kind, dir: Path) -> study.Items {
+fn read_input(file: Path, dir: Path) -> Text {
   text = io.read_text(file) catch e { fail BadInput { message: "{e}" } }
   if report.would_overwrite(report_folder(dir), file) {
     fail BadInput { message: "{file} is one of the report's files, so it would be overwritten" }
   }
 
+  text
+}
+
+fn read_list(file: Path, kind: study.Kind, dir: Path) -> study.Items {
+  text = read_input(file, dir)
   study.parse(text, kind) catch e { fail BadInput { message: "{file}: {e.message()}" } }
 }
 
@@ -83,8 +92,18 @@ fn read_study(buildings: cli.File, storms: cli.File, model: Str, dir: Path) -> S
   }
 }
 
-fn publish(store: Folder, known: Coverage, skipped: [report.Skipped] = []) -> Exit {
-  summary = report.write(report_folder(store.path), known, skipped)
+fn read_basis(rates_file: cli.File?, today: Study, dir: Path) -> Basis? {
+  file = (try rates_file).path()
+  text = read_input(file, dir)
+  Basis {
+    rates: rates.parse(text, today.storms) catch e {
+      fail BadInput { message: "{file}: {e.message()}" }
+    },
+  }
+}
+
+fn publish(store: Folder, known: Coverage, basis: Basis?, skipped: [report.Skipped] = []) -> Exit {
+  summary = report.write(report_folder(store.path), known, skipped, basis)
   for line in summary.lines() { Console.print(line) }
   if summary.missing == 0 { :complete } else { :has_gaps }
 }
@@ -95,6 +114,7 @@ fn describe_unaccepted_bill(job: Job, dir: Path) -> Text {
 }
 
 fn buy_and_publish(today: Study, dir: Path, options: RunOptions) -> Exit {
+  basis = read_basis(options.rates, today, dir)
   api = service.from_settings() catch e { fail BadInput { message: "{e}" } }
   limits = runner.Limits {
     budget: options.budget.units,
@@ -108,7 +128,7 @@ fn buy_and_publish(today: Study, dir: Path, options: RunOptions) -> Exit {
   store = folder.open(dir)
   var run = Run(today, store, api, limits)
   with Http = client.new_pool(quiet: true) { run.finish() }
-  exit = publish(store, coverage.of(today, run.books.jobs), run.skipped())
+  exit = publish(store, coverage.of(today, run.books.jobs), basis, run.skipped())
   if run.unaffordable() > 0 {
     Console.print("Over budget: the rest was quoted at {money.text(run.unaffordable())}.")
   }
@@ -168,9 +188,10 @@ fn perform(options: Options) -> Exit {
       buy_and_publish(read_study(buildings, storms, chosen.model, dir), dir, chosen)
     :report(buildings, storms, chosen) => {
       today = read_study(buildings, storms, chosen.model, dir)
+      basis = read_basis(chosen.rates, today, dir)
       store = folder.open(dir)
       books = store.load()
-      publish(store, coverage.of(today, books.jobs))
+      publish(store, coverage.of(today, books.jobs), basis)
     }
     :write_off(id) => {
       write_off(dir, id)

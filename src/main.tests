@@ -1,6 +1,7 @@
 // These tests run the real main on a simulated machine, against a fake service.
 import csv
 import io
+import json
 import tasks
 import server/scenarios {
   CommandResult, FakeResponse, Peers, check_all_or_nothing, main_host, peer_address, read_file,
@@ -90,7 +91,7 @@ test "bad input exits with 2" {
 
 test "a list in the report's folder is never overwritten" {
   with_tool(() => {
-    name = each("totals", "gaps", "spending", "storms")
+    name = each("totals", "gaps", "spending", "annual_by_building", "storms")
     write_file("work/report/{name}.csv", "id,rain\ns1,2\n")
     result = run_command("report buildings.csv work/report/{name}.csv --dir work --model m1")
     expect result.exit_code == if name == "storms" { 1 } else { 2 }
@@ -1108,6 +1109,113 @@ test "whatever fails, a job's file is only missed if it's gone, and always if th
       remove_file("work/jobs/00000{Peers.started.size}.json")
       expect run_command(report_command).exit_code == 3
     }
+  })
+}
+
+// ## Annual losses
+
+const rated_report = "{report_command} --rates rates.csv"
+
+fn set_rates(rows: Str) {
+  write_file("rates.csv", "id,rate\n{rows.replace(" ", "\n")}")
+}
+
+// Writes a finished job that cost 2.00, for one basin's buildings and all of the storms.
+fn write_done_job(number: Int, buildings: Str, storms: Str, take losses: List<List<money.Cents>>) {
+  job = samples.job_for(samples.study_of(buildings, storms), :ended(200, :done(losses)))
+  write_file("work/jobs/{number.zero_pad(6)}.json", json.encode(Job { ..job, price: 200 }))
+}
+
+const three_buildings = "b1,Tyne,900000 b2,Avon,400000 b3,Tyne,250000"
+const three_storms = "s1,45 s2,150 s3,130"
+
+fn set_rated_lists() {
+  set_buildings(three_buildings)
+  set_storms(three_storms)
+  set_rates("s1,0.1 s2,0.004 s3,0.006")
+}
+
+fn set_rated_study() {
+  set_rated_lists()
+  tyne: List<List<money.Cents>> = [[10_000, 200_000, 5_000_000], [0, 100_000, 3_000_000]]
+  write_done_job(1, "b1,Tyne,900000 b3,Tyne,250000", three_storms, tyne)
+  write_done_job(2, "b2,Avon,400000", three_storms, [[50_000, 9_000_000, 400_000]])
+}
+
+const all_bought =
+  "Pairs: 9 counted, 0 missing.\nSpending: 4.00 charged, 0.00 held for 0 open jobs.\n"
+
+// What's printed after the Spending line.
+fn figures(result: CommandResult) -> List<Text> {
+  result.stdout.lines()[2..].map(line => Text(line))
+}
+
+// Each returns a file's lines, with spaces between.
+fn by_building() -> Text? {
+  read_file("work/report/annual_by_building.csv")?.lines().join(" ")
+}
+
+test "rates give annual losses" {
+  with_tool(() => {
+    set_rated_study()
+    expect run_command(rated_report)
+      == CommandResult { exit_code: 0, stdout: all_bought + "Average annual loss: 936.00.\n" }
+
+    expect by_building()
+      == "basin,building,annual_loss,pairs_missing Tyne,b1,318.00,0 Avon,b2,434.00,0 Tyne,b3,184.00,0"
+  })
+}
+
+test "a figure that leaves out a pair says so" {
+  with_tool(() => {
+    set_rated_study()
+    set_buildings(three_buildings.replace("900000", "950000"))
+    result = run_command(rated_report)
+    expect result.exit_code == 1 and result.stdout.starts_with("Pairs: 6 counted, 3 missing.")
+    expect figures(result) == ["Average annual loss: at least 618.00."]
+    expect by_building()
+      == "basin,building,annual_loss,pairs_missing Tyne,b1,0.00,3 Avon,b2,434.00,0 Tyne,b3,184.00,0"
+  })
+}
+
+test "without rates, the annual files are removed and the rest is the same" {
+  with_tool(() => {
+    set_rated_study()
+    _ = run_command(rated_report)
+    with_rates = report_files()
+    expect run_command(report_command) == CommandResult { exit_code: 0, stdout: all_bought }
+    expect by_building() is none and report_files() == with_rates
+  })
+}
+
+test "bad rates exit with 2, before the service is called or the report is touched" {
+  with_tool(() => {
+    set_rated_lists()
+    _ = run_command(rated_report)
+    report_before = (report_files(), by_building())
+    set_buildings("b4,Avon,1")
+    (rows, message) = each(
+      ("s1,0.1 s3,0.006", "there's no rate for the storm s2"),
+      (
+        "s1,0.1 s2,0.4% s3,0.006",
+        "line 3: the rate has to be a number from 0 to 100, like 0.002 or 2E-03",
+      ),
+      ("s1,0.1 s2,0.004 s3,0.006 s1,0.1", "line 5: the id s1 is used twice"),
+    )
+    set_rates(rows)
+    refusal = CommandResult { exit_code: 2, stderr: "flood: rates.csv: {message}\n" }
+    expect run_command(rated_report) == refusal and buy(options: "--rates rates.csv") == refusal
+    expect Peers.calls == 0 and (report_files(), by_building()) == report_before
+  })
+}
+
+test "a rates file in the report's folder is never overwritten" {
+  with_tool(() => {
+    name = each("totals", "gaps", "spending", "annual_by_building", "rates")
+    write_file("work/report/{name}.csv", "id,rate\ns1,2\ns2,2\n")
+    result = run_command("{report_command} --rates work/report/{name}.csv")
+    expect result.exit_code == if name == "rates" { 1 } else { 2 }
+    expect read_file("work/report/{name}.csv") == "id,rate\ns1,2\ns2,2\n"
   })
 }
 

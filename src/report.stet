@@ -1,5 +1,7 @@
-// The three files that the user reads: the totals, the gaps and the spending account.
+// The files that the user reads: the totals, the gaps, the spending account and the annual losses.
 import io
+import ./annual { Annual, Average, Basis }
+import ./annual_report
 import ./coverage { Cell, Coverage }
 import ./ledger { Job }
 import ./money
@@ -206,13 +208,22 @@ fn spending_csv(jobs: [Job]) -> Text {
   out.into_text()
 }
 
-pub data Summary { counted: Int, missing: Int, charged: i128, held: i128, open_jobs: Int }
+pub data Summary {
+  counted: Int,
+  missing: Int,
+  charged: i128,
+  held: i128,
+  open_jobs: Int,
+  annual: Average?,
+}
 
 pub fn Summary.lines(self) -> List<Text> {
-  [
+  var lines: List<Text> = [
     "Pairs: {@counted.with_commas()} counted, {@missing.with_commas()} missing.",
     "Spending: {money.text(@charged)} charged, {money.text(@held)} held for {@open_jobs.with_noun("open job", "open jobs")}.",
   ]
+  if @annual is some(whole) { lines.extend(annual_report.lines(whole)) }
+  lines
 }
 
 fn totals_file(place: Path) -> Path { "{place}/totals.csv" }
@@ -221,15 +232,34 @@ fn gaps_file(place: Path) -> Path { "{place}/gaps.csv" }
 
 fn spending_file(place: Path) -> Path { "{place}/spending.csv" }
 
+fn by_building_file(place: Path) -> Path { "{place}/annual_by_building.csv" }
+
 pub fn would_overwrite(place: Path, file: Path) -> Bool {
   io.is_same_file(file, totals_file(place))
     or io.is_same_file(file, gaps_file(place))
     or io.is_same_file(file, spending_file(place))
+    or io.is_same_file(file, by_building_file(place))
+}
+
+fn replace_annual_files(place: Path, today: Study, losses: Annual?) {
+  if losses is some(found) {
+    io.save(
+      by_building_file(place),
+      annual_report.by_building_csv(today.buildings.list, found.buildings),
+    )
+  } else {
+    io.remove(by_building_file(place))
+  }
 }
 
 // Replaces the report in `place`. totals.csv goes first and comes back last, so that even after a
-// crash it's never beside the gaps of another study.
-pub fn write(place: Path, known: Coverage, skipped: [Skipped] = []) -> Summary {
+// crash it's never beside a file from another command.
+pub fn write(
+  place: Path,
+  known: Coverage,
+  skipped: [Skipped] = [],
+  basis: Basis? = none,
+) -> Summary {
   claim if succeeds {
     any io.save(path, text, _) returned _ {
       path == totals_file(place)
@@ -243,7 +273,7 @@ pub fn write(place: Path, known: Coverage, skipped: [Skipped] = []) -> Summary {
     }
   }
 
-  claim io.save.calls.size <= 2
+  claim io.save.calls.size <= if basis is none { 2 } else { 3 }
   claim write_gaps.calls.size <= 1
   claim if succeeds {
     any io.save_with(path, _, _) returned _ { path == gaps_file(place) }
@@ -257,10 +287,12 @@ pub fn write(place: Path, known: Coverage, skipped: [Skipped] = []) -> Summary {
   }
 
   sums = totals.totals(known)
+  losses = basis.map(given => annual.of(known, given))
   io.make_folders(place)
   io.remove(totals_file(place))
   io.save(spending_file(place), spending_csv(known.jobs))
   io.save_with(gaps_file(place), add => { _ = write_gaps(known, skipped, add) })
+  replace_annual_files(place, known.study, losses)
   io.save(totals_file(place), totals_csv(known, sums))
   Summary {
     counted: sums.sum(total => total.counted),
@@ -268,5 +300,6 @@ pub fn write(place: Path, known: Coverage, skipped: [Skipped] = []) -> Summary {
     charged: known.jobs.sum(job => i128(job.charged())),
     held: known.jobs.sum(job => i128(job.held())),
     open_jobs: known.jobs.count(job => job.is_open()),
+    annual: losses?.study,
   }
 }
