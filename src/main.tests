@@ -91,7 +91,7 @@ test "bad input exits with 2" {
 
 test "a list in the report's folder is never overwritten" {
   with_tool(() => {
-    name = each("totals", "gaps", "spending", "annual_by_building", "storms")
+    name = each("totals", "gaps", "spending", "annual_by_building", "annual_by_basin", "storms")
     write_file("work/report/{name}.csv", "id,rain\ns1,2\n")
     result = run_command("report buildings.csv work/report/{name}.csv --dir work --model m1")
     expect result.exit_code == if name == "storms" { 1 } else { 2 }
@@ -1155,6 +1155,12 @@ fn by_building() -> Text? {
   read_file("work/report/annual_by_building.csv")?.lines().join(" ")
 }
 
+fn by_basin() -> Text? {
+  read_file("work/report/annual_by_basin.csv")?.lines().join(" ")
+}
+
+fn whole_report() -> List<Text?> { report_files() + [by_building(), by_basin()] }
+
 test "rates give annual losses" {
   with_tool(() => {
     set_rated_study()
@@ -1163,6 +1169,7 @@ test "rates give annual losses" {
 
     expect by_building()
       == "basin,building,annual_loss,pairs_missing Tyne,b1,318.00,0 Avon,b2,434.00,0 Tyne,b3,184.00,0"
+    expect by_basin() == "basin,annual_loss,pairs_missing Tyne,502.00,0 Avon,434.00,0"
   })
 }
 
@@ -1175,6 +1182,7 @@ test "a figure that leaves out a pair says so" {
     expect figures(result) == ["Average annual loss: at least 618.00."]
     expect by_building()
       == "basin,building,annual_loss,pairs_missing Tyne,b1,0.00,3 Avon,b2,434.00,0 Tyne,b3,184.00,0"
+    expect by_basin() == "basin,annual_loss,pairs_missing Tyne,184.00,3 Avon,434.00,0"
   })
 }
 
@@ -1184,7 +1192,17 @@ test "without rates, the annual files are removed and the rest is the same" {
     _ = run_command(rated_report)
     with_rates = report_files()
     expect run_command(report_command) == CommandResult { exit_code: 0, stdout: all_bought }
-    expect by_building() is none and report_files() == with_rates
+    expect by_building() is none and by_basin() is none and report_files() == with_rates
+  })
+}
+
+test "a spreadsheet won't run a name in the annual files" {
+  with_tool(() => {
+    set_rated_lists()
+    set_buildings("@b1,=1+1,1")
+    _ = run_command(rated_report)
+    expect columns("work/report/annual_by_building.csv", ["basin", "building"]) == "'=1+1,'@b1"
+    expect columns("work/report/annual_by_basin.csv", ["basin"]) == "'=1+1"
   })
 }
 
@@ -1192,7 +1210,7 @@ test "bad rates exit with 2, before the service is called or the report is touch
   with_tool(() => {
     set_rated_lists()
     _ = run_command(rated_report)
-    report_before = (report_files(), by_building())
+    report_before = whole_report()
     set_buildings("b4,Avon,1")
     (rows, message) = each(
       ("s1,0.1 s3,0.006", "there's no rate for the storm s2"),
@@ -1205,13 +1223,13 @@ test "bad rates exit with 2, before the service is called or the report is touch
     set_rates(rows)
     refusal = CommandResult { exit_code: 2, stderr: "flood: rates.csv: {message}\n" }
     expect run_command(rated_report) == refusal and buy(options: "--rates rates.csv") == refusal
-    expect Peers.calls == 0 and (report_files(), by_building()) == report_before
+    expect Peers.calls == 0 and whole_report() == report_before
   })
 }
 
 test "a rates file in the report's folder is never overwritten" {
   with_tool(() => {
-    name = each("totals", "gaps", "spending", "annual_by_building", "rates")
+    name = each("totals", "gaps", "spending", "annual_by_building", "annual_by_basin", "rates")
     write_file("work/report/{name}.csv", "id,rate\ns1,2\ns2,2\n")
     result = run_command("{report_command} --rates work/report/{name}.csv")
     expect result.exit_code == if name == "rates" { 1 } else { 2 }
@@ -1259,6 +1277,29 @@ test "whatever fails, the totals are never beside the gaps of another study" {
     if read_file("work/report/totals.csv") is not none {
       expect (losses(), gaps()) is ("s1,7.00 s2,21.00", "")
         | ("s1,7.00 s3,0.00", "b1,s3,not_ordered b2,s3,not_ordered b3,s3,not_ordered")
+    }
+  })
+}
+
+test "whatever fails, the totals are never beside annual files from another command" {
+  with_tool(() => {
+    (first, second) = each(
+      (rated_report, rated_report),
+      (rated_report, report_command),
+      (report_command, rated_report),
+    )
+    set_rated_study()
+    set_buildings("b2,Avon,400000")
+    _ = run_command(second)
+    new_report = whole_report()
+    set_buildings(three_buildings)
+    _ = run_command(first)
+    old_report = whole_report()
+
+    set_buildings("b2,Avon,400000")
+    _ = simulate(() => run_command(second))
+    if read_file("work/report/totals.csv") is not none {
+      expect whole_report() == old_report or whole_report() == new_report
     }
   })
 }

@@ -234,11 +234,14 @@ fn spending_file(place: Path) -> Path { "{place}/spending.csv" }
 
 fn by_building_file(place: Path) -> Path { "{place}/annual_by_building.csv" }
 
+fn by_basin_file(place: Path) -> Path { "{place}/annual_by_basin.csv" }
+
 pub fn would_overwrite(place: Path, file: Path) -> Bool {
   io.is_same_file(file, totals_file(place))
     or io.is_same_file(file, gaps_file(place))
     or io.is_same_file(file, spending_file(place))
     or io.is_same_file(file, by_building_file(place))
+    or io.is_same_file(file, by_basin_file(place))
 }
 
 fn replace_annual_files(place: Path, today: Study, losses: Annual?) {
@@ -247,8 +250,10 @@ fn replace_annual_files(place: Path, today: Study, losses: Annual?) {
       by_building_file(place),
       annual_report.by_building_csv(today.buildings.list, found.buildings),
     )
+    io.save(by_basin_file(place), annual_report.by_basin_csv(found.basins))
   } else {
     io.remove(by_building_file(place))
+    io.remove(by_basin_file(place))
   }
 }
 
@@ -273,7 +278,7 @@ pub fn write(
     }
   }
 
-  claim io.save.calls.size <= if basis is none { 2 } else { 3 }
+  claim io.save.calls.size <= if basis is none { 2 } else { 4 }
   claim write_gaps.calls.size <= 1
   claim if succeeds {
     any io.save_with(path, _, _) returned _ { path == gaps_file(place) }
