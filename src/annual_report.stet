@@ -1,6 +1,7 @@
 // The part of the report that --rates adds.
-import ./annual { Average, Basin }
+import ./annual { Average, Basin, Figures }
 import ./money
+import ./periods { Years }
 import ./sheet { Sheet }
 import ./study { Item }
 
@@ -17,17 +18,28 @@ pub fn by_building_csv(buildings: [Item], averages: [Average]) -> Text {
   out.into_text()
 }
 
-pub fn by_basin_csv(basins: [Basin]) -> Text {
+pub fn by_basin_csv(basins: [Basin], periods: [Years]) -> Text {
   var out = Sheet.new()
-  out.add_row(["basin", "annual_loss", "pairs_missing"])
+  out.add_row(["basin", "annual_loss", "pairs_missing"] + periods.map(years => "loss_{years}"))
   for basin in basins {
-    out.add_row([basin.name, money.text(basin.average.loss), "{basin.average.missing}"])
+    average = basin.figures.average
+    out.add_row(
+      [basin.name, money.text(average.loss), "{average.missing}"]
+        + basin.figures.period_losses.map(loss => money.text(loss))
+    )
   }
 
   out.into_text()
 }
 
-pub fn lines(whole: Average) -> List<Text> {
-  caveat = if whole.missing > 0 { "at least " } else { "" }
-  ["Average annual loss: {caveat}{money.text(whole.loss)}."]
+pub fn lines(whole: Figures, periods: [Years]) -> List<Text> {
+  require whole.period_losses.size == periods.size
+
+  caveat = if whole.average.missing > 0 { "at least " } else { "" }
+  var found: List<Text> = ["Average annual loss: {caveat}{money.text(whole.average.loss)}."]
+  for at, years in periods {
+    found.push("{years}-year loss: {caveat}{money.text(whole.period_losses[at])}.")
+  }
+
+  found
 }

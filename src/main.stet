@@ -9,6 +9,7 @@ import ./coverage { Coverage }
 import ./folder { Folder }
 import ./ledger { Job }
 import ./money
+import ./periods
 import ./rates
 import ./report
 import ./runner { Run }
@@ -47,16 +48,24 @@ data RunOptions {
   patience: Interval = 5m,  // give up after the service has been failing for this long
   wait: Duration?,  // stop waiting after this long, and leave the open jobs to the next run
   rates: cli.File?,  // a CSV file of each storm's id and yearly rate, to report annual losses
+  return_periods: Text?,  // the years to give losses for, with --rates (default: 10,100,250)
 }
 
 data ReportOptions {
-  model: Model,      // the version of the service's flood model
-  rates: cli.File?,  // a CSV file of each storm's id and yearly rate, to report annual losses
+  model: Model,           // the version of the service's flood model
+  rates: cli.File?,       // a CSV file of each storm's id and yearly rate, to report annual losses
+  return_periods: Text?,  // the years to give losses for, with --rates (default: 10,100,250)
 }
 
 Options is cli.Cli { dir as "--dir FOLDER", command as "COMMAND" }
-RunOptions is cli.Cli { model as "--model NAME", budget as "--budget AMOUNT" }
-ReportOptions is cli.Cli { model as "--model NAME" }
+
+RunOptions is cli.Cli {
+  model as "--model NAME", budget as "--budget AMOUNT", return_periods as "--return-periods YEARS"
+}
+
+ReportOptions is cli.Cli {
+  model as "--model NAME", return_periods as "--return-periods YEARS"
+}
 
 table Exit    | code: u8 {
   complete    | 0
@@ -92,14 +101,25 @@ fn read_study(buildings: cli.File, storms: cli.File, model: Str, dir: Path) -> S
   }
 }
 
-fn read_basis(rates_file: cli.File?, today: Study, dir: Path) -> Basis? {
-  file = (try rates_file).path()
+fn read_rates(file: Path, today: Study, dir: Path) -> List<rates.Rate> {
   text = read_input(file, dir)
-  Basis {
-    rates: rates.parse(text, today.storms) catch e {
-      fail BadInput { message: "{file}: {e.message()}" }
-    },
+  rates.parse(text, today.storms) catch e { fail BadInput { message: "{file}: {e.message()}" } }
+}
+
+fn read_periods(option: Text?) -> List<periods.Years> {
+  text = option else return periods.standard
+  periods.parse(text) else fail BadInput {
+    message: "--return-periods takes whole years from 1 to 1000000, with commas between",
   }
+}
+
+fn read_basis(rates_file: cli.File?, return_periods: Text?, today: Study, dir: Path) -> Basis? {
+  file = rates_file else {
+    if return_periods is not none { fail BadInput { message: "--return-periods needs --rates" } }
+    return none
+  }
+
+  Basis { rates: read_rates(file.path(), today, dir), periods: read_periods(return_periods) }
 }
 
 fn publish(store: Folder, known: Coverage, basis: Basis?, skipped: [report.Skipped] = []) -> Exit {
@@ -114,7 +134,7 @@ fn describe_unaccepted_bill(job: Job, dir: Path) -> Text {
 }
 
 fn buy_and_publish(today: Study, dir: Path, options: RunOptions) -> Exit {
-  basis = read_basis(options.rates, today, dir)
+  basis = read_basis(options.rates, options.return_periods, today, dir)
   api = service.from_settings() catch e { fail BadInput { message: "{e}" } }
   limits = runner.Limits {
     budget: options.budget.units,
@@ -188,7 +208,7 @@ fn perform(options: Options) -> Exit {
       buy_and_publish(read_study(buildings, storms, chosen.model, dir), dir, chosen)
     :report(buildings, storms, chosen) => {
       today = read_study(buildings, storms, chosen.model, dir)
-      basis = read_basis(chosen.rates, today, dir)
+      basis = read_basis(chosen.rates, chosen.return_periods, today, dir)
       store = folder.open(dir)
       books = store.load()
       publish(store, coverage.of(today, books.jobs), basis)

@@ -1161,15 +1161,80 @@ fn by_basin() -> Text? {
 
 fn whole_report() -> List<Text?> { report_files() + [by_building(), by_basin()] }
 
-test "rates give annual losses" {
+// `flood` is `report` or `run`, on the study of `set_rated_lists`.
+fn expect_first_and_revised_figures(flood: fn(Str) -> CommandResult) {
+  expect flood("--rates rates.csv") == CommandResult {
+    exit_code: 0,
+    stdout: all_bought + """
+      Average annual loss: 936.00.
+      10-year loss: 600.00.
+      100-year loss: 84000.00.
+      250-year loss: 93000.00.
+
+      """,
+  }
+
+  expect read_file("work/report/annual_by_building.csv") == """
+    basin,building,annual_loss,pairs_missing
+    Tyne,b1,318.00,0
+    Avon,b2,434.00,0
+    Tyne,b3,184.00,0
+
+    """
+  expect read_file("work/report/annual_by_basin.csv") == """
+    basin,annual_loss,pairs_missing,loss_10,loss_100,loss_250
+    Tyne,502.00,0,100.00,3000.00,80000.00
+    Avon,434.00,0,500.00,4000.00,90000.00
+
+    """
+
+  calls = Peers.calls
+  write_file(
+    "rates.csv",
+    "rate,id,source\n0,s3,retired\n0.5,s9,not in this study\n2E-03,s2,\n0.3,s1,gauges\n",
+  )
+  expect flood("--rates rates.csv --return-periods 1000,2,100,100") == CommandResult {
+    exit_code: 0,
+    stdout: all_bought + """
+      Average annual loss: 366.00.
+      2-year loss: 0.00.
+      100-year loss: 600.00.
+      1000-year loss: 93000.00.
+
+      """,
+  }
+
+  expect Peers.calls == calls
+}
+
+test "rates give annual and return-period losses" {
   with_tool(() => {
     set_rated_study()
-    expect run_command(rated_report)
-      == CommandResult { exit_code: 0, stdout: all_bought + "Average annual loss: 936.00.\n" }
+    expect_first_and_revised_figures(options => run_command("{report_command} {options}"))
+  })
+}
 
-    expect by_building()
-      == "basin,building,annual_loss,pairs_missing Tyne,b1,318.00,0 Avon,b2,434.00,0 Tyne,b3,184.00,0"
-    expect by_basin() == "basin,annual_loss,pairs_missing Tyne,502.00,0 Avon,434.00,0"
+test "a basin adds up its buildings' rounded figures" {
+  with_tool(() => {
+    buildings = "b1,Avon,1 b2,Avon,1 b3,Avon,1 b4,Avon,1"
+    set_buildings(buildings)
+    set_storms(three_storms)
+    set_rates("s1,0.7 s2,0.2 s3,0.1")
+    write_done_job(1, buildings, three_storms, [[0, 0, 5], [0, 2, 4], [0, 0, 5], [115, 50, 0]])
+    expect figures(run_command("{rated_report} --return-periods 1,2"))
+      == ["Average annual loss: 0.94.", "1-year loss: 0.14.", "2-year loss: 1.15."]
+    expect columns("work/report/annual_by_building.csv", ["annual_loss"]) == "0.01 0.01 0.01 0.91"
+  })
+}
+
+test "the largest losses, rates and periods are exact" {
+  with_tool(() => {
+    set_buildings("b1,Avon,1 b2,Avon,1")
+    set_rates("s1,100 s2,3.33333333666667E-07")
+    most = money.Cents(100_000_000_000_000)
+    write_done_job(1, "b1,Avon,1 b2,Avon,1", "s1,1 s2,3", [[most - 1, most], [most, most]])
+    expect figures(run_command("{rated_report} --return-periods 1000000"))
+      == ["Average annual loss: 200000000666665.66.", "1000000-year loss: 1999999999999.99."]
   })
 }
 
@@ -1179,10 +1244,17 @@ test "a figure that leaves out a pair says so" {
     set_buildings(three_buildings.replace("900000", "950000"))
     result = run_command(rated_report)
     expect result.exit_code == 1 and result.stdout.starts_with("Pairs: 6 counted, 3 missing.")
-    expect figures(result) == ["Average annual loss: at least 618.00."]
+    expect figures(result) == [
+      "Average annual loss: at least 618.00.",
+      "10-year loss: at least 500.00.",
+      "100-year loss: at least 34000.00.",
+      "250-year loss: at least 91000.00.",
+    ]
     expect by_building()
       == "basin,building,annual_loss,pairs_missing Tyne,b1,0.00,3 Avon,b2,434.00,0 Tyne,b3,184.00,0"
-    expect by_basin() == "basin,annual_loss,pairs_missing Tyne,184.00,3 Avon,434.00,0"
+    expect by_basin()
+      == "basin,annual_loss,pairs_missing,loss_10,loss_100,loss_250"
+        + " Tyne,184.00,3,0.00,1000.00,30000.00 Avon,434.00,0,500.00,4000.00,90000.00"
   })
 }
 
@@ -1224,6 +1296,22 @@ test "bad rates exit with 2, before the service is called or the report is touch
     refusal = CommandResult { exit_code: 2, stderr: "flood: rates.csv: {message}\n" }
     expect run_command(rated_report) == refusal and buy(options: "--rates rates.csv") == refusal
     expect Peers.calls == 0 and whole_report() == report_before
+  })
+}
+
+test "so do bad periods, and periods without rates" {
+  with_tool(() => {
+    set_rated_lists()
+    (options, message) = each(
+      ("--rates rates.csv --return-periods 10,0", "takes whole years"),
+      ("--rates rates.csv --return-periods=", "takes whole years"),
+      ("--return-periods 10,100,250", "needs --rates"),
+    )
+    for result in [run_command("{report_command} {options}"), buy(options: options)] {
+      expect result.exit_code == 2 and result.stderr.contains("--return-periods {message}")
+    }
+
+    expect Peers.calls == 0 and whole_report().all(file => file is none)
   })
 }
 

@@ -1,6 +1,6 @@
 // The files that the user reads: the totals, the gaps, the spending account and the annual losses.
 import io
-import ./annual { Annual, Average, Basis }
+import ./annual { Annual, Basis }
 import ./annual_report
 import ./coverage { Cell, Coverage }
 import ./ledger { Job }
@@ -214,7 +214,7 @@ pub data Summary {
   charged: i128,
   held: i128,
   open_jobs: Int,
-  annual: Average?,
+  annual: Annual?,
 }
 
 pub fn Summary.lines(self) -> List<Text> {
@@ -222,7 +222,10 @@ pub fn Summary.lines(self) -> List<Text> {
     "Pairs: {@counted.with_commas()} counted, {@missing.with_commas()} missing.",
     "Spending: {money.text(@charged)} charged, {money.text(@held)} held for {@open_jobs.with_noun("open job", "open jobs")}.",
   ]
-  if @annual is some(whole) { lines.extend(annual_report.lines(whole)) }
+  if @annual is some(found) {
+    lines.extend(annual_report.lines(found.study, found.periods))
+  }
+
   lines
 }
 
@@ -250,7 +253,7 @@ fn replace_annual_files(place: Path, today: Study, losses: Annual?) {
       by_building_file(place),
       annual_report.by_building_csv(today.buildings.list, found.buildings),
     )
-    io.save(by_basin_file(place), annual_report.by_basin_csv(found.basins))
+    io.save(by_basin_file(place), annual_report.by_basin_csv(found.basins, found.periods))
   } else {
     io.remove(by_building_file(place))
     io.remove(by_basin_file(place))
@@ -292,7 +295,7 @@ pub fn write(
   }
 
   sums = totals.totals(known)
-  losses = basis.map(given => annual.of(known, given))
+  losses = basis.map(given => annual.of(known, sums, given))
   io.make_folders(place)
   io.remove(totals_file(place))
   io.save(spending_file(place), spending_csv(known.jobs))
@@ -305,6 +308,6 @@ pub fn write(
     charged: known.jobs.sum(job => i128(job.charged())),
     held: known.jobs.sum(job => i128(job.held())),
     open_jobs: known.jobs.count(job => job.is_open()),
-    annual: losses?.study,
+    annual: losses,
   }
 }

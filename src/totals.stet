@@ -44,6 +44,13 @@ pub fn totals(known: Coverage) -> List<Total> {
   sums
 }
 
+// Like `totals`, but for just these buildings.
+pub fn totals_of(known: Coverage, buildings: [Size]) -> List<Total> {
+  var sums = List.filled(known.study.storms.list.size, Total {})
+  for building in buildings { add_row(edit sums, known.row(building)) }
+  sums
+}
+
 fn add_row(edit sums: [Total], row: [Cell]) {
   require sums.size == row.size
   claim every storm, total in sums {

@@ -1,0 +1,47 @@
+test "periods are put in rising order, each once" {
+  expect parse("1000,2,100,100") == [2, 100, 1000]
+  expect parse("1000000, 1") == [1, 1_000_000]
+}
+
+test "a period is a whole number of years from 1 to a million" {
+  expect parse(
+    each(
+      "",
+      "0",
+      "1000001",
+      "-5",
+      "2.5",
+      "1e3",
+      "ten",
+      "10,",
+      "10,,100",
+      "10 100",
+      "1,000",
+      "99999999999999999999",
+    )
+  ) is none
+}
+
+// Each event is a total, and a rate in thousandths.
+fn losses_of(events: [(Int, Int)], periods: [Years]) -> List<i128> {
+  losses(events.map(((total, rate)) => Event { total, rate: rate * (once_a_year / 1000) }), periods)
+}
+
+test "rates that add up to exactly 1/N are enough" {
+  expect losses_of([(5, 100), (90, 4), (40, 6)], [9, 10, 99, 100, 101, 249, 250])
+    == [0, 5, 5, 40, 40, 40, 90]
+}
+
+test "a rate just short of 1/N isn't" {
+  expect losses([Event { total: 7, rate: 333_333_333_333_333 }], [3, 4]) == [0, 7]
+  expect losses([Event { total: 7, rate: 333_333_333_333_334 }], [3]) == [7]
+}
+
+test "storms that tie count together" {
+  expect losses_of([(8, 3), (2, 500), (8, 3), (8, 4)], [99, 100]) == [2, 8]
+}
+
+test "a storm that's never expected sets no loss" {
+  expect losses_of([(99, 0), (3, 1)], [1, 1_000_000]) == [0, 3]
+  expect losses_of([], [1]) == [0]
+}
