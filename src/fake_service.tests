@@ -27,6 +27,7 @@ pub shared type FakeService {
   pub memory: Int = 1_000,  // in pairs. A building named "huge" never fits.
   pub largest_request: Int = 1_000,
   pub job_time: Duration = 8s,
+  pub fixed_losses: Map<Text, List<Int>> = Map(),  // by building, for a job with all of the storms
   pub failing_basin: Text = "",
   pub unquotable: List<Text> = [],  // the ids of buildings that no job can get a price with
   pub quote_failure: FakeResponse = FakeResponse { status: 500 },  // what such a job gets instead
@@ -60,10 +61,11 @@ fn FakeJob.bill(self, fate: Fate) -> Int {
 
 fn number(text: Str) -> Int { text.to_int() else panic("the tests' lists hold numbers") }
 
-fn Order.losses(self) -> List<List<Int>> {
+fn Order.losses(self, fixed: Map<Text, List<Int>>) -> List<List<Int>> {
   scale = if @model == "m2" { 2 } else { 1 }
   @buildings.map(
-    building => @storms.map(storm => number(building.value) * number(storm.rain) * scale)
+    building => fixed.get(building.id)
+      else @storms.map(storm => number(building.value) * number(storm.rain) * scale)
   )
 }
 
@@ -122,7 +124,7 @@ fn FakeService.describe(self, job: FakeJob, now: Moment) -> FakeResponse {
     :started(_, fate) => json.object()
       .put("state", fate.name)
       .put("charged_cents", job.bill(fate) + @surcharge)
-      .put("losses_cents", job.order.losses())
+      .put("losses_cents", job.order.losses(@fixed_losses))
   }
 
   FakeResponse { body: reply.finish() }

@@ -1214,6 +1214,57 @@ test "rates give annual and return-period losses" {
   })
 }
 
+// Each job is priced and billed at 2.00.
+fn set_rated_service() {
+  set_rated_lists()
+  Peers.pair_price = 0
+  Peers.surcharge = 100
+  Peers.fixed_losses = Map.of_pairs([
+    ("b1", [10_000, 200_000, 5_000_000]),
+    ("b2", [50_000, 9_000_000, 400_000]),
+    ("b3", [0, 100_000, 3_000_000]),
+  ])
+}
+
+test "a run gives the same figures, and revising the rates is free" {
+  with_tool(() => {
+    set_rated_service()
+
+    // Unlike `report`, a run logs its jobs' progress.
+    expect_first_and_revised_figures(options => CommandResult { ..buy(4, options), stderr: "" })
+
+    calls = Peers.calls
+    expect buy(4).stdout == all_bought and Peers.calls == calls and by_basin() is none
+  })
+}
+
+const nothing_known: List<Text> = [
+  "Average annual loss: at least 0.00.",
+  "10-year loss: at least 0.00.",
+  "100-year loss: at least 0.00.",
+  "250-year loss: at least 0.00.",
+]
+
+test "a run that's over budget gives the figures, and then what the rest costs" {
+  with_tool(() => {
+    set_rated_service()
+    result = buy(0, "--rates rates.csv")
+    expect result.exit_code == 1
+    expect figures(result) == nothing_known + ["Over budget: the rest was quoted at 4.00."]
+  })
+}
+
+test "a run that stops early gives the figures too" {
+  with_tool(() => {
+    set_rated_service()
+    (option, exit_code) = each(("--wait 0s", 1), ("--patience 10s", 4))
+    Peers.last_answered_call = if exit_code == 4 { 0 } else { none }
+    result = buy(4, "--rates rates.csv {option}")
+    expect result.exit_code == exit_code and figures(result) == nothing_known
+    expect columns("work/report/annual_by_basin.csv", ["basin", "pairs_missing"]) == "Tyne,6 Avon,3"
+  })
+}
+
 test "a basin adds up its buildings' rounded figures" {
   with_tool(() => {
     buildings = "b1,Avon,1 b2,Avon,1 b3,Avon,1 b4,Avon,1"
