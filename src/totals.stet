@@ -4,7 +4,7 @@ import ./coverage { Cell, Coverage }
 // `counted` and `missing` are numbers of buildings.
 pub data Total { loss: i128 = 0, counted: Int = 0, missing: Int = 0 }
 
-spec fn loss_in(row: [Cell], storm: Int) -> Int {
+pub spec fn loss_in(row: [Cell], storm: Int) -> Int {
   if row.get(storm) is some(:loss(loss)) { loss } else { 0 }
 }
 
@@ -44,10 +44,27 @@ pub fn totals(known: Coverage) -> List<Total> {
   sums
 }
 
+pub spec fn row_of(known: Coverage, building: Int) -> List<Cell> {
+  if 0 <= building < known.study.buildings.list.size { known.row(building) } else { [] }
+}
+
+pub spec fn loss_of(known: Coverage, storm: Int, buildings: [Int]) -> Int {
+  buildings.sum(building => loss_in(row_of(known, building), storm))
+}
+
 // Like `totals`, but for just these buildings.
-pub fn totals_of(known: Coverage, buildings: [Size]) -> List<Total> {
+pub fn totals_of(known: Coverage, buildings: [Int]) -> List<Total> {
+  require buildings.all(building => 0 <= building < known.study.buildings.list.size)
+  claim result.size == known.study.storms.list.size
+  claim every storm, total in result { total.loss == loss_of(known, storm, buildings) }
+
   var sums = List.filled(known.study.storms.list.size, Total {})
-  for building in buildings { add_row(edit sums, known.row(building)) }
+  for at, building in buildings {
+    invariant every storm, total in sums { total.loss == loss_of(known, storm, buildings[..at]) }
+
+    add_row(edit sums, known.row(building))
+  }
+
   sums
 }
 
