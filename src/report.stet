@@ -281,6 +281,24 @@ pub fn write(
     }
   }
 
+  claim if succeeds and basis is some(given) {
+    result.annual is some(found)
+      and annual.is_right(found, known, given)
+      and (any io.save(path, text, _) returned _ {
+        path == by_building_file(place)
+          and sheet.reads_as(
+            text,
+            annual_report.building_table(
+              known.study.buildings.list, found.buildings, found.buildings.size,
+            ),
+          )
+      })
+      and any io.save(path, text, _) returned _ {
+        path == by_basin_file(place)
+          and sheet.reads_as(text, annual_report.basin_table(found.basins, given.periods))
+      }
+  }
+
   claim io.save.calls.size <= if basis is none { 2 } else { 4 }
   claim write_gaps.calls.size <= 1
   claim if succeeds {
