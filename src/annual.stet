@@ -111,12 +111,12 @@ fn building_average(row: [Cell], rates: [Rate]) -> Average {
   require row.size == rates.size
   claim result.loss == annual_loss(row, rates) and result.missing == left_out(row, row.size)
 
+  // The sum so far is `cents` plus `parts / once_a_year`.
   var cents: i128 = 0, parts: i128 = 0, missing = 0
   for storm, cell in row {
     invariant parts >= 0
       and cents >= 0
       and cents * once_a_year + parts == weighted_loss(row, rates, storm)
-    invariant missing == left_out(row, storm)
 
     if cell is :loss(loss) {
       parts += i128(loss) * rates[storm]

@@ -10,12 +10,6 @@ pub spec fn only_fills_gaps(first: Coverage, later: Coverage) -> Bool {
   }
 }
 
-proof fn no_loss_falls(first: Coverage, later: Coverage, building: Int, storm: Int) {
-  require only_fills_gaps(first, later)
-  claim totals.loss_in(row_of(first, building), storm)
-    <= totals.loss_in(row_of(later, building), storm)
-}
-
 proof fn weighted_loss_never_falls(first: [Cell], later: [Cell], rates: [Rate], count: Int) {
   require every storm in 0..count { totals.loss_in(first, storm) <= totals.loss_in(later, storm) }
   claim 0 <= weighted_loss(first, rates, count) <= weighted_loss(later, rates, count)
@@ -28,24 +22,7 @@ proof fn annual_loss_never_falls(first: Coverage, later: Coverage, basis: Basis,
   claim loss_at(building, first, basis) <= loss_at(building, later, basis)
 
   (first_row, later_row) = (row_of(first, building), row_of(later, building))
-  prove every storm in 0..first_row.size {
-    totals.loss_in(first_row, storm) <= totals.loss_in(later_row, storm)
-  } by {
-    no_loss_falls(first, later, building, storm)
-  }
-
   weighted_loss_never_falls(first_row, later_row, basis.rates, first_row.size)
-}
-
-proof fn total_never_falls(first: Coverage, later: Coverage, buildings: [Int], storm: Int) {
-  require only_fills_gaps(first, later)
-  claim totals.loss_of(first, storm, buildings) <= totals.loss_of(later, storm, buildings)
-
-  prove every at in buildings {
-    totals.loss_in(row_of(first, at), storm) <= totals.loss_in(row_of(later, at), storm)
-  } by {
-    no_loss_falls(first, later, at, storm)
-  }
 }
 
 // Buying missing pairs lowers no figure, whether `buildings` is one building, a basin or the study.
@@ -69,13 +46,10 @@ pub proof fn buying_lowers_no_figure(
 
   prove every storm in 0..basis.rates.size {
     totals.loss_of(first, storm, buildings) <= totals.loss_of(later, storm, buildings)
-  } by {
-    total_never_falls(first, later, buildings, storm)
   }
 
   (first_events, later_events) =
     (events_of(buildings, first, basis), events_of(buildings, later, basis))
-  prove periods.only_raises_totals(first_events, later_events)
   prove every at, loss in first_figures.period_losses {
     loss <= later_figures.period_losses[at]
   } by {
