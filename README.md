@@ -20,6 +20,8 @@ The report is in tmp/work/report/:
 | totals.csv | storm: its loss, and how many buildings are counted and missing |
 | gaps.csv | building and storm that's missing, and why: `not_ordered`, `over_budget`, `refused`, `outcome_unknown`, `running`, `too_large`, `failed` or `written_off` |
 | spending.csv | job ever ordered: its price, and what's charged or still held |
+| annual_by_building.csv | building, with `--rates`: its annual loss, and how many of its pairs are missing |
+| annual_by_basin.csv | basin, with `--rates`: the same, and its loss for each return period |
 
 To see what still holds for a list, without calling the service:
 
@@ -35,7 +37,28 @@ The work folder has a file for each job in jobs/, and their number in job-count.
 
 The exit code is 0 if nothing is missing, 1 if there are gaps, 2 for bad input, 3 if the work folder can't be used, and 4 if the service kept failing or refused the token, or a bill above its price is unaccepted.
 
-A study of 100,000 buildings and 500 storms takes 400 MB of disk, and 700 MB of memory to report on.
+A study of 100,000 buildings and 500 storms takes 400 MB of disk, and 700 MB of memory to report on. In 3,000 basins, `--rates` adds about half to the time of `report`, and 1% to its memory.
+
+## Annual and return-period losses
+Give `run` or `report` a file of rates:
+
+    tmp/flood report demo/buildings.csv demo/storms.csv --dir tmp/work --model demo-1 --rates demo/rates.csv
+
+After the `Spending:` line, it prints:
+
+    Average annual loss: 24727.50.
+    10-year loss: 119250.00.
+    100-year loss: 1197500.00.
+    250-year loss: 1197500.00.
+
+The file is CSV, with each storm's `id` and its `rate`, the number of times that it's expected in a year. A rate is from 0 to 100, is written like `0.002` or `2E-03`, and is rounded to 15 decimal places. Every listed storm needs one. Other columns are ignored, and rows for other storms are checked and then ignored. The file isn't sent to the service, so revising it is free. Keep it apart from the list of storms, since every column of a list is sent, and editing one buys that row again.
+
+`--return-periods 2,50,1000` chooses other periods, in whole years from 1 to 1,000,000. Without `--rates`, the two annual files are removed.
+
+All arithmetic is exact, and halves round up.
+- **A building's annual loss** is the sum of its loss in each storm times that storm's rate, rounded once, to a cent. A basin's is the sum of its buildings' rounded figures, and the study's is the sum of its basins'.
+- **The N-year loss** is the largest storm total such that the storms with at least that total have rates that add up to 1/N or more, or 0.00 if there's none. In the demo, the worst storm's rate of 0.001 falls short of 1/250, and the worst two add up to 0.01, so the second worst gives both the 100-year and the 250-year loss. A basin's comes from its own buildings' totals for each storm, so these don't add up across basins.
+- **A missing pair** adds nothing, and its storm keeps its rate. Each printed amount then has `at least` before it, and the files count it in `pairs_missing`.
 
 ## Rows that the service refuses
 If the service refuses a piece, `run` finds the buildings and storms that are to blame by asking for quotes, which are free. Their pairs are `refused`, with the service's message, and the rest of the piece is bought as one job. Each run looks again, so a row that you correct is bought by the next.
@@ -53,10 +76,12 @@ The rule is that **a row is to blame if it's refused beside rows that were accep
 - **totals.csv.** It has a row for each storm, whose total adds each building's loss once, or counts that building as missing.
 - **gaps.csv.** It names the basin, building and storm of each pair that the totals leave out, once, and of no other.
 - **spending.csv.** It has a row for each job in the ledger, with its price, and its bill or else its full price as held.
+- **Annual and N-year losses.** Each building's, each basin's and the study's figures are exactly as defined above. Each pair is in them once or is counted as missing, and the buildings' annual losses add up to their basin's, and the basins' to the study's. The two files show those figures, with one row for each building in the list's order, and one for each building's basin. The lines that are made for the summary say `at least` exactly when a pair is missing. Printing them is only tested.
+- **Buying never lowers a figure.** With the same lists and rates, no annual or N-year loss falls when missing pairs get a loss and the other pairs keep theirs.
 - **Refused rows.** Looking for them starts no job and changes nothing in the ledger. What's left of the piece has each pair whose building and storm aren't blamed, once, and no others. Finding the right rows is only tested.
 - **Splitting.** The halves of a piece have each of its pairs once, and no others. Any piece of more than one pair can be split.
 
-The proofs start from the lists and the ledger once they've been read, and from the service's answers once they've been decoded. Those of the three files are about their text as a CSV reader sees it, apart from a `'` before a formula. For totals.csv and spending.csv, that's the text that's saved. gaps.csv is written in parts, and its proof stops at the parts that `Sheet.flush` passes on.
+The proofs start from the lists, the rates, the periods and the ledger once they've been read, and from the service's answers once they've been decoded. Those of the report's files are about their text as a CSV reader sees it, apart from a `'` before a formula. For all but gaps.csv, that's the text that's saved. gaps.csv is written in parts, and its proof stops at the parts that `Sheet.flush` passes on.
 
 ## What's checked as it runs
 - The shape of a job's losses, as they arrive and as they're loaded.
@@ -72,7 +97,9 @@ The proofs start from the lists and the ledger once they've been read, and from 
 - Which rows are blamed for a refusal, their messages, and the limit of 30 quotes for a piece of which nothing is accepted.
 - `--max-jobs`, `--max-pairs`, `--poll-every`, `--wait` and `--patience`. It's proved that the time allowed for a call ends within 150 seconds of either limit, or of the start of a later silence. That calls and the run keep to it is only tested.
 - The reason, job and detail of each gap, the name of each job's status, and that the parts of gaps.csv reach its file.
+- That rates and periods are read, rounded and refused correctly, that each rate goes to its own storm, and that revising them buys nothing.
+- That annual_by_basin.csv has its basins in order and no others, that the annual files are removed without `--rates`, and that no crash leaves totals.csv beside another command's files.
 - The summary that's printed, and the exit code.
-- Whole runs, against a fake service that fails the test if a limit is passed or a pair is bought twice. They include kills, power cuts, disk faults, lost replies, restored backups, two runs at once and generated histories of changing lists. One script runs 2 million pairs over a real socket, and slow/silent_service.py times runs against one that never answers.
+- Whole runs, against a fake service that fails the test if a limit is passed or a pair is bought twice. They include kills, power cuts, disk faults, lost replies, restored backups, two runs at once and generated histories of changing lists. One script runs 2 million pairs over a real socket, another checks the annual figures, time and memory of 50 million, and slow/silent_service.py times runs against one that never answers.
 
 All of it relies on the service keeping the promises in SERVICE.md, and on the work folder. If that's replaced whole by an older copy, or job-count.txt is deleted along with the newest jobs, their spending is forgotten, and the budget can be spent again.
