@@ -1,5 +1,4 @@
 // Compares the annual part of the report with a slow model, which follows the ticket's words.
-import arrays
 import io
 import system { FakeDisk }
 import ./annual { Basis }
@@ -123,10 +122,10 @@ test "buying missing pairs lowers no figure" (
   frequencies: [Frequency; 4],
   bought: [Loss?; 4],
 ) {
-  later = sites.map(site => Site {
-    ..site,
-    losses: arrays.map([0, 1, 2, 3], storm => site.losses[storm] else bought[storm]),
-  })
+  var later = copy sites
+  for edit site in later {
+    for storm, loss in bought { site.losses[storm] = site.losses[storm] else loss }
+  }
 
   (first, second) = (amounts(sites, frequencies), amounts(later, frequencies))
   expect first.size == second.size and first.size > all_periods.size
