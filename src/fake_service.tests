@@ -22,6 +22,7 @@ pub shared type FakeService {
   pub budget: Int = 0,
   pub max_jobs: Int = 8,
   pub max_pairs: Int = 100_000,
+  pub ignored_columns: List<Text> = [],
 
   pub pair_price: Int = 100,
   pub memory: Int = 1_000,  // in pairs. A building named "huge" never fits.
@@ -161,6 +162,7 @@ pub FakeService is Peers {
     if request.route is ["PUT", "jobs", _] {
       order = json.decode<Order>(request.body) catch e { panic("a job can't be read: {e}") }
       expect order.pair_count() <= @max_pairs and @running_count(request.at) < @max_jobs
+      expect not @ignored_columns.any(name => request.body.contains("\"{name}\":"))
       if order.pair_count() > @largest_request { return FakeResponse { status: 413 } }
       if order.basin.starts_with("Lethe")
           or order.buildings.any(building => @unquotable.has(building.id)) {

@@ -7,6 +7,7 @@ import ./annual { Basis }
 import ./backlog
 import ./coverage { Coverage }
 import ./folder { Folder }
+import ./ignoring { Ignored }
 import ./ledger { Job }
 import ./money
 import ./periods
@@ -47,24 +48,31 @@ data RunOptions {
   poll_every: Interval = 5s,  // how often to ask after the open jobs
   patience: Interval = 5m,  // give up after the service has been failing for this long
   wait: Duration?,  // stop waiting after this long, and leave the open jobs to the next run
+  ignore_columns: List<Text>,  // your own columns, which aren't sent and are free to edit
   rates: cli.File?,  // a CSV file of each storm's id and yearly rate, to report annual losses
   return_periods: Text?,  // the years to give losses for, with --rates (default: 10,100,250)
 }
 
 data ReportOptions {
-  model: Model,           // the version of the service's flood model
-  rates: cli.File?,       // a CSV file of each storm's id and yearly rate, to report annual losses
+  model: Model,  // the version of the service's flood model
+  ignore_columns: List<Text>,  // your own columns, which aren't sent and are free to edit
+  rates: cli.File?,  // a CSV file of each storm's id and yearly rate, to report annual losses
   return_periods: Text?,  // the years to give losses for, with --rates (default: 10,100,250)
 }
 
 Options is cli.Cli { dir as "--dir FOLDER", command as "COMMAND" }
 
 RunOptions is cli.Cli {
-  model as "--model NAME", budget as "--budget AMOUNT", return_periods as "--return-periods YEARS"
+  model as "--model NAME",
+  budget as "--budget AMOUNT",
+  ignore_columns as "--ignore-columns NAMES",
+  return_periods as "--return-periods YEARS"
 }
 
 ReportOptions is cli.Cli {
-  model as "--model NAME", return_periods as "--return-periods YEARS"
+  model as "--model NAME",
+  ignore_columns as "--ignore-columns NAMES",
+  return_periods as "--return-periods YEARS"
 }
 
 table Exit    | code: u8 {
@@ -88,17 +96,27 @@ fn read_input(file: Path, dir: Path) -> Text {
   text
 }
 
-fn read_list(file: Path, kind: study.Kind, dir: Path) -> study.Items {
+fn read_list(file: Path, kind: study.Kind, ignored: Ignored, dir: Path) -> study.Items {
   text = read_input(file, dir)
-  study.parse(text, kind) catch e { fail BadInput { message: "{file}: {e.message()}" } }
+  study.parse(text, kind, ignored) catch e { fail BadInput { message: "{file}: {e.message()}" } }
 }
 
-fn read_study(buildings: cli.File, storms: cli.File, model: Str, dir: Path) -> Study {
-  Study {
+fn read_study(
+  buildings: cli.File,
+  storms: cli.File,
+  model: Str,
+  ignore_columns: [Text],
+  dir: Path,
+) -> Study {
+  ignored = ignoring.parse(ignore_columns)
+  today = Study {
     model,
-    buildings: read_list(buildings.path(), :buildings, dir),
-    storms: read_list(storms.path(), :storms, dir),
+    buildings: read_list(buildings.path(), :buildings, ignored, dir),
+    storms: read_list(storms.path(), :storms, ignored, dir),
   }
+
+  ignored.check_among(today.buildings.columns + today.storms.columns)
+  today
 }
 
 fn read_rates(file: Path, today: Study, dir: Path) -> List<rates.Rate> {
@@ -204,10 +222,12 @@ fn accept_bill(dir: Path, id: Str) {
 fn perform(options: Options) -> Exit {
   dir = options.dir.path()
   match options.command {
-    :run(buildings, storms, chosen) =>
-      buy_and_publish(read_study(buildings, storms, chosen.model, dir), dir, chosen)
+    :run(buildings, storms, chosen) => {
+      today = read_study(buildings, storms, chosen.model, chosen.ignore_columns, dir)
+      buy_and_publish(today, dir, chosen)
+    }
     :report(buildings, storms, chosen) => {
-      today = read_study(buildings, storms, chosen.model, dir)
+      today = read_study(buildings, storms, chosen.model, chosen.ignore_columns, dir)
       basis = read_basis(chosen.rates, chosen.return_periods, today, dir)
       store = folder.open(dir)
       books = store.load()
@@ -233,6 +253,7 @@ fn main() -> u8 {
   perform(options).code catch e {
     match e {
       BadInput(problem) => stop(:bad_input, problem.message)
+      ignoring.BadName(problem) => stop(:bad_input, "--ignore-columns: {problem.message()}")
       folder.Unusable(problem) => stop(:bad_folder, problem.message())
       io.Error(problem) => stop(:bad_folder, "{problem}")
     }

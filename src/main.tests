@@ -1376,6 +1376,139 @@ test "a rates file in the report's folder is never overwritten" {
   })
 }
 
+// ## Ignored columns
+
+// The fake service fails the test if it's sent one of these columns.
+fn buy_ignoring(names: Str, budget: Int = 1_000, options: Str = "") -> CommandResult {
+  Peers.ignored_columns = names.split(',').map(name => Text(name.trim()))
+  result = buy(budget, "--ignore-columns '{names}' {options}")
+  Peers.ignored_columns = []
+  result
+}
+
+fn report_ignoring(names: Str, options: Str = "") -> CommandResult {
+  run_command("{report_command} --ignore-columns '{names}' {options}")
+}
+
+// Each of these writes the study of `set_rated_lists`, with columns of the user's own.
+fn set_renewals(year: Int, first_value: Int = 900_000) {
+  write_file(
+    "buildings.csv",
+    """
+      id,basin,renewal,value
+      b1,Tyne,{year}-04-01,{first_value}
+      b2,Avon,{year}-06-15,400000
+      b3,Tyne,{year}-09-30,250000
+      """,
+  )
+  set_storms(three_storms)
+}
+
+fn set_renewals_and_remarks() {
+  write_file(
+    "buildings.csv",
+    """
+      remarks,id,basin,renewal,value
+      "new roof, new owner",b1,Tyne,2028-04-01,900000
+      ,b2,Avon,,400000
+      vacant,b3,Tyne,2028-09-30,250000
+      """,
+  )
+  write_file("storms.csv", "id,rain,remarks\ns1,45,\ns2,150,like 1968\ns3,130,\n")
+}
+
+fn set_storms_with_rates(first_rate: Str = "0.1") {
+  write_file("storms.csv", "id,rate,rain\ns1,{first_rate},45\ns2,0.004,150\ns3,0.006,130\n")
+}
+
+test "a report keeps its losses when ignored columns are added or edited, and only then" {
+  with_tool(() => {
+    set_rated_study()
+    set_renewals(2027)
+    expect report_ignoring("renewal") == CommandResult { exit_code: 0, stdout: all_bought }
+
+    set_renewals_and_remarks()
+    expect report_ignoring("remarks, renewal ,remarks")
+      == CommandResult { exit_code: 0, stdout: all_bought }
+    expect report_ignoring("remarks", "--ignore-columns renewal").stdout == all_bought
+
+    set_renewals(2028, first_value: 950_000)
+    expect report_ignoring("renewal") == CommandResult {
+      exit_code: 1,
+      stdout: all_bought.replace("9 counted, 0 missing", "6 counted, 3 missing"),
+    }
+
+    set_renewals(2027)
+    expect run_command(report_command) == CommandResult {
+      exit_code: 1,
+      stdout: all_bought.replace("9 counted, 0 missing", "0 counted, 9 missing"),
+    }
+  })
+}
+
+test "a run doesn't send ignored columns, and only buys a row again if another one changes" {
+  with_tool(() => {
+    set_rated_service()
+    set_renewals(2027)
+    first = buy_ignoring("renewal", 6)
+    expect first.exit_code == 0 and first.stdout == all_bought and Peers.started.size == 2
+
+    calls = Peers.calls
+    set_renewals_and_remarks()
+    expect buy_ignoring("remarks, renewal ,remarks", 6)
+      == CommandResult { exit_code: 0, stdout: all_bought }
+    expect Peers.calls == calls
+
+    set_renewals(2028, first_value: 950_000)
+    third = buy_ignoring("renewal", 6)
+    expect third.exit_code == 0 and third.stdout == all_bought.replace("4.00", "6.00")
+    expect Peers.started[2..] == ["b1 x s1 s2 s3"]
+  })
+}
+
+test "the list of storms can give the rates too, and they're free to revise" {
+  with_tool(() => {
+    set_rated_service()
+    set_renewals(2027)
+    set_storms_with_rates()
+    expect buy_ignoring("rate,renewal", 6, "--rates storms.csv").exit_code == 0
+    expect report_ignoring("rate,renewal", "--rates storms.csv") == CommandResult {
+      exit_code: 0,
+      stdout: all_bought + """
+        Average annual loss: 936.00.
+        10-year loss: 600.00.
+        100-year loss: 84000.00.
+        250-year loss: 93000.00.
+
+        """,
+    }
+
+    calls = Peers.calls
+    set_storms_with_rates("0.2")
+    revised = buy_ignoring("rate,renewal", 6, "--rates storms.csv")
+    expect figures(revised)[0] == "Average annual loss: 996.00." and Peers.calls == calls
+  })
+}
+
+test "a bad name exits with 2, before the service is called or the report is touched" {
+  with_tool(() => {
+    set_renewals(2027)
+    set_storms_with_rates()
+    if each(true, false) { _ = report_ignoring("rate", "--rates storms.csv") }
+    report_before = whole_report()
+    (names, message) = each(
+      ("rate,Renewal", "neither list has a column named Renewal"),
+      ("rate,renewal,basin", "the column basin can't be ignored"),
+      ("id", "the column id can't be ignored"),
+      ("rate,renewal,", "a name is blank"),
+      ("", "a name is blank"),
+    )
+    refusal = CommandResult { exit_code: 2, stderr: "flood: --ignore-columns: {message}\n" }
+    expect report_ignoring(names) == refusal and buy_ignoring(names, 6) == refusal
+    expect Peers.calls == 0 and whole_report() == report_before
+  })
+}
+
 // ## Crashes, races and generated histories
 // At each start, the fake checks the budget, and that nothing is being bought twice.
 

@@ -1,14 +1,19 @@
 // What the user wants to know: the loss to each of these buildings in each of these storms.
 import csv
 import json
+import ./ignoring { Ignored }
 
-// One row of a list. `description` is all of its cells as a JSON object, with the columns in order
-// of name. It's both what the service is sent and what a later run compares, so nothing can affect
-// a loss without being noticed.
+// One row of a list. `description` is its cells as a JSON object, with the columns in order of
+// name and the ignored ones left out. It's both what the service is sent and what a later run
+// compares, so nothing can affect a loss without being noticed.
 pub data Item { id: Text, basin: Text, description: Text }
 
 // The buildings, or the storms, in the order of their file.
-pub type Items { pub readonly list: List<Item> = [], positions: Map<Text, Size> = Map() }
+pub type Items {
+  pub readonly columns: List<Text>,  // These include the ignored ones.
+  pub readonly list: List<Item> = [],
+  positions: Map<Text, Size> = Map(),
+}
   claim every description, at in @positions {
     at < @list.size and @list[at].description == description
   }
@@ -57,8 +62,8 @@ fn Items.add(edit self, take item: Item) {
 }
 
 // Reads a CSV file. Each row needs an id of its own, and a building needs a basin too.
-pub fn parse(text: Str, kind: Kind) -> Items {
-  read_rows(text, kind) catch csv.ParseError(reason) { fail BadList.not_csv(reason) }
+pub fn parse(text: Str, kind: Kind, ignored: Ignored = ignoring.nothing) -> Items {
+  read_rows(text, kind, ignored) catch csv.ParseError(reason) { fail BadList.not_csv(reason) }
 }
 
 pub fn read_header(text: Str, required: [Text]) -> csv.Reader {
@@ -82,12 +87,12 @@ pub fn check_row(rows: csv.Reader, required: [Text], edit ids: Set<Text>) -> Tex
   id
 }
 
-fn read_rows(text: Str, kind: Kind) -> Items {
+fn read_rows(text: Str, kind: Kind, ignored: Ignored) -> Items {
   required: List<Text> = if kind is :buildings { ["id", "basin"] } else { ["id"] }
   var rows = read_header(text, required)
   if rows.names.has("") { fail BadList.unnamed_column }
-  names = rows.names.sorted()
-  var items = Items {}, ids = Set<Text>()
+  names = rows.names.filter(name => not ignored.has(name)).sorted()
+  var items = Items { columns: rows.names }, ids = Set<Text>()
   while rows.next() {
     id = check_row(rows, required, edit ids)
     basin = if kind is :buildings { cell(rows, "basin") } else { "" }

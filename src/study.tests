@@ -23,6 +23,17 @@ test "any other difference does" {
   expect items.position(description_of(changed)) is none
 }
 
+test "an ignored column is left out, whatever it holds" (note: Text) {
+  ignored = ignoring.parse(["note"])
+  quoted = "\"{note.replace("\"", "\"\"")}\""
+  noted = parse("id, note,basin\nb1,{quoted},Avon", :buildings, ignored)
+  expect noted.list == parse("id,basin\nb1,Avon", :buildings).list
+}
+
+test "a list with no rows still has its columns" {
+  expect parse("id, note\n", :storms, ignoring.parse(["note"])).columns == ["id", "note"]
+}
+
 test "a list that would be miscounted is refused" {
   expect parse("id,value\nb1,1\n", :buildings) fails :missing_column("basin")
   expect parse("id,basin\nb1, \n", :buildings) fails :blank(2, "basin")
