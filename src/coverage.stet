@@ -1,5 +1,6 @@
 // Works out what the jobs in the ledger say about today's study. Losses are matched pair by pair,
 // so a job stays useful for its other buildings when one of them changes.
+import ./ignoring { Ignored }
 import ./ledger { Job, Work }
 import ./money { Cents }
 import ./study { Study }
@@ -37,7 +38,8 @@ pub type Coverage {
 spec fn holds_building(study: Study, jobs: [Job], place: Place, building: Int) -> Bool {
   place.job < jobs.size
     and jobs[place.job].work.model == study.model
-    and jobs[place.job].work.buildings.get(place.row) == study.buildings.list[building].description
+    and jobs[place.job].work.buildings.get(place.row) is some(sent)
+    and study.ignored.inputs(sent) == study.buildings.list[building].description
 }
 
 // Says that none of a job's first `count` rows is left out of `places`.
@@ -50,7 +52,9 @@ spec fn is_indexed(
 ) -> Bool {
   every row, description in job.work.buildings {
     every at, building in study.buildings.list {
-      if row < count and job.work.model == study.model and building.description == description {
+      if row < count
+          and job.work.model == study.model
+          and building.description == study.ignored.inputs(description) {
         at < places.size and places[at].has(Place { job: number, row })
       }
     }
@@ -61,30 +65,40 @@ spec fn matches_storms(study: Study, job: Job, columns: [Size?]) -> Bool {
   columns.size == job.work.storms.size and every column, position in columns {
     if position is some(storm) {
       storm < study.storms.list.size
-        and study.storms.list[storm].description == job.work.storms[column]
+        and study.storms.list[storm].description == study.ignored.inputs(job.work.storms[column])
     } else {
-      every storm in study.storms.list { storm.description != job.work.storms[column] }
+      every storm in study.storms.list {
+        storm.description != study.ignored.inputs(job.work.storms[column])
+      }
     }
   }
 }
 
-// Says that some job was given exactly this model, building and storm, and returned this loss.
-pub spec fn was_computed(jobs: [Job], model: Str, building: Str, storm: Str, loss: Int) -> Bool {
+// Says that some job was given exactly this model, building and storm, apart from any ignored
+// columns, and returned this loss.
+pub spec fn was_computed(
+  jobs: [Job],
+  ignored: Ignored,
+  model: Str,
+  building: Str,
+  storm: Str,
+  loss: Int,
+) -> Bool {
   any job in jobs {
     job.work.model == model
       and job.state is :ended(_, :done(losses))
       and any row in 0..losses.size {
-        job.work.buildings[row] == building and any column in 0..losses[row].size {
-          job.work.storms[column] == storm and losses[row][column] == loss
+        ignored.inputs(job.work.buildings[row]) == building and any column in 0..losses[row].size {
+          ignored.inputs(job.work.storms[column]) == storm and losses[row][column] == loss
         }
       }
   }
 }
 
-pub spec fn includes(work: Work, model: Str, building: Str, storm: Str) -> Bool {
+pub spec fn includes(work: Work, ignored: Ignored, model: Str, building: Str, storm: Str) -> Bool {
   work.model == model
-    and (any other in work.buildings { other == building })
-    and (any other in work.storms { other == storm })
+    and (any other in work.buildings { ignored.inputs(other) == building })
+    and (any other in work.storms { ignored.inputs(other) == storm })
 }
 
 // Says that a job has computed this pair, or is still open and may yet.
@@ -100,6 +114,7 @@ pub spec fn has_pair(work: Work, today: Study, building: Int, storm: Int) -> Boo
   today.has_pair(building, storm)
     and includes(
       work,
+      today.ignored,
       today.model,
       today.buildings.list[building].description,
       today.storms.list[storm].description,
@@ -132,12 +147,14 @@ pub fn of(study: Study, jobs: [Job]) -> Coverage {
     for row, description in job.work.buildings {
       invariant is_indexed(study, job, number, places, row)
 
-      building = study.buildings.position(description) else continue
+      building = study.buildings.position(study.ignored.inputs(description)) else continue
       places[building].push(Place { job: number, row })
     }
   }
 
-  columns = jobs.map(job => job.work.storms.map(storm => study.storms.position(storm)))
+  columns = jobs.map(
+    job => job.work.storms.map(storm => study.storms.position(study.ignored.inputs(storm)))
+  )
   Coverage { study, jobs, places, columns }
 }
 
@@ -150,6 +167,7 @@ pub fn Coverage.row(self, building: Size) -> List<Cell> {
     if cell is :loss(loss) {
       was_computed(
         @jobs,
+        @study.ignored,
         @study.model,
         @study.buildings.list[building].description,
         @study.storms.list[storm].description,
@@ -163,6 +181,7 @@ pub fn Coverage.row(self, building: Size) -> List<Cell> {
     every job in @jobs {
       if includes(
         job.work,
+        @study.ignored,
         @study.model,
         @study.buildings.list[building].description,
         @study.storms.list[storm].description,

@@ -1,4 +1,5 @@
 // The columns that the user keeps for their own use. All the others are a row's inputs.
+import json
 
 pub type Ignored { pub readonly names: List<Text> = [] }
 
@@ -36,4 +37,15 @@ pub fn Ignored.check_among(self, columns: [Text]) {
   for name in @names {
     if not columns.has(name) { fail BadName.unknown(name) }
   }
+}
+
+// The ledger has each row as it was sent, perhaps with columns that are ignored now. This returns
+// the description that such a row would have today (see study.Item).
+pub fn Ignored.inputs(self, sent: Str) -> Text {
+  claim if @names.is_empty() { result == sent }
+
+  if @names.is_empty() { return sent }
+  var cells = json.try_decode<Map<Text, Text>>(sent) else return sent
+  cells.retain((column, _) => not @has(column))
+  json.encode(cells)
 }

@@ -1509,6 +1509,95 @@ test "a bad name exits with 2, before the service is called or the report is tou
   })
 }
 
+// ## Columns that were sent before they were ignored
+
+// Gives every building and storm this note.
+fn set_noted_lists(
+  note: Str,
+  buildings: Str = "b1,Avon,100 b3,Avon,400",
+  storms: Str = "s1,1 s2,3",
+) {
+  write_file(
+    "buildings.csv",
+    "id,basin,value,note\n" + buildings.words().map(row => "{row},{note}\n").join(""),
+  )
+  write_file("storms.csv", "id,rain,note\n" + storms.words().map(row => "{row},{note}\n").join(""))
+}
+
+test "ignoring a column keeps the losses that were bought with it, edited or not" {
+  with_tool(() => {
+    set_noted_lists("old")
+    _ = buy()
+    calls = Peers.calls
+    set_noted_lists(each("old", "new", ""))
+    expect report_ignoring("note").exit_code == 0
+    expect buy_ignoring("note").exit_code == 0 and losses() == "s1,5.00 s2,15.00"
+    expect Peers.calls == calls
+
+    set_noted_lists("newer", "b1,Avon,200 b3,Avon,400")
+    expect buy_ignoring("note").exit_code == 0 and losses() == "s1,6.00 s2,18.00"
+    expect Peers.started[1..] == ["b1 x s1 s2"]
+  })
+}
+
+test "an open job that was sent the column is finished, and its file still says what was sent" {
+  with_tool(() => {
+    set_noted_lists("old")
+    Peers.loses_starts = each(true, false)
+    _ = buy(options: "--wait 0s")
+    Peers.loses_starts = false
+    set_noted_lists("new")
+    expect buy_ignoring("note").exit_code == 0 and account() == "done,5.00,0.00"
+
+    expect run_command(report_command).stdout.starts_with("Pairs: 0 counted")
+    set_noted_lists("old")
+    expect run_command(report_command).exit_code == 0
+  })
+}
+
+test "a job that was sent the column, and ran out of memory, is split and isn't repeated" {
+  with_tool(() => {
+    set_noted_lists("old")
+    Peers.memory = 2
+    _ = buy(options: each("--wait 0s", "--max-jobs 1 --wait 10s"))
+    set_noted_lists("new")
+    expect buy_ignoring("note").exit_code == 0
+    expect Peers.started == ["b1 b3 x s1 s2", "b1 b3 x s1", "b1 b3 x s2"]
+  })
+}
+
+test "of two jobs that never started and differ only in the column, one is withdrawn" {
+  with_tool(() => {
+    Peers.loses_starts = true
+    set_noted_lists("old")
+    _ = buy(options: "--wait 0s")
+    backup = back_up_first_job()
+    _ = run_command("write-off {job_ids()[0]} --dir work")
+    set_noted_lists("new")
+    _ = buy(options: "--wait 0s")
+    write_file(first_job, backup)
+
+    Peers.loses_starts = false
+    expect buy_ignoring("note").exit_code == 0
+    expect account() == "withdrawn,0.00,0.00 done,5.00,0.00"
+  })
+}
+
+test "a failed job isn't ordered again, if another differs from it only in the column" {
+  with_tool(() => {
+    set_noted_lists("old")
+    Peers.failing_basin = "Avon"
+    _ = buy(options: "--wait 0s")
+    set_noted_lists("new")
+    Peers.failing_basin = ""
+    _ = buy(options: "--wait 0s")
+    expect account() == "running,0.00,6.00 running,0.00,6.00"
+
+    expect buy_ignoring("note").exit_code == 0
+    expect account() == "failed,1.00,0.00 done,5.00,0.00"
+  })
+}
+
 // ## Crashes, races and generated histories
 // At each start, the fake checks the budget, and that nothing is being bought twice.
 

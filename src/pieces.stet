@@ -1,5 +1,6 @@
 // A piece is the part of a study that one job would compute.
 import ./coverage
+import ./ignoring { Ignored }
 import ./ledger { Work }
 import ./study { Items, Study }
 
@@ -88,11 +89,13 @@ pub fn Piece.work(self, today: Study) -> Work {
 }
 
 // Returns where each of these is in today's list, leaving out those that have changed or gone.
-fn positions(descriptions: [Text], items: Items) -> List<Size> {
+fn positions(descriptions: [Text], items: Items, ignored: Ignored) -> List<Size> {
   claim every position: Int {
     result.count(at => at == position) == Int(
       0 <= position < items.list.size
-        and (any other in descriptions { other == items.list[position].description })
+        and (any other in descriptions {
+          ignored.inputs(other) == items.list[position].description
+        })
     )
   }
 
@@ -102,11 +105,13 @@ fn positions(descriptions: [Text], items: Items) -> List<Size> {
     invariant every position: Int {
       found.count(at => at == position) == Int(
         0 <= position < items.list.size
-          and (any other in descriptions[..done] { other == items.list[position].description })
+          and (any other in descriptions[..done] {
+            ignored.inputs(other) == items.list[position].description
+          })
       )
     }
 
-    at = items.position(description) else continue
+    at = items.position(ignored.inputs(description)) else continue
     if seen.add(at) { found.push(at) }
   }
 
@@ -120,8 +125,8 @@ pub fn wanted_part(work: Work, today: Study) -> Piece? {
   }
 
   if work.model != today.model { return none }
-  buildings = positions(work.buildings, today.buildings)
-  storms = positions(work.storms, today.storms)
+  buildings = positions(work.buildings, today.buildings, today.ignored)
+  storms = positions(work.storms, today.storms, today.ignored)
   if buildings.is_empty() or storms.is_empty() { return none }
   Piece { buildings, storms }
 }

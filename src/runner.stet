@@ -5,6 +5,7 @@ import uuid
 import ./backlog { Backlog, MaxPairs, times_needed }
 import ./coverage
 import ./folder { Folder }
+import ./ignoring { Ignored }
 import ./ledger { Job, Ledger, State, Work }
 import ./money { Cents }
 import ./pieces { Piece }
@@ -51,7 +52,9 @@ pub type Run {
   }
   // So this run's own open jobs overlap no other.
   claim every number, job in @books.jobs {
-    if number >= @first_new_job and job.is_open() { ledger.buys_nothing_twice(@books.jobs, number) }
+    if number >= @first_new_job and job.is_open() {
+      ledger.buys_nothing_twice(@books.jobs, number, @today.ignored)
+    }
   }
   // A run never forgets a bill above its price, and never changes the user's limits.
   claim every method { @books.unaccepted_bills >= old @books.unaccepted_bills }
@@ -169,7 +172,7 @@ fn Run.reserve(edit self, piece: Piece) -> Size? {
   proved require @still_needs(piece)
   claim if fails { @still_needs(piece) }
   claim if succeeds and result is some(number) {
-    ledger.buys_nothing_twice(@books.jobs, number)
+    ledger.buys_nothing_twice(@books.jobs, number, @today.ignored)
       and @books.jobs[number].is_open()
       and ledger.worst_case(@books.jobs) <= @limits.budget
   }
@@ -252,7 +255,7 @@ proof fn needed_work_is_new(work: Work, piece: Piece, jobs: [Job], today: Study)
 
   claim every job in jobs {
     if job.state is :unconfirmed | :running | :ended(_, :done(_)) {
-      not ledger.share_a_pair(job.work, work)
+      not ledger.share_a_pair(job.work, work, today.ignored)
     }
   }
 
@@ -282,10 +285,17 @@ pub fn Run.skipped(self) -> List<Skipped> {
 pub fn Run.unaffordable(self) -> i128 { @too_costly.sum(((_, price)) => i128(price)) }
 
 // The job is saved first, so that its price stays held whatever happens to the call or to this run.
-fn start_job(api: Service, store: Folder, books: Ledger, number: Size, budget: Cents) -> State {
+fn start_job(
+  api: Service,
+  store: Folder,
+  books: Ledger,
+  number: Size,
+  budget: Cents,
+  ignored: Ignored,
+) -> State {
   require number < books.jobs.size
   proved require books.jobs[number].is_open() and ledger.worst_case(books.jobs) <= budget
-  proved require ledger.buys_nothing_twice(books.jobs, number)
+  proved require ledger.buys_nothing_twice(books.jobs, number, ignored)
   proved require ledger.all_bills_are_agreed(books.jobs)
   claim before Service.start(_, id, _) {
     id == books.jobs[number].id
@@ -308,17 +318,18 @@ fn start_job(api: Service, store: Folder, books: Ledger, number: Size, budget: C
 fn Run.start(edit self, number: Size) {
   require number < @books.jobs.size
   proved require @books.jobs[number].is_open() and ledger.worst_case(@books.jobs) <= @limits.budget
-  proved require ledger.buys_nothing_twice(@books.jobs, number)
+  proved require ledger.buys_nothing_twice(@books.jobs, number, @today.ignored)
   proved require ledger.all_bills_are_agreed(@books.jobs)
 
   api = @begin_call()
-  @record(number, start_job(api, @store, @books, number, @limits.budget))
+  @record(number, start_job(api, @store, @books, number, @limits.budget, @today.ignored))
 }
 
 // This run's own jobs never overlap another. But an earlier job's file may have been restored from
-// a backup, and say that it's open though it ended and its pairs were ordered again.
+// a backup, and say that it's open though it ended and its pairs were ordered again. And two
+// earlier jobs may differ only in a column that's now ignored.
 fn Run.is_sole_buyer(self, number: Size) -> Bool {
-  number >= @first_new_job or @books.is_sole_buyer(number)
+  number >= @first_new_job or @books.is_sole_buyer(number, @today.ignored)
 }
 
 fn Run.check_on(edit self, number: Size) {

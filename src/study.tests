@@ -23,11 +23,20 @@ test "any other difference does" {
   expect items.position(description_of(changed)) is none
 }
 
-test "an ignored column is left out, whatever it holds" (note: Text) {
+fn quoted(cell: Str) -> Text { "\"{cell.replace("\"", "\"\"")}\"" }
+
+test "an ignored column is left out of a list or a row that was sent, and nothing else is" (
+  note: Text,
+  name: Text,
+  value: Text,
+) {
   ignored = ignoring.parse(["note"])
-  quoted = "\"{note.replace("\"", "\"\"")}\""
-  noted = parse("id, note,basin\nb1,{quoted},Avon", :buildings, ignored)
-  expect noted.list == parse("id,basin\nb1,Avon", :buildings).list
+  column = quoted("note_{name}")
+  noted = "id, note,basin,{column}\nb1,{quoted(note)},Avon,{quoted(value)}"
+  plain = parse("id,basin,{column}\nb1,Avon,{quoted(value)}", :buildings).list
+  expect parse(noted, :buildings, ignored).list == plain
+  expect ignored.inputs(description_of(noted)) == plain[0].description
+  expect ignored.inputs(plain[0].description) == plain[0].description
 }
 
 test "a list with no rows still has its columns" {
