@@ -18,8 +18,9 @@ pub fn Cell.is_covered(self) -> Bool { self is :loss(_) | :awaited(_) }
 // Where a building appears in the ledger.
 data Place { job: Size, row: Size }
 
-// `places` has a list for each building of the study, oldest job first. `columns` has a list for
-// each job, which says where each of its storms is in the study.
+// `places` has a list for each building of the study, oldest job first, except that those with
+// exact losses come last, and so win. `columns` has a list for each job, which says where each of
+// its storms is in the study.
 pub type Coverage {
   pub readonly study: read Study,
   pub readonly jobs: [Job],
@@ -138,6 +139,13 @@ spec fn reflect_columns(cells: [Cell], job: Job, columns: [Size?], count: Int) -
   }
 }
 
+// Says that a job is done, and was sent no ignored column, so none can have affected its losses.
+// All of a job's buildings have the same columns, and so do its storms.
+fn has_exact_losses(job: Job, ignored: Ignored) -> Bool {
+  samples = job.work.buildings.first_items(1) + job.work.storms.first_items(1)
+  job.state is :ended(_, :done(_)) and samples.all(sent => ignored.inputs(sent) == sent)
+}
+
 pub fn of(study: Study, jobs: [Job]) -> Coverage {
   claim identical(result.study, study) and result.jobs == jobs
 
@@ -151,6 +159,9 @@ pub fn of(study: Study, jobs: [Job]) -> Coverage {
       places[building].push(Place { job: number, row })
     }
   }
+
+  is_exact = jobs.map(job => has_exact_losses(job, study.ignored))
+  for edit found in places { found.sort_by(place => is_exact[place.job]) }
 
   columns = jobs.map(
     job => job.work.storms.map(storm => study.storms.position(study.ignored.inputs(storm)))

@@ -1540,6 +1540,23 @@ test "ignoring a column keeps the losses that were bought with it, edited or not
   })
 }
 
+test "of several losses for a pair, the ignored cell never decides which is used" {
+  with_tool(() => {
+    has_exact_loss = each(true, false)
+    if has_exact_loss { _ = buy() }
+    for (note, loss) in [("old", 1_000), ("new", 2_000)] {
+      Peers.forget_everything()
+      Peers.fixed_losses["b1"] = [loss]
+      set_noted_lists(note, "b1,Avon,100", "s1,1")
+      expect buy().exit_code == 0 and losses() == "s1,{loss / 100}.00"
+    }
+
+    set_noted_lists(each("old", "new", "other"), "b1,Avon,100", "s1,1")
+    expect report_ignoring("note").exit_code == 0
+    expect losses() == if has_exact_loss { "s1,1.00" } else { "s1,20.00" }
+  })
+}
+
 test "an open job that was sent the column is finished, and its file still says what was sent" {
   with_tool(() => {
     set_noted_lists("old")
