@@ -1761,6 +1761,48 @@ test "over any history, each pair is in its total once or is a gap" (
   })
 }
 
+// Returns what each run printed, bought and totaled. With `notes`, the lists have a column of
+// notes, which the first run is sent, and which the later runs edit and ignore.
+fn play(visits: [Visit], memory: Small, notes: [Version]?) -> List<(Text, List<Text>, Text)> {
+  var seen = List<(Text, List<Text>, Text)>(), budget = 0
+  Peers.forget_everything()
+  Peers.memory = memory
+  with_tool(() => {
+    for at, visit in visits {
+      buildings = named_values("b", visit.buildings).map(((id, value)) => "{id},Avon,{value}")
+      storms = named_values("s", visit.storms).map(((id, rain)) => "{id},{rain}")
+      set_buildings(buildings.join(" "))
+      set_storms(storms.join(" "))
+      if notes is some(all) {
+        set_noted_lists(all[at].name, buildings.join(" "), storms.join(" "))
+      }
+
+      budget += visit.added_budget * 3
+      Peers.loses_starts = visit.loses_starts
+      wait_option = if visit.waits and not visit.loses_starts { "" } else { "--wait 0s" }
+      options = "--max-pairs {visit.max_pairs} --max-jobs {visit.max_jobs} {wait_option}"
+      result = if notes is none or at == 0 {
+        buy(budget, options)
+      } else {
+        buy_ignoring("note", budget, options)
+      }
+
+      seen.push((result.stdout, Peers.started, losses()))
+    }
+  })
+
+  seen
+}
+
+test "over any history, an ignored column changes no total and nothing that's bought" (
+  visits: [Visit; 3],
+  memory: Small,
+  notes: [Version; 3],
+) {
+  set_time_limit(120s)
+  expect play(visits, memory, notes[..]) == play(visits, memory, none)
+}
+
 data Site { is_in_avon: Bool, can_be_quoted: Bool }
 type QuoteFailure = server_error | busy | no_answer | nonsense
 

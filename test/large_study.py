@@ -1,7 +1,7 @@
 #!/usr/bin/env python3
 # Runs the built program, $PROGRAM, over a real socket against the demo's service. It kills the
-# first run partway, and then changes the list. To try another size, pass the numbers of buildings
-# and of storms.
+# first run partway, then changes the list, and then adds and edits columns that it ignores. To try
+# another size, pass the numbers of buildings and of storms.
 import csv
 import os
 import pathlib
@@ -20,7 +20,7 @@ study = ["buildings.csv", "storms.csv", "--dir", "work", "--model", "demo-1"]
 run = [os.environ["PROGRAM"], "run", *study, "--budget", "1000000000", "--poll-every", "20ms"]
 
 buildings = [
-    {"id": f"b{n}", "basin": f"basin{n % 7}", "value": 50_000 + n * 37, "elevation_m": n % 5}
+    {"id": f"b{n}", "basin": f"basin{n % 7}", "value": 50_000 + n * 37, "elevation_m": n % 5, "renewal": 2027}
     for n in range(building_count)
 ]
 storms = [{"id": f"s{n}", "rain_mm": 20 + n * 13 % 230} for n in range(storm_count)]
@@ -45,8 +45,8 @@ def expect_exit(code, command):
     print(f"{command[1]} took {time.monotonic() - began:.1f} s:", *result.stdout.splitlines())
 
 
-def expect_complete_report():
-    expect_exit(0, run)
+def expect_complete_report(*options):
+    expect_exit(0, [*run, *options])
     expected = [sum(service.loss_cents(building, storm) for building in buildings) for storm in storms]
     assert cents("totals.csv", "loss") == expected
     assert sum(cents("spending.csv", "charged")) == server.billed_cents
@@ -75,4 +75,14 @@ del buildings[1::100]
 buildings.reverse()
 write("buildings.csv", buildings)
 expect_complete_report()
+assert server.pairs_computed == (building_count + len(changed)) * storm_count
+
+# The renewals have been sent with every job, and the remarks with none.
+for building in buildings:
+    building["renewal"] += 1
+for row in buildings + storms:
+    row["remarks"] = "checked, twice"
+write("buildings.csv", buildings)
+write("storms.csv", storms)
+expect_complete_report("--ignore-columns", "renewal,remarks")
 assert server.pairs_computed == (building_count + len(changed)) * storm_count
