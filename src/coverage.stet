@@ -97,6 +97,7 @@ pub spec fn was_computed(
 }
 
 pub spec fn includes(work: Work, ignored: Ignored, model: Str, building: Str, storm: Str) -> Bool {
+  opaque
   work.model == model
     and (any other in work.buildings { ignored.inputs(other) == building })
     and (any other in work.storms { ignored.inputs(other) == storm })
@@ -226,12 +227,17 @@ pub fn Coverage.row(self, building: Size) -> List<Cell> {
       invariant reflect_columns(cells, job, @columns[place.job], column)
 
       storm = position else continue
+      prove has_pair(job.work, @study, building, storm)
       if job.state is :ended(_, :done(losses)) {
         cells[storm] = :loss(losses[place.row][column])
       } else if not cells[storm].is_covered() {
         cells[storm] = if job.is_open() { :awaited(place.job) } else { :no_loss(place.job) }
       }
     }
+  }
+
+  prove every storm, cell in cells {
+    if cell is :loss(_) { is_bought(@jobs, @study, building, storm) }
   }
 
   cells

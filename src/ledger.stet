@@ -83,6 +83,7 @@ pub spec fn all_bills_are_agreed(jobs: [Job]) -> Bool {
 }
 
 pub spec fn share_a_pair(one: Work, another: Work, ignored: Ignored) -> Bool {
+  opaque
   one.model == another.model
     and (any building in one.buildings {
       any other in another.buildings { ignored.inputs(other) == ignored.inputs(building) }

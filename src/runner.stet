@@ -375,5 +375,21 @@ fn Run.record(edit self, number: Size, take state: State) {
     :failed(_) | :withdrawn | :written_off => number < @first_new_job
   }
 
-  if is_due_again and @is_sole_buyer(number) { @waiting.take_back(job, @today) }
+  if is_due_again and @is_sole_buyer(number) {
+    proof sole_buyer_has_its_pairs(@books.jobs, number, @today)
+    @waiting.take_back(job, @today)
+  }
+}
+
+proof fn sole_buyer_has_its_pairs(jobs: [Job], number: Int, today: Study) {
+  require ledger.buys_nothing_twice(jobs, number, today.ignored)
+  claim every other, job in jobs {
+    every building: Int, storm: Int {
+      if other != number
+          and job.state is :unconfirmed | :running | :ended(_, :done(_))
+          and coverage.has_pair(job.work, today, building, storm) {
+        not coverage.has_pair(jobs[number].work, today, building, storm)
+      }
+    }
+  }
 }
