@@ -211,6 +211,8 @@ fn basins_of(averages: [Average], known: Coverage, basis: Basis) -> List<Basin> 
       == done.sum(group => group.value.sum(at => loss_at(at, known, basis)))
     invariant basins.sum(basin => basin.figures.average.missing)
       == done.sum(group => group.value.sum(at => missing_at(at, known)))
+
+    // Each basin so far has the figures of just its own buildings.
     invariant every basin in basins {
       are_figures_of(basin.figures, members_of(basin.name, list), known, basis)
     }

@@ -154,6 +154,7 @@ pub fn of(study: Study, jobs: [Job]) -> Coverage {
   for number, job in jobs {
     if job.work.model != study.model { continue }
     for row, description in job.work.buildings {
+      // None of this job's earlier rows has been left out.
       invariant is_indexed(study, job, number, places, row)
 
       building = study.buildings.position(study.ignored.inputs(description)) else continue
