@@ -11,7 +11,7 @@ Build it with `stet build -o tmp/flood`. Then start the demo's service, and buy 
     export FLOOD_URL=http://127.0.0.1:8470 FLOOD_TOKEN=demo
     tmp/flood run demo/buildings.csv demo/storms.csv --dir tmp/work --model demo-1 --budget 20
 
-Both lists are CSV files with an `id` column, and the buildings also have a `basin`. All the columns are sent to the service. `--budget` limits what all runs on that `--dir` spend together. `run --help` lists the other options.
+Both lists are CSV files with an `id` column, and the buildings also have a `basin`. All the columns are sent to the service, unless you ignore them, as below. `--budget` limits what all runs on that `--dir` spend together. `run --help` lists the other options.
 
 The report is in tmp/work/report/:
 
@@ -39,6 +39,16 @@ The exit code is 0 if nothing is missing, 1 if there are gaps, 2 for bad input, 
 
 A study of 100,000 buildings and 500 storms takes 400 MB of disk, and 700 MB of memory to report on. In 3,000 basins, `--rates` adds about half to the time of `report`, and 1% to its memory.
 
+## Columns of your own
+Editing any cell buys that row again. If some columns are only for your own use, name them to `run` or `report`, as in `--ignore-columns renewal,remarks`. They aren't sent to the service, and you can add or edit them for free. This moves the demo's renewal dates on by a year, and buys nothing:
+
+    sed s/,2027-/,2028-/ demo/buildings.csv > tmp/renewed.csv
+    tmp/flood run tmp/renewed.csv demo/storms.csv --dir tmp/work --model demo-1 --budget 20 --ignore-columns renewal
+
+- **Give the option every time.** A command without it takes those columns as inputs, so `run` buys each row that wasn't bought with those very cells. `report` shows what's missing, for free.
+- **Only name columns that the model doesn't use.** The losses that you bought before you named a column still count, whatever it held then.
+- A name applies to both lists, and is compared exactly, with its case. Order, repeats and spaces around names don't matter, and the option can be repeated. A blank name, `id`, `basin` or a name that neither list has exits with 2.
+
 ## Annual and return-period losses
 Give `run` or `report` a file of rates:
 
@@ -51,7 +61,7 @@ After the `Spending:` line, it prints:
     100-year loss: 1197500.00.
     250-year loss: 1197500.00.
 
-The file is CSV, with each storm's `id` and its `rate`, the number of times that it's expected in a year. A rate is from 0 to 100, is written like `0.002` or `2E-03`, and is rounded to 15 decimal places. Every listed storm needs one. Other columns are ignored, and rows for other storms are checked and then ignored. The file isn't sent to the service, so revising it is free. Keep it apart from the list of storms, since every column of a list is sent, and editing one buys that row again.
+The file is CSV, with each storm's `id` and its `rate`, the number of times that it's expected in a year. A rate is from 0 to 100, is written like `0.002` or `2E-03`, and is rounded to 15 decimal places. Every listed storm needs one. Other columns are ignored, and rows for other storms are checked and then ignored. The file isn't sent to the service, so revising it is free. You can also keep the rates in the list of storms, with `--rates storms.csv --ignore-columns rate`. Unless it's ignored, a list's `rate` column is an input like any other.
 
 `--return-periods 2,50,1000` chooses other periods, in whole years from 1 to 1,000,000. Without `--rates`, the two annual files are removed.
 
@@ -72,7 +82,8 @@ The rule is that **a row is to blame if it's refused beside rows that were accep
 - **The budget.** A job is only started after it's been saved and a file has been found for every job, and while all charges plus the full prices of all open jobs are within the budget. A job is reserved exactly when it fits, at the price that was quoted for it. After that, only a bill above its price can raise that sum.
 - **Bills above their price.** No job is started while the ledger has such a bill that's unaccepted, however its job ended and whichever run ordered it. Only `accept-bill` accepts one, and that changes nothing else in the ledger.
 - **Nothing is bought twice.** No job is started if another job in the ledger has computed one of its pairs, or is still open and includes one. That covers halves, repeats and restarts, whatever the ledger held when it was loaded. A job that you write off no longer counts, even if the service did compute it. A run's first plan has each of the other pairs exactly once.
-- **Reuse.** Each loss that's used is one that the ledger holds for exactly the same model, building and storm. A pair that any job has computed always gets a loss.
+- **Reuse.** Each loss that's used is one that the ledger holds for exactly the same model, building and storm, apart from any ignored columns. Ignoring a column never hides a difference in another. A pair that any job has computed always gets a loss.
+- **Ignored columns.** The two rules above compare rows once their ignored columns are left out. That two rows which differ only in those columns then match is only tested.
 - **totals.csv.** It has a row for each storm, whose total adds each building's loss once, or counts that building as missing.
 - **gaps.csv.** It names the basin, building and storm of each pair that the totals leave out, once, and of no other.
 - **spending.csv.** It has a row for each job in the ledger, with its price, and its bill or else its full price as held.
@@ -85,10 +96,12 @@ The proofs start from the lists, the rates, the periods and the ledger once they
 
 ## What's checked as it runs
 - The shape of a job's losses, as they arrive and as they're loaded.
+- That the lists' rows, once they've been read, have no ignored column left in them.
 - That no other job has any pair of a job that an earlier run left open, before that job is started or ordered again. The proof that nothing is bought twice relies on this check for those jobs.
 
 ## What's only tested
-- That a row's description has all of its cells, that the service is sent those rows, and that its answers are read correctly and recorded for the right job.
+- That an edit to an ignored column changes no total and nothing that's bought, that such a column isn't sent, that its name is read and checked correctly, and which loss is used if a pair has several.
+- That a row's description has all of its other cells, that the service is sent those rows, and that its answers are read correctly and recorded for the right job.
 - That each job's buildings are in one basin.
 - That quoting, polling and withdrawing each make the call that SERVICE.md gives, and so never start a job.
 - That saved jobs are read back, even after a power cut, and that the options and the ledger are passed on correctly from the command line to the run and the report.
