@@ -79,20 +79,24 @@ The rule is that **a row is to blame if it's refused beside rows that were accep
 - If a building is only refused in one storm, one of the two is blamed for all of its pairs. The next run looks among those.
 
 ## What's proved
-- **The budget.** A job is only started after it's been saved and a file has been found for every job, and while all charges plus the full prices of all open jobs are within the budget. A job is reserved exactly when it fits, at the price that was quoted for it. After that, only a bill above its price can raise that sum.
+A *pair* is one building in one storm, under one model. The *ledger* is the work folder's record of every job. A job is *open* until it's known to have ended.
+
+- **The budget.** A job is only started while all charges, plus the full prices of all open jobs and its own, are within the budget. Its quoted price is set aside exactly when it fits, and after that only a bill above the price can raise that sum.
+- **Saving comes first.** No job is started until the steps that save it, and that look for every job's file, have reported success. That those steps do their work is only tested.
 - **Bills above their price.** No job is started while the ledger has such a bill that's unaccepted, however its job ended and whichever run ordered it. Only `accept-bill` accepts one, and that changes nothing else in the ledger.
-- **Nothing is bought twice.** No job is started if another job in the ledger has computed one of its pairs, or is still open and includes one. That covers halves, repeats and restarts, whatever the ledger held when it was loaded. A job that you write off no longer counts, even if the service did compute it. A run's first plan has each of the other pairs exactly once.
-- **Reuse.** Each loss that's used is one that the ledger holds for exactly the same model, building and storm, apart from any ignored columns. Ignoring a column never hides a difference in another. A pair that any job has computed always gets a loss.
-- **Ignored columns.** The two rules above compare rows once their ignored columns are left out. That two rows which differ only in those columns then match is only tested.
+- **Nothing is bought twice.** No job is started if another job in the ledger has computed one of its pairs, or is still open and includes one. That covers split jobs, repeats and restarts. A job that you write off no longer counts, even if the service did compute it.
+- **Nothing is left out of the plan.** A run begins with a plan that has each pair exactly once, unless it's computed or in an open job. That the run then orders all of it is only tested.
+- **Reuse.** Each loss that's used is one that the ledger holds for exactly the same model, building and storm, apart from any ignored columns. A pair that a job in the ledger has computed always gets a loss.
+- **Ignored columns.** Ignoring a column never hides a difference in another. That rows which differ only in ignored columns count as the same is only tested. The rules above go by the columns that this command ignores, so they don't stop it from buying the rows again if you forget the option.
 - **totals.csv.** It has a row for each storm, whose total adds each building's loss once, or counts that building as missing.
 - **gaps.csv.** It names the basin, building and storm of each pair that the totals leave out, once, and of no other.
 - **spending.csv.** It has a row for each job in the ledger, with its price, and its bill or else its full price as held.
-- **Annual and N-year losses.** Each building's, each basin's and the study's figures are exactly as defined above. Each pair is in them once or is counted as missing, and the buildings' annual losses add up to their basin's, and the basins' to the study's. The two files show those figures, with one row for each building in the list's order, and one for each building's basin. The lines that are made for the summary say `at least` exactly when a pair is missing. Printing them is only tested.
+- **Annual and N-year losses.** Each building's, each basin's and the study's figures are exactly as defined above. Each pair is in them once or is counted as missing, and the buildings' annual losses add up to their basin's, and the basins' to the study's. The two files show those figures, with one row for each building in the list's order, and one for each building's basin. The summary's figures say `at least` exactly when a pair is missing, though printing them is only tested.
 - **Buying never lowers a figure.** With the same lists and rates, no annual or N-year loss falls when missing pairs get a loss and the other pairs keep theirs.
 - **Refused rows.** Looking for them starts no job and changes nothing in the ledger. What's left of the piece has each pair whose building and storm aren't blamed, once, and no others. Finding the right rows is only tested.
 - **Splitting.** The halves of a piece have each of its pairs once, and no others. Any piece of more than one pair can be split.
 
-The proofs start from the lists, the rates, the periods and the ledger once they've been read, and from the service's answers once they've been decoded. Those of the report's files are about their text as a CSV reader sees it, apart from a `'` before a formula. For all but gaps.csv, that's the text that's saved. gaps.csv is written in parts, and its proof stops at the parts that `Sheet.flush` passes on.
+The proofs don't cover reading the options, the lists, the rates, the work folder or the service's answers. The report's files are proved as a CSV reader sees them, apart from a `'` before a formula. For gaps.csv the text is proved, but writing it to the file is only tested.
 
 ## What's checked as it runs
 - The shape of a job's losses, as they arrive and as they're loaded.
@@ -108,11 +112,11 @@ The proofs start from the lists, the rates, the periods and the ledger once they
 - That a run goes on to order all of its plan that the budget allows, even if some pieces can't be quoted, orders an earlier run's failures again, and never repeats a job that ran out of memory.
 - That every command notices a missing job's file, that no crash makes one seem missing, and that an accepted bill is saved.
 - Which rows are blamed for a refusal, their messages, and the limit of 30 quotes for a piece of which nothing is accepted.
-- `--max-jobs`, `--max-pairs`, `--poll-every`, `--wait` and `--patience`. It's proved that the time allowed for a call ends within 150 seconds of either limit, or of the start of a later silence. That calls and the run keep to it is only tested.
+- `--max-jobs`, `--max-pairs`, `--poll-every`, `--wait` and `--patience`. Only the time allowed for each call is proved: it ends within 150 seconds of `--wait`, or of the start of a later silence, and before a silence has lasted 150 seconds more than `--patience`.
 - The reason, job and detail of each gap, the name of each job's status, and that the parts of gaps.csv reach its file.
 - That rates and periods are read, rounded and refused correctly, that each rate goes to its own storm, and that revising them buys nothing.
 - That annual_by_basin.csv has its basins in order and no others, that the annual files are removed without `--rates`, and that no crash leaves totals.csv beside another command's files.
 - The summary that's printed, and the exit code.
 - Whole runs, against a fake service that fails the test if a limit is passed or a pair is bought twice. They include kills, power cuts, disk faults, lost replies, restored backups, two runs at once and generated histories of changing lists. One script runs 2 million pairs over a real socket, another checks the annual figures, time and memory of 50 million, and slow/silent_service.py times runs against one that never answers.
 
-All of it relies on the service keeping the promises in SERVICE.md, and on the work folder. If that's replaced whole by an older copy, or job-count.txt is deleted along with the newest jobs, their spending is forgotten, and the budget can be spent again.
+All of it relies on the service keeping the promises in SERVICE.md, and on the work folder. If that's replaced whole by an older copy, or job-count.txt is deleted along with the newest jobs, their spending is forgotten, and the budget can be spent again. Don't move, delete or replace the folder while a command is using it, either: that command goes on writing under the old name, and can overwrite jobs that you've paid for (see REVIEWS.md).
