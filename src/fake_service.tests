@@ -1,10 +1,11 @@
 // A computing service that follows SERVICE.md, and fails the test if its client breaks a rule.
 // A loss in cents is the building's value times the storm's rain, and twice that in model m2.
+// A high tide doubles it too, and a raised floor leaves a tenth of it.
 import json { Json }
 import server/scenarios { FakeResponse, PeerRequest, Peers }
 
-data Building { id: Text, basin: Text, value: Text }
-data Storm { id: Text, rain: Text }
+data Building { id: Text, basin: Text, value: Text, floor: Text? = none }
+data Storm { id: Text, rain: Text, tide: Text? = none }
 data Order is Json { model: Text, basin: Text, buildings: List<Building>, storms: List<Storm> }
 
 type Fate = done | out_of_memory | failed
@@ -62,11 +63,15 @@ fn FakeJob.bill(self, fate: Fate) -> Int {
 
 fn number(text: Str) -> Int { text.to_int() else panic("the tests' lists hold numbers") }
 
+fn loss(building: Building, storm: Storm) -> Int {
+  cents = number(building.value) * number(storm.rain) * if storm.tide == "high" { 2 } else { 1 }
+  if building.floor == "raised" { cents / 10 } else { cents }
+}
+
 fn Order.losses(self, fixed: Map<Text, List<Int>>) -> List<List<Int>> {
   scale = if @model == "m2" { 2 } else { 1 }
   @buildings.map(
-    building => fixed.get(building.id)
-      else @storms.map(storm => number(building.value) * number(storm.rain) * scale)
+    building => fixed.get(building.id) else @storms.map(storm => loss(building, storm) * scale)
   )
 }
 

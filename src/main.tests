@@ -254,11 +254,15 @@ fn set_one_basin(buildings: Size, storms: Size, basin: Str = "Avon") {
   set_storms(List.filled_by(storms, at => "s{at + 1},1").join(" "))
 }
 
-// A job is priced and billed at 2.00, plus 0.01 a pair.
+// A job is priced and billed at 2.00, plus this for each pair.
+fn set_pair_price(cents: Int) {
+  Peers.pair_price = cents
+  Peers.surcharge = 100
+}
+
 fn set_large_basin(basin: Str = "Avon") {
   set_one_basin(500, 100, basin)
-  Peers.pair_price = 1
-  Peers.surcharge = 100
+  set_pair_price(1)
   Peers.memory = 50_000
   Peers.largest_request = 50_000
 }
@@ -1510,6 +1514,65 @@ test "a bad name exits with 2, before the service is called or the report is tou
 }
 
 // ## Columns that were sent before they were ignored
+
+// Each building has one of these floors. It loses 100.00 if that's sent as raised, or else 1000.00.
+fn set_floors(floors: [Text]) {
+  rows = List.filled_by(floors.size, at => "b{at + 1},Avon,100000,{floors[at]}\n")
+  write_file("buildings.csv", "id,basin,value,floor\n{rows.join("")}")
+  set_storms("s1,1")
+  set_pair_price(1)
+}
+
+test "naming a column that was sent buys its rows once more, edited or not" {
+  with_tool(() => {
+    set_floors(["raised"])
+    expect buy().exit_code == 0 and losses() == "s1,100.00"
+
+    set_floors([each("ground", "raised"), "ground"])
+    expect buy_ignoring("floor").exit_code == 0 and losses() == "s1,2000.00"
+    expect Peers.started[1..] == ["b1 b2 x s1"]
+
+    calls = Peers.calls
+    set_floors(["raised", "raised"])
+    expect buy_ignoring("floor").exit_code == 0 and losses() == "s1,2000.00"
+    expect Peers.calls == calls
+  })
+}
+
+test "an open job that was sent the column is collected, and its rows are bought again" {
+  with_tool(() => {
+    set_floors(["raised"])
+    runs_out = each(true, false)
+    if runs_out { Peers.memory = 0 }
+    _ = buy(options: "--wait 0s")
+
+    Peers.memory = 1
+    expect buy_ignoring("floor").exit_code == 0 and losses() == "s1,1000.00"
+    expect account()
+      == "{if runs_out { "out_of_memory,2.00" } else { "done,2.01" }},0.00 done,2.01,0.00"
+  })
+}
+
+test "a report only counts the losses of rows that were sent as they would be today" {
+  with_tool(() => {
+    set_floors(["raised"])
+    _ = buy()
+    write_done_job(2, "b2,Avon,100000", "s1,1", [[100_000]])
+    set_rates("s1,1")
+    options = "--rates rates.csv --return-periods 1"
+    for floor in ["ground", "raised"] {
+      set_floors([floor, "ground"])
+      result = report_ignoring("floor", options)
+      expect result.exit_code == 1 and gaps() == "b1,s1,not_ordered"
+      expect figures(result)
+        == ["Average annual loss: at least 1000.00.", "1-year loss: at least 1000.00."]
+    }
+
+    expect figures(run_command("{report_command} {options}"))
+      == ["Average annual loss: at least 100.00.", "1-year loss: at least 100.00."]
+    expect report_ignoring("floor,rain").stdout.starts_with("Pairs: 0 counted, 2 missing.")
+  })
+}
 
 // Gives every building and storm this note.
 fn set_noted_lists(
