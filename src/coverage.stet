@@ -75,22 +75,14 @@ spec fn matches_storms(study: Study, job: Job, columns: [Size?]) -> Bool {
   }
 }
 
-// Says that some job was given exactly this model, building and storm, apart from any ignored
-// columns, and returned this loss.
-pub spec fn was_computed(
-  jobs: [Job],
-  ignored: Ignored,
-  model: Str,
-  building: Str,
-  storm: Str,
-  loss: Int,
-) -> Bool {
+// Says that some job was given exactly this model, building and storm, and returned this loss.
+pub spec fn was_computed(jobs: [Job], model: Str, building: Str, storm: Str, loss: Int) -> Bool {
   any job in jobs {
     job.work.model == model
       and job.state is :ended(_, :done(losses))
       and any row in 0..losses.size {
-        ignored.inputs(job.work.buildings[row]) == building and any column in 0..losses[row].size {
-          ignored.inputs(job.work.storms[column]) == storm and losses[row][column] == loss
+        job.work.buildings[row] == building and any column in 0..losses[row].size {
+          job.work.storms[column] == storm and losses[row][column] == loss
         }
       }
   }
@@ -180,7 +172,6 @@ pub fn Coverage.row(self, building: Size) -> List<Cell> {
     if cell is :loss(loss) {
       was_computed(
         @jobs,
-        @study.ignored,
         @study.model,
         @study.buildings.list[building].description,
         @study.storms.list[storm].description,

@@ -1866,6 +1866,56 @@ test "over any history, an ignored column changes no total and nothing that's bo
   expect play(visits, memory, notes[..]) == play(visits, memory, none)
 }
 
+data Survey {
+  is_raised: [Bool; 2],
+  is_high_tide: [Bool; 2],
+  ignores_floor: Bool,
+  ignores_tide: Bool,
+  waits: Bool,
+}
+
+fn Survey.buy(self, options: Str = "") -> CommandResult {
+  (floors, tides) = (
+    @is_raised.map(is_raised => if is_raised { "raised" } else { "ground" }),
+    @is_high_tide.map(is_high => if is_high { "high" } else { "low" }),
+  )
+  write_file(
+    "buildings.csv",
+    "id,basin,value,floor\nb1,Avon,10,{floors[0]}\nb2,Avon,1000,{floors[1]}",
+  )
+  write_file("storms.csv", "id,rain,tide\ns1,1,{tides[0]}\ns2,3,{tides[1]}")
+  var ignored = List<Text>()
+  if @ignores_floor { ignored.push("floor") }
+  if @ignores_tide { ignored.push("tide") }
+  if ignored.is_empty() { return buy(options: options) }
+  buy_ignoring(ignored.join(","), options: options)
+}
+
+fn totals_after(earlier: [Survey], latest: Survey, memory: Small) -> Text {
+  var totals = ""
+  Peers.forget_everything()
+  Peers.memory = memory
+  with_tool(() => {
+    for survey in earlier {
+      _ = survey.buy(if survey.waits { "" } else { "--wait 0s" })
+    }
+
+    expect latest.buy().exit_code == 0
+    totals = losses()
+  })
+
+  totals
+}
+
+test "whatever was bought and ignored before, the totals are those of a new folder" (
+  earlier: [Survey; 2],
+  latest: Survey,
+  memory: Small,
+) {
+  set_time_limit(120s)
+  expect totals_after(earlier, latest, memory) == totals_after([], latest, memory)
+}
+
 data Site { is_in_avon: Bool, can_be_quoted: Bool }
 type QuoteFailure = server_error | busy | no_answer | nonsense
 
