@@ -1,13 +1,13 @@
 # Notes
 
 ## Open questions
-- **Should a loss still count if it was bought with a column that's now ignored?** The ticket only speaks of adding a column and naming it. For now it counts, whatever that cell held, since otherwise naming a column that the lists have always had would buy the study again, against rule 4. The service did see that cell, so this takes your word that the model doesn't use it. If you name one that it does use, such as `value`, the old losses stay in the totals for as long as you name it.
+None.
 
 ## Rules that must always hold
 1. Each building's loss in each storm is in that storm's total exactly once, or else is in the list of gaps.
 2. What I've been charged, plus the full price of every job whose outcome isn't known, never passes my budget.
-3. A loss is reused only if the building, the storm and the model are just as they were when I bought it, apart from the columns that this command ignores.
-4. I don't pay again for a loss that I already have, or that a job is still working on, unless I write that job off. Ignoring a column that it was bought with doesn't change that.
+3. A loss is reused only if the model and the rows that were sent are just what would be sent today.
+4. I don't pay again for a loss that I already have, or that a job is still working on, unless I write that job off.
 5. Every job that can cost me money is in my account, even after a crash or a lost reply.
 6. A job that runs out of memory is split, and I never pay for the same one again.
 7. No job starts while a bill above its price is unaccepted, or a job's file is missing.
@@ -20,9 +20,7 @@
 ## Other rules
 - Every column of a list is an input unless `--ignore-columns` names it, so editing one buys that row again, and adding one buys every row. Cells are compared as text, so 100 isn't 100.0. The order of rows and columns, and spaces around a cell, don't matter.
 - An ignored column isn't sent to the service. So a command that doesn't name it finds no loss for the rows that were bought without it.
-- A job's file always keeps the rows as they were sent. A job that was sent a column that's now ignored counts like any other: it's waited for or started if it's open, and isn't repeated if it ran out of memory.
-- If ignoring a column leaves a pair with several losses, the newest that was bought with no ignored column is used, or else the newest of all.
-- If ignoring a column makes an open job overlap another, it's treated like a restored one, as below.
+- A job that was sent a column that's now ignored is like any job whose rows have changed. It's collected if it's running, and withdrawn if it never started. If it ran out of memory, that says nothing about today's rows.
 - A column whose name has a comma can't be ignored.
 - Basins and ids are compared exactly, with their case. A blank or repeated id, or a column with no name, refuses the whole list.
 - A loss is kept for good, so going back to an earlier list costs nothing.

@@ -40,13 +40,14 @@ The exit code is 0 if nothing is missing, 1 if there are gaps, 2 for bad input, 
 A study of 100,000 buildings and 500 storms takes 400 MB of disk, and 700 MB of memory to report on. In 3,000 basins, `--rates` adds about half to the time of `report`, and 1% to its memory.
 
 ## Columns of your own
-Editing any cell buys that row again. If some columns are only for your own use, name them to `run` or `report`, as in `--ignore-columns renewal,remarks`. They aren't sent to the service, and you can add or edit them for free. This moves the demo's renewal dates on by a year, and buys nothing:
+Editing any cell buys that row again. If some columns are only for your own use, name them to `run` or `report`, as in `--ignore-columns renewal,remarks`. They aren't sent to the service, and you can add or edit them for free. This adds a renewal date to the demo's buildings, and buys nothing:
 
-    sed s/,2027-/,2028-/ demo/buildings.csv > tmp/renewed.csv
-    tmp/flood run tmp/renewed.csv demo/storms.csv --dir tmp/work --model demo-1 --budget 20 --ignore-columns renewal
+    sed '1s/$/,renewal/; 2,$s/$/,2028-04-01/' demo/buildings.csv > tmp/dated.csv
+    tmp/flood run tmp/dated.csv demo/storms.csv --dir tmp/work --model demo-1 --budget 20 --ignore-columns renewal
 
-- **Give the option every time.** A command without it takes those columns as inputs, so `run` buys each row that wasn't bought with those very cells. `report` shows what's missing, for free.
-- **Only name columns that the model doesn't use.** The losses that you bought before you named a column still count, whatever it held then.
+- **Naming a column that was already sent buys those rows once more,** even if its cells haven't changed. That may be the whole study. A loss only counts if the service was sent just the rows that it would be sent today, so name a column from the first run that has it. `report` with the option shows what would be bought, for free.
+- **Give the option every time.** A command without it takes those columns as inputs, so `run` buys each row that wasn't bought with those very cells.
+- **Only name columns that the model doesn't use,** since it has to work without them.
 - A name applies to both lists, and is compared exactly, with its case. Order, repeats and spaces around names don't matter, and the option can be repeated. A blank name, `id`, `basin` or a name that neither list has exits with 2.
 
 ## Annual and return-period losses
@@ -61,7 +62,7 @@ After the `Spending:` line, it prints:
     100-year loss: 1197500.00.
     250-year loss: 1197500.00.
 
-The file is CSV, with each storm's `id` and its `rate`, the number of times that it's expected in a year. A rate is from 0 to 100, is written like `0.002` or `2E-03`, and is rounded to 15 decimal places. Every listed storm needs one. Other columns are ignored, and rows for other storms are checked and then ignored. The file isn't sent to the service, so revising it is free. You can also keep the rates in the list of storms, with `--rates storms.csv --ignore-columns rate`. Unless it's ignored, a list's `rate` column is an input like any other.
+The file is CSV, with each storm's `id` and its `rate`, the number of times that it's expected in a year. A rate is from 0 to 100, is written like `0.002` or `2E-03`, and is rounded to 15 decimal places. Every listed storm needs one. Other columns are ignored, and rows for other storms are checked and then ignored. The file isn't sent to the service, so revising it is free. You can also keep the rates in the list of storms, with `--rates storms.csv --ignore-columns rate`. Unless it's ignored, a list's `rate` column is an input like any other, so ignore it from the start.
 
 `--return-periods 2,50,1000` chooses other periods, in whole years from 1 to 1,000,000. Without `--rates`, the two annual files are removed.
 
@@ -79,15 +80,14 @@ The rule is that **a row is to blame if it's refused beside rows that were accep
 - If a building is only refused in one storm, one of the two is blamed for all of its pairs. The next run looks among those.
 
 ## What's proved
-A *pair* is one building in one storm, under one model. The *ledger* is the work folder's record of every job. A job is *open* until it's known to have ended.
+A *pair* is one building in one storm, under one model, with their rows as they're sent. The *ledger* is the work folder's record of every job. A job is *open* until it's known to have ended.
 
 - **The budget.** A job is only started while all charges, plus the full prices of all open jobs and its own, are within the budget. Its quoted price is set aside exactly when it fits, and after that only a bill above the price can raise that sum.
 - **Saving comes first.** No job is started until the steps that save it, and that look for every job's file, have reported success. That those steps do their work is only tested.
 - **Bills above their price.** No job is started while the ledger has such a bill that's unaccepted, however its job ended and whichever run ordered it. Only `accept-bill` accepts one, and that changes nothing else in the ledger.
 - **Nothing is bought twice.** No job is started if another job in the ledger has computed one of its pairs, or is still open and includes one. That covers split jobs, repeats and restarts. A job that you write off no longer counts, even if the service did compute it.
 - **Nothing is left out of the plan.** A run begins with a plan that has each pair exactly once, unless it's computed or in an open job. That the run then orders all of it is only tested.
-- **Reuse.** Each loss that's used is one that the ledger holds for exactly the same model, building and storm, apart from any ignored columns. A pair that a job in the ledger has computed always gets a loss.
-- **Ignored columns.** Ignoring a column never hides a difference in another. That rows which differ only in ignored columns count as the same is only tested. The rules above go by the columns that this command ignores, so they don't stop it from buying the rows again if you forget the option.
+- **Reuse.** Each loss that's used is one that the ledger holds for exactly the same model, building and storm, as they would be sent today. A pair that a job in the ledger has computed always gets a loss.
 - **totals.csv.** It has a row for each storm, whose total adds each building's loss once, or counts that building as missing.
 - **gaps.csv.** It names the basin, building and storm of each pair that the totals leave out, once, and of no other.
 - **spending.csv.** It has a row for each job in the ledger, with its price, and its bill or else its full price as held.
@@ -100,11 +100,10 @@ The proofs don't cover reading the options, the lists, the rates, the work folde
 
 ## What's checked as it runs
 - The shape of a job's losses, as they arrive and as they're loaded.
-- That the lists' rows, once they've been read, have no ignored column left in them.
 - That no other job has any pair of a job that an earlier run left open, before that job is started or ordered again. The proof that nothing is bought twice relies on this check for those jobs.
 
 ## What's only tested
-- That an edit to an ignored column changes no total and nothing that's bought, that such a column isn't sent, that its name is read and checked correctly, and which loss is used if a pair has several.
+- That an edit to an ignored column changes no total and nothing that's bought, that such a column isn't sent, and that its name is read and checked correctly.
 - That a row's description has all of its other cells, that the service is sent those rows, and that its answers are read correctly and recorded for the right job.
 - That each job's buildings are in one basin.
 - That quoting, polling and withdrawing each make the call that SERVICE.md gives, and so never start a job.

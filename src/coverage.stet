@@ -1,6 +1,5 @@
 // Works out what the jobs in the ledger say about today's study. Losses are matched pair by pair,
 // so a job stays useful for its other buildings when one of them changes.
-import ./ignoring { Ignored }
 import ./ledger { Job, Work }
 import ./money { Cents }
 import ./study { Study }
@@ -18,9 +17,8 @@ pub fn Cell.is_covered(self) -> Bool { self is :loss(_) | :awaited(_) }
 // Where a building appears in the ledger.
 data Place { job: Size, row: Size }
 
-// `places` has a list for each building of the study, oldest job first, except that those with
-// exact losses come last, and so win. `columns` has a list for each job, which says where each of
-// its storms is in the study.
+// `places` has a list for each building of the study, oldest job first. `columns` has a list for
+// each job, which says where each of its storms is in the study.
 pub type Coverage {
   pub readonly study: read Study,
   pub readonly jobs: [Job],
@@ -39,8 +37,7 @@ pub type Coverage {
 spec fn holds_building(study: Study, jobs: [Job], place: Place, building: Int) -> Bool {
   place.job < jobs.size
     and jobs[place.job].work.model == study.model
-    and jobs[place.job].work.buildings.get(place.row) is some(sent)
-    and study.ignored.inputs(sent) == study.buildings.list[building].description
+    and jobs[place.job].work.buildings.get(place.row) == study.buildings.list[building].description
 }
 
 // Says that none of a job's first `count` rows is left out of `places`.
@@ -53,9 +50,7 @@ spec fn is_indexed(
 ) -> Bool {
   every row, description in job.work.buildings {
     every at, building in study.buildings.list {
-      if row < count
-          and job.work.model == study.model
-          and building.description == study.ignored.inputs(description) {
+      if row < count and job.work.model == study.model and building.description == description {
         at < places.size and places[at].has(Place { job: number, row })
       }
     }
@@ -66,11 +61,9 @@ spec fn matches_storms(study: Study, job: Job, columns: [Size?]) -> Bool {
   columns.size == job.work.storms.size and every column, position in columns {
     if position is some(storm) {
       storm < study.storms.list.size
-        and study.storms.list[storm].description == study.ignored.inputs(job.work.storms[column])
+        and study.storms.list[storm].description == job.work.storms[column]
     } else {
-      every storm in study.storms.list {
-        storm.description != study.ignored.inputs(job.work.storms[column])
-      }
+      every storm in study.storms.list { storm.description != job.work.storms[column] }
     }
   }
 }
@@ -88,11 +81,10 @@ pub spec fn was_computed(jobs: [Job], model: Str, building: Str, storm: Str, los
   }
 }
 
-pub spec fn includes(work: Work, ignored: Ignored, model: Str, building: Str, storm: Str) -> Bool {
-  opaque
+pub spec fn includes(work: Work, model: Str, building: Str, storm: Str) -> Bool {
   work.model == model
-    and (any other in work.buildings { ignored.inputs(other) == building })
-    and (any other in work.storms { ignored.inputs(other) == storm })
+    and (any other in work.buildings { other == building })
+    and (any other in work.storms { other == storm })
 }
 
 // Says that a job has computed this pair, or is still open and may yet.
@@ -108,7 +100,6 @@ pub spec fn has_pair(work: Work, today: Study, building: Int, storm: Int) -> Boo
   today.has_pair(building, storm)
     and includes(
       work,
-      today.ignored,
       today.model,
       today.buildings.list[building].description,
       today.storms.list[storm].description,
@@ -132,13 +123,6 @@ spec fn reflect_columns(cells: [Cell], job: Job, columns: [Size?], count: Int) -
   }
 }
 
-// Says that a job is done, and was sent no ignored column, so none can have affected its losses.
-// All of a job's buildings have the same columns, and so do its storms.
-fn has_exact_losses(job: Job, ignored: Ignored) -> Bool {
-  samples = job.work.buildings.first_items(1) + job.work.storms.first_items(1)
-  job.state is :ended(_, :done(_)) and samples.all(sent => ignored.inputs(sent) == sent)
-}
-
 pub fn of(study: Study, jobs: [Job]) -> Coverage {
   claim identical(result.study, study) and result.jobs == jobs
 
@@ -149,17 +133,12 @@ pub fn of(study: Study, jobs: [Job]) -> Coverage {
       // None of this job's earlier rows has been left out.
       invariant is_indexed(study, job, number, places, row)
 
-      building = study.buildings.position(study.ignored.inputs(description)) else continue
+      building = study.buildings.position(description) else continue
       places[building].push(Place { job: number, row })
     }
   }
 
-  is_exact = jobs.map(job => has_exact_losses(job, study.ignored))
-  for edit found in places { found.sort_by(place => is_exact[place.job]) }
-
-  columns = jobs.map(
-    job => job.work.storms.map(storm => study.storms.position(study.ignored.inputs(storm)))
-  )
+  columns = jobs.map(job => job.work.storms.map(storm => study.storms.position(storm)))
   Coverage { study, jobs, places, columns }
 }
 
@@ -185,7 +164,6 @@ pub fn Coverage.row(self, building: Size) -> List<Cell> {
     every job in @jobs {
       if includes(
         job.work,
-        @study.ignored,
         @study.model,
         @study.buildings.list[building].description,
         @study.storms.list[storm].description,
@@ -219,17 +197,12 @@ pub fn Coverage.row(self, building: Size) -> List<Cell> {
       invariant reflect_columns(cells, job, @columns[place.job], column)
 
       storm = position else continue
-      prove has_pair(job.work, @study, building, storm)
       if job.state is :ended(_, :done(losses)) {
         cells[storm] = :loss(losses[place.row][column])
       } else if not cells[storm].is_covered() {
         cells[storm] = if job.is_open() { :awaited(place.job) } else { :no_loss(place.job) }
       }
     }
-  }
-
-  prove every storm, cell in cells {
-    if cell is :loss(_) { is_bought(@jobs, @study, building, storm) }
   }
 
   cells

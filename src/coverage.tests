@@ -1,4 +1,4 @@
-import ./samples { Choice, Fate, Version, job_for, jobs_of, study_of }
+import ./samples { Choice, Fate, job_for, jobs_of, study_of }
 
 fn bought() -> List<Job> {
   [job_for(study_of("b1,Avon,1 b2,Avon,1", "s1,5 s2,5"), :ended(10, :done([[11, 12], [21, 22]])))]
@@ -40,40 +40,6 @@ test "matches a search of every job for each pair" (choice: Choice, history: Lis
   for at, building in today.buildings.list {
     expect of(today, jobs).row(at) == today.storms.list.map(storm => {
       search(jobs, today.model, building.description, storm.description)
-    })
-  }
-}
-
-// Adds a column to a description. Its name puts it last.
-fn with_note(description: Str, note: Version) -> Text {
-  if note is :absent {
-    description
-  } else {
-    description.replace("}", ",\"your_note\":\"{note.name}\"}")
-  }
-}
-
-test "ignoring a column is as if no job had been sent it, but the losses of those that weren't come first" (
-  choice: Choice,
-  history: List<(Choice, Fate)>,
-  notes: [(Version, Version); 4],
-) {
-  today = Study { ..choice.study(), ignored: ignoring.parse(["your_note"]) }
-  plain_jobs = jobs_of(history)
-  var jobs = List<Job>(), jobs_without_notes = List<Job>()
-  for number, job in plain_jobs {
-    (building_note, storm_note) = notes[number % notes.size]
-    buildings = job.work.buildings.map(row => with_note(row, building_note))
-    storms = job.work.storms.map(row => with_note(row, storm_note))
-    jobs.push(Job { ..job, work: Work { ..job.work, buildings, storms } })
-    if building_note is :absent and storm_note is :absent { jobs_without_notes.push(job) }
-  }
-
-  for at, building in today.buildings.list {
-    expect of(today, jobs).row(at) == today.storms.list.map(storm => {
-      exact = search(jobs_without_notes, today.model, building.description, storm.description)
-      if exact is :loss(_) { return exact }
-      search(plain_jobs, today.model, building.description, storm.description)
     })
   }
 }

@@ -1,5 +1,4 @@
 // The columns that the user keeps for their own use. All the others are a row's inputs.
-import json
 
 pub type Ignored { pub readonly names: List<Text> = [] }
 
@@ -37,45 +36,4 @@ pub fn Ignored.check_among(self, columns: [Text]) {
   for name in @names {
     if not columns.has(name) { fail BadName.unknown(name) }
   }
-}
-
-// The ledger has each row as it was sent, perhaps with columns that are ignored now. This returns
-// the description that such a row would have today (see study.Item).
-pub fn Ignored.inputs(self, sent: Str) -> Text {
-  claim if @names.is_empty() { result == sent }
-
-  if @names.is_empty() { return sent }
-  cells = json.try_decode<Cells>(sent) else return sent
-  json.encode(@leave_out(cells))
-}
-
-type Cells = Map<Text, Text>
-
-fn Ignored.leave_out(self, take cells: Cells) -> Cells {
-  claim every column: Text {
-    result.get(column) == if @names.has(column) { none } else { (old cells).get(column) }
-  }
-
-  cells.retain((column, _) => not @has(column))
-  cells
-}
-
-// Rows are never taken for each other if they differ in a column that isn't ignored.
-pub proof fn other_columns_still_count(ignored: Ignored, one: Str, another: Str, column: Text) {
-  require not ignored.names.has(column)
-  claim if json.try_decode<Cells>(one) is some(first)
-      and json.try_decode<Cells>(another) is some(second)
-      and ignored.inputs(one) == ignored.inputs(another) {
-    first.get(column) == second.get(column)
-  }
-
-  first = json.try_decode<Cells>(one) else return
-  second = json.try_decode<Cells>(another) else return
-  if ignored.names.is_empty() or ignored.inputs(one) != ignored.inputs(another) { return }
-  prove json.means(ignored.inputs(one), ignored.leave_out(first))
-  prove json.means(ignored.inputs(one), ignored.leave_out(second))
-  prove json.try_decode<Cells>(ignored.inputs(one)) is some(kept)
-    and kept.get(column) == first.get(column)
-  prove json.try_decode<Cells>(ignored.inputs(one)) is some(kept)
-    and kept.get(column) == second.get(column)
 }

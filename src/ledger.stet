@@ -1,10 +1,8 @@
 // Every job that was ever ordered from a work folder, and the money that's committed to them.
 import json { Json }
-import ./ignoring { Ignored }
 import ./money { Cents }
 
-// All that a job's losses depend on. The lists hold descriptions (see study.Item), as they were
-// sent.
+// All that a job's losses depend on. The lists hold descriptions (see study.Item).
 pub data Work { model: Text, basin: Text, buildings: List<Text>, storms: List<Text> }
 
 // `losses` has a row for each building of the work, with a loss for each storm.
@@ -82,22 +80,21 @@ pub spec fn all_bills_are_agreed(jobs: [Job]) -> Bool {
   }
 }
 
-pub spec fn share_a_pair(one: Work, another: Work, ignored: Ignored) -> Bool {
-  opaque
+pub spec fn share_a_pair(one: Work, another: Work) -> Bool {
   one.model == another.model
     and (any building in one.buildings {
-      any other in another.buildings { ignored.inputs(other) == ignored.inputs(building) }
+      any other in another.buildings { other == building }
     })
     and (any storm in one.storms {
-      any other in another.storms { ignored.inputs(other) == ignored.inputs(storm) }
+      any other in another.storms { other == storm }
     })
 }
 
 // Says that no other job has computed any of this job's pairs, or is still open and may yet.
-pub spec fn buys_nothing_twice(jobs: [Job], number: Int, ignored: Ignored) -> Bool {
+pub spec fn buys_nothing_twice(jobs: [Job], number: Int) -> Bool {
   0 <= number < jobs.size and every other, job in jobs {
     if other != number and job.state is :unconfirmed | :running | :ended(_, :done(_)) {
-      not share_a_pair(job.work, jobs[number].work, ignored)
+      not share_a_pair(job.work, jobs[number].work)
     }
   }
 }
@@ -202,19 +199,18 @@ pub fn Ledger.accept_bill(edit self, id: Str) -> Size {
 
 // Returns false if any of this job's pairs is in another job that's open or done. It reads the
 // whole ledger.
-pub fn Ledger.is_sole_buyer(self, number: Size, ignored: Ignored) -> Bool {
+pub fn Ledger.is_sole_buyer(self, number: Size) -> Bool {
   require number < @jobs.size
-  claim result == buys_nothing_twice(@jobs, number, ignored)
+  claim result == buys_nothing_twice(@jobs, number)
 
   work = @jobs[number].work
-  buildings = Set.of(work.buildings.map(building => ignored.inputs(building)))
-  storms = Set.of(work.storms.map(storm => ignored.inputs(storm)))
+  (buildings, storms) = (Set.of(work.buildings), Set.of(work.storms))
   for other, job in @jobs {
     if other != number
         and job.is_live()
         and job.work.model == work.model
-        and job.work.buildings.any(building => buildings.has(ignored.inputs(building)))
-        and job.work.storms.any(storm => storms.has(ignored.inputs(storm))) {
+        and job.work.buildings.any(building => buildings.has(building))
+        and job.work.storms.any(storm => storms.has(storm)) {
       return false
     }
   }

@@ -36,7 +36,7 @@ test "losses have to have the shape of the work" {
 
 fn is_sole_beside(take work: Work, take state: State) -> Bool {
   first = Job { id: "a", price: 1, work: one_pair(), state: :running }
-  Ledger.of([first, Job { id: "b", price: 1, work, state }]).is_sole_buyer(0, ignoring.nothing)
+  Ledger.of([first, Job { id: "b", price: 1, work, state }]).is_sole_buyer(0)
 }
 
 test "a job is the sole buyer unless one that's open or done has one of its pairs" {

@@ -113,7 +113,6 @@ fn read_study(
     model,
     buildings: read_list(buildings.path(), :buildings, ignored, dir),
     storms: read_list(storms.path(), :storms, ignored, dir),
-    ignored,
   }
 
   ignored.check_among(today.buildings.columns + today.storms.columns)

@@ -1550,6 +1550,10 @@ test "an open job that was sent the column is collected, and its rows are bought
     expect buy_ignoring("floor").exit_code == 0 and losses() == "s1,1000.00"
     expect account()
       == "{if runs_out { "out_of_memory,2.00" } else { "done,2.01" }},0.00 done,2.01,0.00"
+
+    // The first job's file still says what was sent.
+    _ = run_command(report_command)
+    expect losses() == if runs_out { "s1,0.00" } else { "s1,100.00" }
   })
 }
 
@@ -1574,107 +1578,15 @@ test "a report only counts the losses of rows that were sent as they would be to
   })
 }
 
-// Gives every building and storm this note.
-fn set_noted_lists(
-  note: Str,
-  buildings: Str = "b1,Avon,100 b3,Avon,400",
-  storms: Str = "s1,1 s2,3",
-) {
-  write_file(
-    "buildings.csv",
-    "id,basin,value,note\n" + buildings.words().map(row => "{row},{note}\n").join(""),
-  )
-  write_file("storms.csv", "id,rain,note\n" + storms.words().map(row => "{row},{note}\n").join(""))
-}
-
-test "ignoring a column keeps the losses that were bought with it, edited or not" {
+test "a job that was sent the column, and never started, is withdrawn" {
   with_tool(() => {
-    set_noted_lists("old")
-    _ = buy()
-    calls = Peers.calls
-    set_noted_lists(each("old", "new", ""))
-    expect report_ignoring("note").exit_code == 0
-    expect buy_ignoring("note").exit_code == 0 and losses() == "s1,5.00 s2,15.00"
-    expect Peers.calls == calls
-
-    set_noted_lists("newer", "b1,Avon,200 b3,Avon,400")
-    expect buy_ignoring("note").exit_code == 0 and losses() == "s1,6.00 s2,18.00"
-    expect Peers.started[1..] == ["b1 x s1 s2"]
-  })
-}
-
-test "of several losses for a pair, the ignored cell never decides which is used" {
-  with_tool(() => {
-    has_exact_loss = each(true, false)
-    if has_exact_loss { _ = buy() }
-    for (note, loss) in [("old", 1_000), ("new", 2_000)] {
-      Peers.forget_everything()
-      Peers.fixed_losses["b1"] = [loss]
-      set_noted_lists(note, "b1,Avon,100", "s1,1")
-      expect buy().exit_code == 0 and losses() == "s1,{loss / 100}.00"
-    }
-
-    set_noted_lists(each("old", "new", "other"), "b1,Avon,100", "s1,1")
-    expect report_ignoring("note").exit_code == 0
-    expect losses() == if has_exact_loss { "s1,1.00" } else { "s1,20.00" }
-  })
-}
-
-test "an open job that was sent the column is finished, and its file still says what was sent" {
-  with_tool(() => {
-    set_noted_lists("old")
-    Peers.loses_starts = each(true, false)
-    _ = buy(options: "--wait 0s")
-    Peers.loses_starts = false
-    set_noted_lists("new")
-    expect buy_ignoring("note").exit_code == 0 and account() == "done,5.00,0.00"
-
-    expect run_command(report_command).stdout.starts_with("Pairs: 0 counted")
-    set_noted_lists("old")
-    expect run_command(report_command).exit_code == 0
-  })
-}
-
-test "a job that was sent the column, and ran out of memory, is split and isn't repeated" {
-  with_tool(() => {
-    set_noted_lists("old")
-    Peers.memory = 2
-    _ = buy(options: each("--wait 0s", "--max-jobs 1 --wait 10s"))
-    set_noted_lists("new")
-    expect buy_ignoring("note").exit_code == 0
-    expect Peers.started == ["b1 b3 x s1 s2", "b1 b3 x s1", "b1 b3 x s2"]
-  })
-}
-
-test "of two jobs that never started and differ only in the column, one is withdrawn" {
-  with_tool(() => {
+    set_floors(["raised"])
     Peers.loses_starts = true
-    set_noted_lists("old")
     _ = buy(options: "--wait 0s")
-    backup = back_up_first_job()
-    _ = run_command("write-off {job_ids()[0]} --dir work")
-    set_noted_lists("new")
-    _ = buy(options: "--wait 0s")
-    write_file(first_job, backup)
 
     Peers.loses_starts = false
-    expect buy_ignoring("note").exit_code == 0
-    expect account() == "withdrawn,0.00,0.00 done,5.00,0.00"
-  })
-}
-
-test "a failed job isn't ordered again, if another differs from it only in the column" {
-  with_tool(() => {
-    set_noted_lists("old")
-    Peers.failing_basin = "Avon"
-    _ = buy(options: "--wait 0s")
-    set_noted_lists("new")
-    Peers.failing_basin = ""
-    _ = buy(options: "--wait 0s")
-    expect account() == "running,0.00,6.00 running,0.00,6.00"
-
-    expect buy_ignoring("note").exit_code == 0
-    expect account() == "failed,1.00,0.00 done,5.00,0.00"
+    expect buy_ignoring("floor").exit_code == 0 and losses() == "s1,1000.00"
+    expect account() == "withdrawn,0.00,0.00 done,2.01,0.00"
   })
 }
 
@@ -1824,8 +1736,17 @@ test "over any history, each pair is in its total once or is a gap" (
   })
 }
 
-// Returns what each run printed, bought and totaled. With `notes`, the lists have a column of
-// notes, which the first run is sent, and which the later runs edit and ignore.
+// Gives every building and storm this note.
+fn set_noted_lists(note: Str, buildings: [Text], storms: [Text]) {
+  write_file(
+    "buildings.csv",
+    "id,basin,value,note\n" + buildings.map(row => "{row},{note}\n").join(""),
+  )
+  write_file("storms.csv", "id,rain,note\n" + storms.map(row => "{row},{note}\n").join(""))
+}
+
+// Returns what each run printed, bought and totaled. With `notes`, a run's lists may have a column
+// of notes, which it ignores.
 fn play(visits: [Visit], memory: Small, notes: [Version]?) -> List<(Text, List<Text>, Text)> {
   var seen = List<(Text, List<Text>, Text)>(), budget = 0
   Peers.forget_everything()
@@ -1836,15 +1757,14 @@ fn play(visits: [Visit], memory: Small, notes: [Version]?) -> List<(Text, List<T
       storms = named_values("s", visit.storms).map(((id, rain)) => "{id},{rain}")
       set_buildings(buildings.join(" "))
       set_storms(storms.join(" "))
-      if notes is some(all) {
-        set_noted_lists(all[at].name, buildings.join(" "), storms.join(" "))
-      }
+      note: Version = if notes is some(all) { all[at] } else { :absent }
+      if note is not :absent { set_noted_lists(note.name, buildings, storms) }
 
       budget += visit.added_budget * 3
       Peers.loses_starts = visit.loses_starts
       wait_option = if visit.waits and not visit.loses_starts { "" } else { "--wait 0s" }
       options = "--max-pairs {visit.max_pairs} --max-jobs {visit.max_jobs} {wait_option}"
-      result = if notes is none or at == 0 {
+      result = if note is :absent {
         buy(budget, options)
       } else {
         buy_ignoring("note", budget, options)

@@ -1,6 +1,5 @@
 // A piece is the part of a study that one job would compute.
 import ./coverage
-import ./ignoring { Ignored }
 import ./ledger { Work }
 import ./study { Items, Study }
 
@@ -89,13 +88,11 @@ pub fn Piece.work(self, today: Study) -> Work {
 }
 
 // Returns where each of these is in today's list, leaving out those that have changed or gone.
-fn positions(descriptions: [Text], items: Items, ignored: Ignored) -> List<Size> {
+fn positions(descriptions: [Text], items: Items) -> List<Size> {
   claim every position: Int {
     result.count(at => at == position) == Int(
       0 <= position < items.list.size
-        and (any other in descriptions {
-          ignored.inputs(other) == items.list[position].description
-        })
+        and (any other in descriptions { other == items.list[position].description })
     )
   }
 
@@ -105,13 +102,11 @@ fn positions(descriptions: [Text], items: Items, ignored: Ignored) -> List<Size>
     invariant every position: Int {
       found.count(at => at == position) == Int(
         0 <= position < items.list.size
-          and (any other in descriptions[..done] {
-            ignored.inputs(other) == items.list[position].description
-          })
+          and (any other in descriptions[..done] { other == items.list[position].description })
       )
     }
 
-    at = items.position(ignored.inputs(description)) else continue
+    at = items.position(description) else continue
     if seen.add(at) { found.push(at) }
   }
 
@@ -125,8 +120,8 @@ pub fn wanted_part(work: Work, today: Study) -> Piece? {
   }
 
   if work.model != today.model { return none }
-  buildings = positions(work.buildings, today.buildings, today.ignored)
-  storms = positions(work.storms, today.storms, today.ignored)
+  buildings = positions(work.buildings, today.buildings)
+  storms = positions(work.storms, today.storms)
   if buildings.is_empty() or storms.is_empty() { return none }
   Piece { buildings, storms }
 }

@@ -5,7 +5,6 @@ import uuid
 import ./backlog { Backlog, MaxPairs, times_needed }
 import ./coverage
 import ./folder { Folder }
-import ./ignoring { Ignored }
 import ./ledger { Job, Ledger, State, Work }
 import ./money { Cents }
 import ./pieces { Piece }
@@ -52,9 +51,7 @@ pub type Run {
   }
   // So this run's own open jobs overlap no other.
   claim every number, job in @books.jobs {
-    if number >= @first_new_job and job.is_open() {
-      ledger.buys_nothing_twice(@books.jobs, number, @today.ignored)
-    }
+    if number >= @first_new_job and job.is_open() { ledger.buys_nothing_twice(@books.jobs, number) }
   }
   // A run never forgets a bill above its price, and never changes the user's limits.
   claim every method { @books.unaccepted_bills >= old @books.unaccepted_bills }
@@ -172,7 +169,7 @@ fn Run.reserve(edit self, piece: Piece) -> Size? {
   proved require @still_needs(piece)
   claim if fails { @still_needs(piece) }
   claim if succeeds and result is some(number) {
-    ledger.buys_nothing_twice(@books.jobs, number, @today.ignored)
+    ledger.buys_nothing_twice(@books.jobs, number)
       and @books.jobs[number].is_open()
       and ledger.worst_case(@books.jobs) <= @limits.budget
   }
@@ -255,7 +252,7 @@ proof fn needed_work_is_new(work: Work, piece: Piece, jobs: [Job], today: Study)
 
   claim every job in jobs {
     if job.state is :unconfirmed | :running | :ended(_, :done(_)) {
-      not ledger.share_a_pair(job.work, work, today.ignored)
+      not ledger.share_a_pair(job.work, work)
     }
   }
 
@@ -285,17 +282,10 @@ pub fn Run.skipped(self) -> List<Skipped> {
 pub fn Run.unaffordable(self) -> i128 { @too_costly.sum(((_, price)) => i128(price)) }
 
 // The job is saved first, so that its price stays held whatever happens to the call or to this run.
-fn start_job(
-  api: Service,
-  store: Folder,
-  books: Ledger,
-  number: Size,
-  budget: Cents,
-  ignored: Ignored,
-) -> State {
+fn start_job(api: Service, store: Folder, books: Ledger, number: Size, budget: Cents) -> State {
   require number < books.jobs.size
   proved require books.jobs[number].is_open() and ledger.worst_case(books.jobs) <= budget
-  proved require ledger.buys_nothing_twice(books.jobs, number, ignored)
+  proved require ledger.buys_nothing_twice(books.jobs, number)
   proved require ledger.all_bills_are_agreed(books.jobs)
   claim before Service.start(_, id, _) {
     id == books.jobs[number].id
@@ -318,18 +308,17 @@ fn start_job(
 fn Run.start(edit self, number: Size) {
   require number < @books.jobs.size
   proved require @books.jobs[number].is_open() and ledger.worst_case(@books.jobs) <= @limits.budget
-  proved require ledger.buys_nothing_twice(@books.jobs, number, @today.ignored)
+  proved require ledger.buys_nothing_twice(@books.jobs, number)
   proved require ledger.all_bills_are_agreed(@books.jobs)
 
   api = @begin_call()
-  @record(number, start_job(api, @store, @books, number, @limits.budget, @today.ignored))
+  @record(number, start_job(api, @store, @books, number, @limits.budget))
 }
 
 // This run's own jobs never overlap another. But an earlier job's file may have been restored from
-// a backup, and say that it's open though it ended and its pairs were ordered again. And two
-// earlier jobs may differ only in a column that's now ignored.
+// a backup, and say that it's open though it ended and its pairs were ordered again.
 fn Run.is_sole_buyer(self, number: Size) -> Bool {
-  number >= @first_new_job or @books.is_sole_buyer(number, @today.ignored)
+  number >= @first_new_job or @books.is_sole_buyer(number)
 }
 
 fn Run.check_on(edit self, number: Size) {
@@ -375,21 +364,5 @@ fn Run.record(edit self, number: Size, take state: State) {
     :failed(_) | :withdrawn | :written_off => number < @first_new_job
   }
 
-  if is_due_again and @is_sole_buyer(number) {
-    proof sole_buyer_has_its_pairs(@books.jobs, number, @today)
-    @waiting.take_back(job, @today)
-  }
-}
-
-proof fn sole_buyer_has_its_pairs(jobs: [Job], number: Int, today: Study) {
-  require ledger.buys_nothing_twice(jobs, number, today.ignored)
-  claim every other, job in jobs {
-    every building: Int, storm: Int {
-      if other != number
-          and job.state is :unconfirmed | :running | :ended(_, :done(_))
-          and coverage.has_pair(job.work, today, building, storm) {
-        not coverage.has_pair(jobs[number].work, today, building, storm)
-      }
-    }
-  }
+  if is_due_again and @is_sole_buyer(number) { @waiting.take_back(job, @today) }
 }

@@ -1,6 +1,5 @@
 // Small studies and jobs for the tests of several modules. They use so few names that generated
 // jobs often overlap each other and the study.
-import ./ignoring
 import ./ledger { Job, State, Work }
 import ./money { Cents }
 import ./study { Study }
@@ -11,7 +10,6 @@ pub fn study_of(buildings: Str, storms: Str, model: Str = "m1") -> Study {
     model,
     buildings: study.parse("id,basin,value\n{buildings.replace(" ", "\n")}", :buildings),
     storms: study.parse("id,rain\n{storms.replace(" ", "\n")}", :storms),
-    ignored: ignoring.nothing,
   }
 }
 

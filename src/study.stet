@@ -19,12 +19,7 @@ pub type Items {
   }
   claim every at, item in @list { @positions.get(item.description) == at }
 
-pub data Study { model: Text, buildings: Items, storms: Items, ignored: Ignored }
-  where buildings.has_only_inputs(ignored) and storms.has_only_inputs(ignored)
-
-pub fn Items.has_only_inputs(self, ignored: Ignored) -> Bool {
-  @list.all(item => ignored.inputs(item.description) == item.description)
-}
+pub data Study { model: Text, buildings: Items, storms: Items }
 
 pub spec fn Study.has_pair(self, building: Int, storm: Int) -> Bool {
   0 <= building < @buildings.list.size and 0 <= storm < @storms.list.size

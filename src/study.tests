@@ -25,7 +25,7 @@ test "any other difference does" {
 
 fn quoted(cell: Str) -> Text { "\"{cell.replace("\"", "\"\"")}\"" }
 
-test "an ignored column is left out of a list or a row that was sent, and nothing else is" (
+test "an ignored column is left out of a list, and nothing else is" (
   note: Text,
   name: Text,
   value: Text,
@@ -35,8 +35,6 @@ test "an ignored column is left out of a list or a row that was sent, and nothin
   noted = "id, note,basin,{column}\nb1,{quoted(note)},Avon,{quoted(value)}"
   plain = parse("id,basin,{column}\nb1,Avon,{quoted(value)}", :buildings).list
   expect parse(noted, :buildings, ignored).list == plain
-  expect ignored.inputs(description_of(noted)) == plain[0].description
-  expect ignored.inputs(plain[0].description) == plain[0].description
 }
 
 test "a list with no rows still has its columns" {

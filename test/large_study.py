@@ -1,6 +1,6 @@
 #!/usr/bin/env python3
 # Runs the built program, $PROGRAM, over a real socket against the demo's service. It kills the
-# first run partway, then changes the list, and then adds and edits columns that it ignores. To try
+# first run partway, then changes the list, and then ignores a new column and an old one. To try
 # another size, pass the numbers of buildings and of storms.
 import csv
 import os
@@ -77,12 +77,18 @@ write("buildings.csv", buildings)
 expect_complete_report()
 assert server.pairs_computed == (building_count + len(changed)) * storm_count
 
-# The renewals have been sent with every job, and the remarks with none.
-for building in buildings:
-    building["renewal"] += 1
+# The remarks have been sent with no job, so they're free.
 for row in buildings + storms:
     row["remarks"] = "checked, twice"
 write("buildings.csv", buildings)
 write("storms.csv", storms)
-expect_complete_report("--ignore-columns", "renewal,remarks")
+expect_complete_report("--ignore-columns", "remarks")
 assert server.pairs_computed == (building_count + len(changed)) * storm_count
+
+# The renewals have been sent with every job, so ignoring them buys each building once more.
+for _ in range(2):
+    expect_complete_report("--ignore-columns", "renewal,remarks")
+    assert server.pairs_computed == (building_count + len(changed) + len(buildings)) * storm_count
+    for building in buildings:
+        building["renewal"] += 1
+    write("buildings.csv", buildings)
