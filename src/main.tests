@@ -1116,6 +1116,107 @@ test "whatever fails, a job's file is only missed if it's gone, and always if th
   })
 }
 
+// ## A work folder that's moved, deleted or replaced while it's in use
+
+const displaced = "flood: the work folder was moved, deleted or replaced while it was in use\n"
+
+// Returns the name and the text of everything in a folder, or none if it's missing.
+fn contents(dir: Path) -> List<(Text, Text?)>? {
+  main_host().run_function(() => {
+    if not io.exists(dir) { return none }
+    top = io.Folder.open_to_read(dir)
+    top.walk(enter: _ => true).map(entry => {
+      (entry.name, if entry.stat.kind is :file { top.read_text(entry.name) } else { none })
+    })
+  })
+}
+
+fn copy_folder(from: Path, to: Path) {
+  entries = contents(from) else panic("{from} is missing")
+  main_host().run_function(() => {
+    top = io.Folder.open_or_create(to)
+    for (name, file) in entries {
+      if file is some(text) { top.save(name, text) } else { top.make_folders(name) }
+    }
+  })
+}
+
+fn delete_work() { main_host().run_function(() => io.remove_tree("work")) }
+
+// The budget is enough for the two jobs of `set_two_basins`.
+const tight_run = "run buildings.csv storms.csv --dir work --model m1 --budget 4.02 --max-jobs 1"
+
+fn set_two_basins() {
+  set_buildings("b1,Avon,100 b2,Tyne,200")
+  set_storms("s1,1")
+  set_pair_price(1)
+  Peers.budget = 402
+}
+
+test "a run whose folder is replaced by a copy leaves the copy to another run" {
+  with_tool(() => {
+    set_two_basins()
+    first = start_command("{tight_run} --poll-every 1m")
+    wait(2s)
+    move("work", "moved")
+    copy_folder("moved", "work")
+    expect run_command(tight_run).exit_code == 0 and account() == "done,2.01,0.00 done,2.01,0.00"
+
+    (finished, calls) = (contents("work"), Peers.calls)
+    expect first.wait_for_exit(5m) == 3
+    expect contents("work") == finished and Peers.calls == calls and Peers.started.size == 2
+  })
+}
+
+test "a run doesn't overwrite the jobs of another study that has taken its folder's name" {
+  with_tool(() => {
+    set_two_basins()
+    first = start_command("{tight_run} --poll-every 1m")
+    wait(2s)
+    move("work", "moved")
+    set_buildings("b3,Wye,400")
+    expect buy().exit_code == 0
+    expect first.wait_for_exit(5m) == 3
+    expect run_command(report_command).exit_code == 0 and account() == "done,2.01,0.00"
+  })
+}
+
+test "a run whose folder is moved or deleted stops, even if its job goes on, and says why" {
+  with_tool(() => {
+    set_two_basins()
+    Peers.job_time = each(8s, 1h)
+    is_moved = each(true, false)
+    (result, _) = tasks.all(
+      () => run_command(tight_run),
+      () => {
+        wait(2s)
+        if is_moved { move("work", "moved") } else { delete_work() }
+      },
+    )
+    expect result.exit_code == 3 and result.stdout == "" and result.stderr.ends_with(displaced)
+    expect contents("work") is none and Peers.started.size == 1
+    if is_moved {
+      wait(1h)
+      Peers.job_time = 8s
+      expect run_command(tight_run.replace("work", "moved")).exit_code == 0
+      expect Peers.started.size == 2
+    }
+  })
+}
+
+test "a start isn't sent again once the folder has gone" {
+  with_tool(() => {
+    set_two_basins()
+    Peers.loses_starts = true
+    process = start_command(tight_run)
+    wait(400ms)
+    expect read_file(first_job) is not none
+    delete_work()
+    Peers.loses_starts = false
+    expect process.wait_for_exit(5m) == 3 and Peers.started.is_empty()
+  })
+}
+
 // ## Annual losses
 
 const rated_report = "{report_command} --rates rates.csv"
