@@ -21,6 +21,12 @@ import ./study { Study }
 claim never uses service.Service.start except [runner.start_job]
 claim never uses runner.start_job except [runner.Run.start]
 
+// A name may come to mean another folder, so nothing is changed except through one that's open.
+claim never uses files except [
+  files.read, io.Folder.open_or_create, io.Folder.lock, io.Folder.make_folders, io.Folder.save,
+  io.Folder.save_with, io.Folder.remove, io.Folder.sync,
+]
+
 // Only the user can accept a bill.
 claim never uses ledger.Ledger.accept_bill except [accept_bill]
 

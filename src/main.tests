@@ -2,6 +2,7 @@
 import csv
 import io
 import json
+import sim
 import tasks
 import server/scenarios {
   CommandResult, FakeResponse, Peers, check_all_or_nothing, main_host, peer_address, read_file,
@@ -1214,6 +1215,70 @@ test "a start isn't sent again once the folder has gone" {
     delete_work()
     Peers.loses_starts = false
     expect process.wait_for_exit(5m) == 3 and Peers.started.is_empty()
+  })
+}
+
+type Upset = moved | deleted | replaced_by_copy | replaced_by_empty
+
+fn Upset.apply(self) {
+  if self is :deleted { return delete_work() }
+  move("work", "moved")
+  if self is :replaced_by_copy { copy_folder("moved", "work") }
+  if self is :replaced_by_empty { main_host().run_function(() => io.make_folders("work")) }
+}
+
+const max_operations = 200
+
+// Upsets the work folder before each file operation in turn. Returns true if that stopped the
+// command.
+fn is_stopped_by(upset: Upset, command: Str) -> Bool {
+  (operation, at_first) = (each(1..=max_operations), contents("work"))
+  (result, paused) = sim.pause_at_file_operation(
+    operation,
+    1m,
+    () => run_command(command),
+    _ => {
+      is_untouched = contents("work") == at_first
+      upset.apply()
+      (is_untouched, contents("work"), Peers.started.size)
+    },
+  )
+
+  (is_untouched, left_there, started) = paused else return false
+  expect operation < max_operations
+
+  // A command that has yet to open its folder takes whichever has the name.
+  if is_untouched and result.exit_code != 3 {
+    expect upset is :deleted or contents("moved") == at_first
+    return false
+  }
+
+  expect result.exit_code == 3 and result.stdout == "" and result.stderr.ends_with(displaced)
+  expect contents("work") == left_there and Peers.started.size == started
+  true
+}
+
+test "whenever its folder is taken away, a run starts nothing more and leaves that name alone" {
+  set_time_limit(120s)
+  with_tool(() => {
+    set_two_basins()
+    write_file("work/notes.txt", "")
+    upset = each(Upset.all)
+    if is_stopped_by(upset, tight_run) and upset is not :deleted {
+      result = run_command(tight_run.replace("work", "moved"))
+      expect result.exit_code == 0 and result.stdout.contains("4.02 charged")
+      expect Peers.started.size == 2
+    }
+  })
+}
+
+test "so does every other command" {
+  set_time_limit(120s)
+  with_tool(() => {
+    write_old_folder()
+    set_rates("s1,1")
+    command = each(rated_report, "write-off job-c --dir work", "accept-bill job-a --dir work")
+    _ = is_stopped_by(each(Upset.all), command)
   })
 }
 
