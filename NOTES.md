@@ -8,7 +8,7 @@ None.
 2. What I've been charged, plus the full price of every job whose outcome isn't known, never passes my budget.
 3. A loss is reused only if the model and the rows that were sent are just what would be sent today.
 4. I don't pay again for a loss that I already have, or that a job is still working on, unless I write that job off.
-5. Every job that can cost me money is in my account, even after a crash or a lost reply.
+5. Every job that can cost me money stays in the account of the folder that ordered it, even after a crash or a lost reply.
 6. A job that runs out of memory is split, and I never pay for the same one again.
 7. No job starts while a bill above its price is unaccepted, or a job's file is missing.
 8. Looking for refused rows never spends money.
@@ -48,4 +48,6 @@ None.
 - Spaces around a period don't matter. A period is only digits, so 1e3 and 10.0 are refused.
 - A cell of the report that a spreadsheet would run as a formula gets a `'` in front.
 - One command at a time can use a work folder. A job's file that's unreadable or missing stops every command, as does an unreadable job-count.txt. A file that goes missing during a run stops it before its next start, with exit code 3 and no new report.
+- A work folder also counts as moved if a folder above it is, or if `--dir` is a link that comes to lead elsewhere. The command then makes no more calls and begins no report, but an answer that was on its way is still saved in the moved folder.
+- A link in the work folder is only followed if it leads to something that exists in that folder.
 - Any file in jobs/ that's named like 000123.json is taken as proof of that many jobs, even after it's removed. If it was a stray, delete job-count.txt, and the next command counts again.

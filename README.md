@@ -35,6 +35,10 @@ If the service falls silent, a run ends at most 150 seconds after its `--wait` o
 
 The work folder has a file for each job in jobs/, and their number in job-count.txt. If a job's file is missing, every command stops and names it, until you restore it. If it's lost for good, the way on is a new folder, with a budget that's lower by what the old one was charged or still held.
 
+If the work folder is moved, deleted or replaced while a command is using it, even by an exact copy, that command starts no more jobs, writes nothing under the old name, and exits with 3. A moved folder works under its new name once that command has ended, which is by its next round. There are two limits:
+- The folder is checked just before each start is sent. If it goes in the instant after that check, that one job still starts. It's already saved in the folder that ordered it, but not in a copy that was made before it was saved.
+- A command opens its folder once it has read its lists, and takes whichever has the name then.
+
 The exit code is 0 if nothing is missing, 1 if there are gaps, 2 for bad input, 3 if the work folder can't be used, and 4 if the service kept failing or refused the token, or a bill above its price is unaccepted.
 
 A study of 100,000 buildings and 500 storms takes 400 MB of disk, and 700 MB of memory to report on. In 3,000 basins, `--rates` adds about half to the time of `report`, and 1% to its memory.
@@ -84,6 +88,7 @@ A *pair* is one building in one storm, under one model, with their rows as they'
 
 - **The budget.** A job is only started while all charges, plus the full prices of all open jobs and its own, are within the budget. Its quoted price is set aside exactly when it fits, and after that only a bill above the price can raise that sum.
 - **Saving comes first.** No job is started until the steps that save it, and that look for every job's file, have reported success. That those steps do their work is only tested.
+- **No writing by the folder's name.** A command opens at most one folder, and only changes files through that. So a name that comes to mean another folder can't redirect a write.
 - **Bills above their price.** No job is started while the ledger has such a bill that's unaccepted, however its job ended and whichever run ordered it. Only `accept-bill` accepts one, and that changes nothing else in the ledger.
 - **Nothing is bought twice.** No job is started if another job in the ledger has computed one of its pairs, or is still open and includes one. That covers split jobs, repeats and restarts. A job that you write off no longer counts, even if the service did compute it.
 - **Nothing is left out of the plan.** A run begins with a plan that has each pair exactly once, unless it's computed or in an open job. That the run then orders all of it is only tested.
@@ -96,7 +101,7 @@ A *pair* is one building in one storm, under one model, with their rows as they'
 - **Refused rows.** Looking for them starts no job and changes nothing in the ledger. What's left of the piece has each pair whose building and storm aren't blamed, once, and no others. Finding the right rows is only tested.
 - **Splitting.** The halves of a piece have each of its pairs once, and no others. Any piece of more than one pair can be split.
 
-The proofs don't cover reading the options, the lists, the rates, the work folder or the service's answers. The report's files are proved as a CSV reader sees them, apart from a `'` before a formula. For gaps.csv the text is proved, but writing it to the file is only tested.
+The proofs don't cover reading the options, the lists, the rates, the work folder or the service's answers. The report's files are proved as a CSV reader sees them, apart from a `'` before a formula. That each is saved under its own name is only tested. For gaps.csv the text is proved, but writing it to the file is only tested.
 
 ## What's checked as it runs
 - The shape of a job's losses, as they arrive and as they're loaded.
@@ -110,6 +115,7 @@ The proofs don't cover reading the options, the lists, the rates, the work folde
 - That saved jobs are read back, even after a power cut, and that the options and the ledger are passed on correctly from the command line to the run and the report.
 - That a run goes on to order all of its plan that the budget allows, even if some pieces can't be quoted, orders an earlier run's failures again, and never repeats a job that ran out of memory.
 - That every command notices a missing job's file, that no crash makes one seem missing, and that an accepted bill is saved.
+- That a command notices a folder that's moved, deleted or replaced, and then starts nothing. That's tried before each of its file operations.
 - Which rows are blamed for a refusal, their messages, and the limit of 30 quotes for a piece of which nothing is accepted.
 - `--max-jobs`, `--max-pairs`, `--poll-every`, `--wait` and `--patience`. Only the time allowed for each call is proved: it ends within 150 seconds of `--wait`, or of the start of a later silence, and before a silence has lasted 150 seconds more than `--patience`.
 - The reason, job and detail of each gap, the name of each job's status, and that the parts of gaps.csv reach its file.
@@ -118,4 +124,4 @@ The proofs don't cover reading the options, the lists, the rates, the work folde
 - The summary that's printed, and the exit code.
 - Whole runs, against a fake service that fails the test if a limit is passed or a pair is bought twice. They include kills, power cuts, disk faults, lost replies, restored backups, two runs at once and generated histories of changing lists. One script runs 2 million pairs over a real socket, another checks the annual figures, time and memory of 50 million, and slow/silent_service.py times runs against one that never answers.
 
-All of it relies on the service keeping the promises in SERVICE.md, and on the work folder. If that's replaced whole by an older copy, or job-count.txt is deleted along with the newest jobs, their spending is forgotten, and the budget can be spent again. Don't move, delete or replace the folder while a command is using it, either: that command goes on writing under the old name, and can overwrite jobs that you've paid for (see REVIEWS.md).
+All of it relies on the service keeping the promises in SERVICE.md, and on the work folder. If that's replaced whole by an older copy, or job-count.txt is deleted along with the newest jobs, their spending is forgotten, and the budget can be spent again.

@@ -3,6 +3,7 @@ import io
 import system { FakeDisk }
 import ./annual { Basis }
 import ./coverage
+import ./folder
 import ./ledger { Job }
 import ./money { Cents }
 import ./report
@@ -54,8 +55,12 @@ fn reported(sites: [Site], frequencies: [Frequency; 4]) -> (List<Text>, List<Tex
     periods: all_periods,
   }
 
-  summary = report.write("out", coverage.of(today, jobs), basis: basis)
-  (summary.lines()[2..], rows_of("out/annual_by_building.csv"), rows_of("out/annual_by_basin.csv"))
+  summary = report.write(folder.open("out"), coverage.of(today, jobs), basis: basis)
+  (
+    summary.lines()[2..],
+    rows_of("out/report/annual_by_building.csv"),
+    rows_of("out/report/annual_by_basin.csv"),
+  )
 }
 
 fn rows_of(file: Path) -> List<Text> { io.read_text(file).lines()[1..].map(line => Text(line)) }

@@ -1,3 +1,4 @@
+import file_details
 import system { FakeDisk }
 import ./ledger { State, Work }
 
@@ -32,7 +33,7 @@ test "a job that was loaded survives a power cut, even if its run was killed as 
   expect folder.load().jobs == [done]
 
   Disk.restart(each(0..10))
-  expect folder.load().jobs == [done]
+  expect open("work").load().jobs == [done]
 }
 
 test "a missing job is noticed" {
@@ -68,7 +69,7 @@ test "a power cut while an old folder is first counted never has a job missed" {
   Disk.power_loss_after = each(0..10)
   _ = folder.load() catch _ {}
   Disk.restart(each(0..10))
-  expect folder.load().jobs.size >= 1
+  expect open("work").load().jobs.size >= 1
 }
 
 test "a damaged job is noticed" {
@@ -87,4 +88,23 @@ test "a damaged job is noticed" {
 test "only one run can use a folder" {
   _first = open("work")
   expect open("work") fails Unusable.in_use
+}
+
+test "links from one place in the folder to another are followed" {
+  io.make_folders("real/kept")
+  file_details.make_symlink("real", "work")
+  file_details.make_symlink("kept", "real/jobs")
+  file_details.make_symlink("kept", "real/report")
+  folder = open("work")
+  folder.save(0, job_in(:running))
+  folder.write("report/totals.csv", "")
+  expect io.list_names("real/kept") == ["000001.json", "totals.csv"]
+  expect folder.load().jobs == [job_in(:running)]
+}
+
+test "a job that's saved just after its folder was moved is kept there" {
+  folder = open("work")
+  io.rename("work", "moved")
+  expect folder.save(0, job_in(:running)) fails Unusable.displaced
+  expect io.exists("moved/jobs/000001.json") and not io.exists("work")
 }

@@ -23,8 +23,14 @@ claim never uses runner.start_job except [runner.Run.start]
 
 // A name may come to mean another folder, so nothing is changed except through one that's open.
 claim never uses files except [
-  files.read, io.Folder.open_or_create, io.Folder.lock, io.Folder.make_folders, io.Folder.save,
-  io.Folder.save_with, io.Folder.remove, io.Folder.sync,
+  files.read,
+  io.Folder.open_or_create,
+  io.Folder.lock,
+  io.Folder.make_folders,
+  io.Folder.save,
+  io.Folder.save_with,
+  io.Folder.remove,
+  io.Folder.sync,
 ]
 
 // Only the user can accept a bill.
@@ -91,11 +97,9 @@ table Exit    | code: u8 {
 
 type BadInput { message: Text }
 
-fn report_folder(dir: Path) -> Path { "{dir}/report" }
-
 fn read_input(file: Path, dir: Path) -> Text {
   text = io.read_text(file) catch e { fail BadInput { message: "{e}" } }
-  if report.would_overwrite(report_folder(dir), file) {
+  if report.would_overwrite(dir, file) {
     fail BadInput { message: "{file} is one of the report's files, so it would be overwritten" }
   }
 
@@ -147,7 +151,8 @@ fn read_basis(rates_file: cli.File?, return_periods: Text?, today: Study, dir: P
 }
 
 fn publish(store: Folder, known: Coverage, basis: Basis?, skipped: [report.Skipped] = []) -> Exit {
-  summary = report.write(report_folder(store.path), known, skipped, basis)
+  store.check_place()
+  summary = store.guard(() => report.write(store, known, skipped, basis))
   for line in summary.lines() { Console.print(line) }
   if summary.missing == 0 { :complete } else { :has_gaps }
 }
@@ -255,6 +260,9 @@ fn stop(exit: Exit, message: Str) -> u8 {
 }
 
 fn main() -> u8 {
+  // So all that a command changes is in one folder.
+  claim io.Folder.open_or_create.calls.size <= 1
+
   options = cli.read<Options>("flood") catch e { return cli.report(e) }
   perform(options).code catch e {
     match e {

@@ -1227,11 +1227,9 @@ fn Upset.apply(self) {
   if self is :replaced_by_empty { main_host().run_function(() => io.make_folders("work")) }
 }
 
-const max_operations = 200
-
 // Upsets the work folder before each file operation in turn. Returns true if that stopped the
 // command.
-fn is_stopped_by(upset: Upset, command: Str) -> Bool {
+fn is_stopped_by(upset: Upset, command: Str, max_operations: Int) -> Bool {
   (operation, at_first) = (each(1..=max_operations), contents("work"))
   (result, paused) = sim.pause_at_file_operation(
     operation,
@@ -1247,8 +1245,9 @@ fn is_stopped_by(upset: Upset, command: Str) -> Bool {
   (is_untouched, left_there, started) = paused else return false
   expect operation < max_operations
 
-  // A command that has yet to open its folder takes whichever has the name.
-  if is_untouched and result.exit_code != 3 {
+  // A command that has yet to open its folder takes whichever has the name, or finds none.
+  finds_none = CommandResult { exit_code: 3, stderr: "flood: \"work\": no such file or folder\n" }
+  if is_untouched and (result.exit_code != 3 or result == finds_none) {
     expect upset is :deleted or contents("moved") == at_first
     return false
   }
@@ -1264,7 +1263,7 @@ test "whenever its folder is taken away, a run starts nothing more and leaves th
     set_two_basins()
     write_file("work/notes.txt", "")
     upset = each(Upset.all)
-    if is_stopped_by(upset, tight_run) and upset is not :deleted {
+    if is_stopped_by(upset, tight_run, 500) and upset is not :deleted {
       result = run_command(tight_run.replace("work", "moved"))
       expect result.exit_code == 0 and result.stdout.contains("4.02 charged")
       expect Peers.started.size == 2
@@ -1278,7 +1277,7 @@ test "so does every other command" {
     write_old_folder()
     set_rates("s1,1")
     command = each(rated_report, "write-off job-c --dir work", "accept-bill job-a --dir work")
-    _ = is_stopped_by(each(Upset.all), command)
+    _ = is_stopped_by(each(Upset.all), command, 300)
   })
 }
 

@@ -3,6 +3,7 @@ import io
 import ./annual { Annual, Basis }
 import ./annual_report
 import ./coverage { Cell, Coverage }
+import ./folder { Folder }
 import ./ledger { Job }
 import ./money
 import ./pieces { Piece }
@@ -229,63 +230,60 @@ pub fn Summary.lines(self) -> List<Text> {
   lines
 }
 
-fn totals_file(place: Path) -> Path { "{place}/totals.csv" }
+const totals_file = "report/totals.csv"
+const gaps_file = "report/gaps.csv"
+const spending_file = "report/spending.csv"
+const by_building_file = "report/annual_by_building.csv"
+const by_basin_file = "report/annual_by_basin.csv"
 
-fn gaps_file(place: Path) -> Path { "{place}/gaps.csv" }
-
-fn spending_file(place: Path) -> Path { "{place}/spending.csv" }
-
-fn by_building_file(place: Path) -> Path { "{place}/annual_by_building.csv" }
-
-fn by_basin_file(place: Path) -> Path { "{place}/annual_by_basin.csv" }
-
-pub fn would_overwrite(place: Path, file: Path) -> Bool {
-  io.is_same_file(file, totals_file(place))
-    or io.is_same_file(file, gaps_file(place))
-    or io.is_same_file(file, spending_file(place))
-    or io.is_same_file(file, by_building_file(place))
-    or io.is_same_file(file, by_basin_file(place))
+// The names are spelled out, since the limits in package.stet can't trace a constant.
+pub fn would_overwrite(dir: Path, file: Path) -> Bool {
+  io.is_same_file(file, "{dir}/report/totals.csv")
+    or io.is_same_file(file, "{dir}/report/gaps.csv")
+    or io.is_same_file(file, "{dir}/report/spending.csv")
+    or io.is_same_file(file, "{dir}/report/annual_by_building.csv")
+    or io.is_same_file(file, "{dir}/report/annual_by_basin.csv")
 }
 
-fn replace_annual_files(place: Path, today: Study, losses: Annual?) {
+fn replace_annual_files(store: Folder, today: Study, losses: Annual?) {
   if losses is some(found) {
-    io.save(
-      by_building_file(place),
+    store.write(
+      by_building_file,
       annual_report.by_building_csv(today.buildings.list, found.buildings),
     )
-    io.save(by_basin_file(place), annual_report.by_basin_csv(found.basins, found.periods))
+    store.write(by_basin_file, annual_report.by_basin_csv(found.basins, found.periods))
   } else {
-    io.remove(by_building_file(place))
-    io.remove(by_basin_file(place))
+    store.remove(by_building_file)
+    store.remove(by_basin_file)
   }
 }
 
-// Replaces the report in `place`. totals.csv goes first and comes back last, so that even after a
+// Replaces the folder's report. totals.csv goes first and comes back last, so that even after a
 // crash it's never beside a file from another command.
 pub fn write(
-  place: Path,
+  store: Folder,
   known: Coverage,
   skipped: [Skipped] = [],
   basis: Basis? = none,
 ) -> Summary {
   claim if succeeds {
-    any io.save(path, text, _) returned _ {
-      path == totals_file(place)
+    any Folder.write(_, name, text) returned _ {
+      name == totals_file
         and sheet.reads_as(text, totals_table(known, known.study.storms.list.size))
     }
   }
 
   claim if succeeds {
-    any io.save(path, text, _) returned _ {
-      path == spending_file(place) and sheet.reads_as(text, spending_table(known.jobs))
+    any Folder.write(_, name, text) returned _ {
+      name == spending_file and sheet.reads_as(text, spending_table(known.jobs))
     }
   }
 
   claim if succeeds and basis is some(given) {
     result.annual is some(found)
       and annual.is_right(found, known, given)
-      and (any io.save(path, text, _) returned _ {
-        path == by_building_file(place)
+      and (any Folder.write(_, name, text) returned _ {
+        name == by_building_file
           and sheet.reads_as(
             text,
             annual_report.building_table(
@@ -293,16 +291,16 @@ pub fn write(
             ),
           )
       })
-      and any io.save(path, text, _) returned _ {
-        path == by_basin_file(place)
+      and any Folder.write(_, name, text) returned _ {
+        name == by_basin_file
           and sheet.reads_as(text, annual_report.basin_table(found.basins, given.periods))
       }
   }
 
-  claim io.save.calls.size <= if basis is none { 2 } else { 4 }
+  claim Folder.write.calls.size <= if basis is none { 2 } else { 4 }
   claim write_gaps.calls.size <= 1
   claim if succeeds {
-    any io.save_with(path, _, _) returned _ { path == gaps_file(place) }
+    any Folder.write_with(_, name, _) returned _ { name == gaps_file }
   }
 
   claim if succeeds {
@@ -314,12 +312,12 @@ pub fn write(
 
   sums = totals.totals(known)
   losses = basis.map(given => annual.of(known, sums, given))
-  io.make_folders(place)
-  io.remove(totals_file(place))
-  io.save(spending_file(place), spending_csv(known.jobs))
-  io.save_with(gaps_file(place), add => { _ = write_gaps(known, skipped, add) })
-  replace_annual_files(place, known.study, losses)
-  io.save(totals_file(place), totals_csv(known, sums))
+  store.make_folder("report")
+  store.remove(totals_file)
+  store.write(spending_file, spending_csv(known.jobs))
+  store.write_with(gaps_file, add => { _ = write_gaps(known, skipped, add) })
+  replace_annual_files(store, known.study, losses)
+  store.write(totals_file, totals_csv(known, sums))
   Summary {
     counted: sums.sum(total => total.counted),
     missing: sums.sum(total => total.missing),

@@ -19,15 +19,15 @@ test "each kind of job shows in the totals, the gaps and the account" {
     job_named("f", "b4,Tyne,1", "s1,5", :ended(1, :failed("=1+1"))),
     job_named("g", "b4,Tyne,1", "s2,5", :ended(10, :written_off)),
   ]
-  expect write("out", coverage.of(today, jobs)).lines()
+  expect write(folder.open("out"), coverage.of(today, jobs)).lines()
     == ["Pairs: 2 counted, 6 missing.", "Spending: 0.25 charged, 0.20 held for 2 open jobs."]
-  expect io.read_text("out/totals.csv") == """
+  expect io.read_text("out/report/totals.csv") == """
     storm,loss,buildings_counted,buildings_missing
     s1,101.50,2,2
     s2,0.00,0,4
 
     """
-  expect io.read_text("out/gaps.csv") == """
+  expect io.read_text("out/report/gaps.csv") == """
     basin,building,storm,reason,job,detail
     Avon,b1,s2,too_large,c,
     Avon,b2,s2,not_ordered,,
@@ -37,7 +37,7 @@ test "each kind of job shows in the totals, the gaps and the account" {
     Tyne,b4,s2,written_off,g,
 
     """
-  expect io.read_text("out/spending.csv") == """
+  expect io.read_text("out/report/spending.csv") == """
     job,model,basin,buildings,storms,status,price,charged,held
     a,m1,Avon,2,2,out_of_memory,0.10,0.03,0.00
     b,m1,Avon,2,1,done,0.10,0.09,0.00

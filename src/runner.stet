@@ -110,8 +110,11 @@ fn Run.note_progress(edit self) {
   @timer.note_progress()
 }
 
-// Returns the service, for one call.
-fn Run.begin_call(edit self) -> Service { @api.within(@timer.begin_call(Clock.monotonic())) }
+// Returns the service, for one call. A run that has lost its folder makes no more.
+fn Run.begin_call(edit self) -> Service {
+  @store.check_place()
+  @api.within(@timer.begin_call(Clock.monotonic()))
+}
 
 fn Run.give_up(edit self, take message: Text) { @problems.push(message) }
 
@@ -287,7 +290,7 @@ fn start_job(api: Service, store: Folder, books: Ledger, number: Size, budget: C
   proved require books.jobs[number].is_open() and ledger.worst_case(books.jobs) <= budget
   proved require ledger.buys_nothing_twice(books.jobs, number)
   proved require ledger.all_bills_are_agreed(books.jobs)
-  claim before Service.start(_, id, _) {
+  claim before Service.start(_, id, _, _) {
     id == books.jobs[number].id
       and last Folder.save(_, saved_number, saved) returned _
       and saved_number == number
@@ -295,14 +298,14 @@ fn start_job(api: Service, store: Folder, books: Ledger, number: Size, budget: C
   }
 
   // Even a file that goes missing during a run stops the spending.
-  claim before Service.start(_, _, _) {
+  claim before Service.start(_, _, _, _) {
     last Folder.check_files(_, count) returned _ and count == books.jobs.size
   }
 
   job = books.jobs[number]
   store.save(number, job)
   store.check_files(books.jobs.size)
-  api.start(job.id, job.work)
+  api.start(job.id, job.work, () => store.check_place())
 }
 
 fn Run.start(edit self, number: Size) {

@@ -46,8 +46,8 @@ type Reply =
 
 Reply is Json { tag = :member("state") }
 
-fn Service.send(self, path: Url, call: web.Request) -> web.Response {
-  match @api.send(path, call) {
+fn response_of(take result: web.SendResult) -> web.Response {
+  match result {
     :response(response) => response
     other => fail Trouble {
       message: other.describe(),
@@ -80,7 +80,7 @@ pub fn Service.quote(self, id: Str, work: Work) -> Quote {
     .raw_list("buildings", work.buildings)
     .raw_list("storms", work.storms)
     .finish()
-  response = @send("/jobs/{id}", web.Request { method: "PUT", body: :json(body) })
+  response = response_of(@api.send("/jobs/{id}", web.Request { method: "PUT", body: :json(body) }))
   if response.status == 413 { return :too_large }
   if response.status is 400 | 422 {
     reason = json.try_decode<Refusal>(response.lossy_text())
@@ -91,8 +91,23 @@ pub fn Service.quote(self, id: Str, work: Work) -> Quote {
   :price(price.price_cents)
 }
 
-// This is the only call that spends money.
-pub fn Service.start(self, id: Str, work: Work) -> State { @ask("POST", "/jobs/{id}/start", work) }
+// This is the only call that spends money. Its attempts may be spread over a minute, so each has to
+// pass `check` first.
+pub fn Service.start<E>(self, id: Str, work: Work, check: fn() fails E) -> State {
+  (call, once) = (request("POST", work), web.Client { ..@api, retry: none })
+  var objection: E? = none
+  sent = web.with_retries(call, @api.retry else web.Retry { max_attempts: 1 }, () => {
+    check() catch e {
+      objection = e
+      return :canceled(none)
+    }
+
+    once.send("/jobs/{id}/start", call)
+  })
+
+  if take objection is some(failure) { fail failure }
+  read_state(sent, work)
+}
 
 pub fn Service.withdraw(self, id: Str, work: Work) -> State {
   @ask("POST", "/jobs/{id}/withdraw", work)
@@ -103,10 +118,17 @@ pub fn Service.poll(self, id: Str, work: Work) -> State { @ask("GET", "/jobs/{id
 // Leaves room for a service that puts each loss on an indented line of its own.
 fn max_reply_size(work: Work) -> Int { (1 << 20) + 64 * work.pair_count() }
 
-// A job that's still quoted is :unconfirmed, since a start that was sent earlier may yet arrive.
+fn request(method: Str, work: Work) -> web.Request {
+  web.Request { method, effect: :repeatable, max_body: max_reply_size(work) }
+}
+
 fn Service.ask(self, method: Str, path: Url, work: Work) -> State {
-  call = web.Request { method, effect: :repeatable, max_body: max_reply_size(work) }
-  state: State = match take read_reply(@send(path, call)) {
+  read_state(@api.send(path, request(method, work)), work)
+}
+
+// A job that's still quoted is :unconfirmed, since a start that was sent earlier may yet arrive.
+fn read_state(take sent: web.SendResult, work: Work) -> State {
+  state: State = match take read_reply(response_of(sent)) {
     :quoted(_) => :unconfirmed
     :running => :running
     :done(results) => :ended(results.charged_cents, :done(take results.losses_cents))

@@ -28,6 +28,12 @@ rm deleted.csv
 expect_exit 1 "$PROGRAM" report buildings.csv /dev/fd/3 --dir deleted --model m1
 cmp deleted/report/gaps.csv studies/work/report/gaps.csv
 
+# A link may lead from one place in the work folder to another.
+touch piped/latest.csv
+ln -sf ../latest.csv piped/report/gaps.csv
+expect_exit 1 "$PROGRAM" report buildings.csv storms.csv --dir piped --model m1
+cmp piped/latest.csv studies/work/report/gaps.csv
+
 expect_exit 2 "$PROGRAM" report missing.csv storms.csv --dir work --model m1
 grep -q 'no such file or folder' err
 
