@@ -28,6 +28,8 @@ pub shared type FakeService {
   pub pair_price: Int = 100,
   pub memory: Int = 1_000,  // in pairs. A building named "huge" never fits.
   pub largest_request: Int = 1_000,
+  pub heavy_rows: List<Text> = [],  // the ids of buildings and storms that never fit in memory
+  pub wide_rows: List<Text> = [],   // and of those that always make a request too large
   pub job_time: Duration = 8s,
   pub fixed_losses: Map<Text, List<Int>> = Map(),  // by building, for a job with all of the storms
   pub failing_basin: Text = "",
@@ -50,6 +52,10 @@ pub shared type FakeService {
 pub fn FakeService.new() -> FakeService { FakeService {} }
 
 fn Order.pair_count(self) -> Int { @buildings.size * @storms.size }
+
+fn Order.has_any_of(self, ids: [Text]) -> Bool {
+  @buildings.any(row => ids.has(row.id)) or @storms.any(row => ids.has(row.id))
+}
 
 fn Order.includes_all_of(self, other: Order) -> Bool {
   @model == other.model
@@ -100,8 +106,7 @@ fn FakeService.start(edit self, job: FakeJob, now: Moment) -> Stage {
   expect not @ran_out.any(failure => order.includes_all_of(failure))
   expect order.buildings.all(building => building.basin == order.basin)
 
-  fate: Fate = if order.pair_count() > @memory
-      or order.buildings.any(building => building.id == "huge") {
+  fate: Fate = if order.pair_count() > @memory or order.has_any_of(@heavy_rows + ["huge"]) {
     :out_of_memory
   } else if order.basin == @failing_basin {
     :failed
@@ -168,7 +173,10 @@ pub FakeService is Peers {
       order = json.decode<Order>(request.body) catch e { panic("a job can't be read: {e}") }
       expect order.pair_count() <= @max_pairs and @running_count(request.at) < @max_jobs
       expect not @ignored_columns.any(name => request.body.contains("\"{name}\":"))
-      if order.pair_count() > @largest_request { return FakeResponse { status: 413 } }
+      if order.pair_count() > @largest_request or order.has_any_of(@wide_rows) {
+        return FakeResponse { status: 413 }
+      }
+
       if order.basin.starts_with("Lethe")
           or order.buildings.any(building => @unquotable.has(building.id)) {
         return @quote_failure

@@ -381,6 +381,61 @@ test "whatever fails, looking for refused rows buys only the rest" {
   })
 }
 
+// ## Rows that are too large
+
+// How a row is too large, if it is.
+type Bulk = sound | heavy | wide
+
+fn Bulk.give_to(self, id: Str) {
+  if self is :heavy { Peers.heavy_rows.push(id) }
+  if self is :wide { Peers.wide_rows.push(id) }
+}
+
+fn edit_list(file: Str, before: Str, after: Str) {
+  write_file(file, (read_file(file) else panic("{file} is missing")).replace(before, after))
+}
+
+// Returns the size and the charge of each job that this run orders.
+fn new_purchases() -> Text {
+  earlier = Peers.started.size
+  _ = buy(10_000)
+  purchases().words().list()[earlier..].join(" ")
+}
+
+test "beside a building that's too large, an edited or added one is bought in one job" {
+  set_time_limit(120s)
+  with_tool(() => {
+    set_one_basin(20, 100)
+    set_pair_price(1)
+    Peers.memory = 50_000
+    Peers.largest_request = 50_000
+    (bulk, reason) = each((Bulk.heavy, "too_large,"), (Bulk.wide, "refused,it's too large to send"))
+    bulk.give_to("b7")
+    its_pairs = List.filled_by(100, at => "b7,s{at + 1},{reason}").join(" ")
+    expect buy(10_000).exit_code == 1 and explained_gaps() == its_pairs
+
+    edit_list("buildings.csv", "b3,Avon,1", "b3,Avon,2")
+    expect new_purchases() == "1,100,3.00" and explained_gaps() == its_pairs
+
+    edit_list("buildings.csv", "b20,", "b21,Avon,1\nb20,")
+    expect new_purchases() == "1,100,3.00" and explained_gaps() == its_pairs
+  })
+}
+
+test "beside a storm that's too large, an added one is bought in one job" {
+  set_time_limit(120s)
+  with_tool(() => {
+    set_one_basin(200, 5)
+    set_pair_price(1)
+    each(Bulk.heavy, Bulk.wide).give_to("s2")
+    _ = buy(10_000)
+    its_pairs = explained_gaps()
+
+    set_one_basin(200, 6)
+    expect new_purchases() == "200,1,4.00" and explained_gaps() == its_pairs
+  })
+}
+
 // ## The budget
 // Avon's price is 6.00 and its bill 5.00. Tyne's are 4.00 and 3.00.
 
