@@ -28,6 +28,25 @@ pub spec fn times_needed(jobs: [Job], today: Study, building: Int, storm: Int) -
   }
 }
 
+// Says that a job of just this pair has run out of memory.
+spec fn is_too_large(jobs: [Job], today: Study, building: Int, storm: Int) -> Bool {
+  any job in jobs {
+    job.state is :ended(_, :out_of_memory)
+      and job.work.buildings.size == 1
+      and job.work.storms.size == 1
+      and coverage.has_pair(job.work, today, building, storm)
+  }
+}
+
+// A pair that's too large is never ordered, so a piece that had it could only be cut up.
+spec fn times_due(known: Coverage, building: Int, storm: Int) -> Int {
+  if is_too_large(known.jobs, known.study, building, storm) {
+    0
+  } else {
+    times_needed(known.jobs, known.study, building, storm)
+  }
+}
+
 fn storms_needed(known: Coverage, building: Size) -> List<Size> {
   require building < known.study.buildings.list.size
   claim every storm: Int {
@@ -101,7 +120,7 @@ fn remainder(known: Coverage) -> Deque<Piece> {
 
 pub fn of(known: Coverage, max_pairs: MaxPairs) -> Backlog {
   claim every building: Int, storm: Int {
-    result.times_queued(building, storm) == times_needed(known.jobs, known.study, building, storm)
+    result.times_queued(building, storm) == times_due(known, building, storm)
   }
 
   var backlog = Backlog { waiting: remainder(known), too_large: TooLarge.new(), max_pairs }

@@ -436,6 +436,46 @@ test "beside a storm that's too large, an added one is bought in one job" {
   })
 }
 
+// A row that's edited is sound.
+type Row = kept(Bulk) | edited
+
+test "whichever rows are too large, the edited rows of a list are bought in one job" (
+  rows: [Row; 6],
+  is_other_wide: [Bool; 4],
+  edits_buildings: Bool,
+) {
+  with_tool(() => {
+    (file, prefix, other_prefix, cells) = if edits_buildings {
+      ("buildings.csv", "b", "s", "Avon,")
+    } else {
+      ("storms.csv", "s", "b", "")
+    }
+
+    if edits_buildings { set_one_basin(6, 4) } else { set_one_basin(4, 6) }
+    for at, row in rows {
+      if row is :kept(bulk) { bulk.give_to("{prefix}{at + 1}") }
+    }
+
+    for at, is_wide in is_other_wide {
+      if is_wide { Bulk.wide.give_to("{other_prefix}{at + 1}") }
+    }
+
+    _ = buy()
+    gaps_before = explained_gaps()
+    for at, row in rows {
+      if row is :edited {
+        edit_list(file, "{prefix}{at + 1},{cells}1", "{prefix}{at + 1},{cells}2")
+      }
+    }
+
+    (edited, others) = (rows.count(row => row is :edited), is_other_wide.count(it => not it))
+    size = if edits_buildings { "{edited},{others}" } else { "{others},{edited}" }
+    expect new_purchases()
+      == if edited * others == 0 { "" } else { "{size},{edited * others + 1}.00" }
+    expect explained_gaps() == gaps_before
+  })
+}
+
 // ## The budget
 // Avon's price is 6.00 and its bill 5.00. Tyne's are 4.00 and 3.00.
 
