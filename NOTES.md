@@ -25,11 +25,12 @@ None.
 - Basins and ids are compared exactly, with their case. A blank or repeated id, or a column with no name, refuses the whole list.
 - A loss is kept for good, so going back to an earlier list costs nothing.
 - A work folder belongs to one service. Its results are matched by the model's name, and not by the URL.
-- A piece is split by halving its buildings or its storms, whichever it has more of. No piece is ordered that includes all of one that ran out of memory.
+- A piece is split by halving its buildings or its storms, whichever it has more of, once any rows that are too large to send have been set apart. No piece is ordered that includes all of one that ran out of memory.
 - A single pair that runs out of memory stays a gap until its building, its storm or the model changes.
 - A job that fails for another reason, or whose quote expires, is ordered again whole by the next run, and not by the one that ordered it.
 - A piece that the budget has no room for is passed over, and isn't split to fit, since each job may have a fee. Cheaper ones are still bought, and so is that one if a low bill makes room.
 - Refused rows are looked for in each piece, after any cut for `--max-pairs` or for size. A pair whose building and storm are both refused has the building's message. The quotes of a search are left to expire, and one that fails is made again in the next round.
+- Rows that are too large to send are looked for in each piece that draws a 413, after any cut for `--max-pairs`, and in the first run too. If the same quote of that search fails twice, or any fails in a run's last round, the piece is halved, which may cost one more fee.
 - A piece whose quote fails is tried again in the next round. Meanwhile the round goes on to the other pieces, unless the service can't be reached or quotes have been failing for all of `--patience`.
 - A bill above its price may pass the budget, which no client can prevent. Its acceptance is kept in its job's file, so restoring an older copy of that file asks for it again.
 - A job that may never have started is started again if all of it is still wanted, the budget allows and no bill is unaccepted. Otherwise it's withdrawn. Its price is held until the service says how it ended.

@@ -83,6 +83,11 @@ The rule is that **a row is to blame if it's refused beside rows that were accep
 - Buildings that are only refused together leave their whole piece refused, and so do such storms.
 - If a building is only refused in one storm, one of the two is blamed for all of its pairs. The next run looks among those.
 
+## Rows that are too large
+A pair that runs out of memory by itself is `too_large`, and later runs plan their jobs without it. If a piece is too large to send, `run` uses free quotes to look for rows that are too large by themselves, and sets them apart. Their pairs are `refused`. Either way, a row that you edit or add beside them is bought as if they weren't there.
+
+Finding what runs out of memory does cost fees, and that includes the new pairs of a row that's too large, as when you add a building beside such a storm.
+
 ## What's proved
 A *pair* is one building in one storm, under one model, with their rows as they're sent. The *ledger* is the work folder's record of every job. A job is *open* until it's known to have ended.
 
@@ -91,7 +96,7 @@ A *pair* is one building in one storm, under one model, with their rows as they'
 - **No writing by the folder's name.** A command opens at most one folder, and only changes files through that. So a name that comes to mean another folder can't redirect a write.
 - **Bills above their price.** No job is started while the ledger has such a bill that's unaccepted, however its job ended and whichever run ordered it. Only `accept-bill` accepts one, and that changes nothing else in the ledger.
 - **Nothing is bought twice.** No job is started if another job in the ledger has computed one of its pairs, or is still open and includes one. That covers split jobs, repeats and restarts. A job that you write off no longer counts, even if the service did compute it.
-- **Nothing is left out of the plan.** A run begins with a plan that has each pair exactly once, unless it's computed or in an open job. That the run then orders all of it is only tested.
+- **Nothing is left out of the plan.** A run begins with a plan that has each pair exactly once, unless it's computed, is in an open job or has run out of memory by itself, and has no others. That the run then orders all of it is only tested.
 - **Reuse.** Each loss that's used is one that the ledger holds for exactly the same model, building and storm, as they would be sent today. A pair that a job in the ledger has computed always gets a loss.
 - **totals.csv.** It has a row for each storm, whose total adds each building's loss once, or counts that building as missing.
 - **gaps.csv.** It names the basin, building and storm of each pair that the totals leave out, once, and of no other.
@@ -99,7 +104,7 @@ A *pair* is one building in one storm, under one model, with their rows as they'
 - **Annual and N-year losses.** Each building's, each basin's and the study's figures are exactly as defined above. Each pair is in them once or is counted as missing, and the buildings' annual losses add up to their basin's, and the basins' to the study's. The two files show those figures, with one row for each building in the list's order, and one for each building's basin. The summary's figures say `at least` exactly when a pair is missing, though printing them is only tested.
 - **Buying never lowers a figure.** With the same lists and rates, no annual or N-year loss falls when missing pairs get a loss and the other pairs keep theirs.
 - **Refused rows.** Looking for them starts no job and changes nothing in the ledger. What's left of the piece has each pair whose building and storm aren't blamed, once, and no others. Finding the right rows is only tested.
-- **Splitting.** The halves of a piece have each of its pairs once, and no others. Any piece of more than one pair can be split.
+- **Splitting.** The two parts of a piece have each of its pairs once, and no others. Any piece of more than one pair can be halved. Looking for rows that are too large to send starts no job and changes nothing in the ledger.
 
 The proofs don't cover reading the options, the lists, the rates, the work folder or the service's answers. The report's files are proved as a CSV reader sees them, apart from a `'` before a formula. That each is saved under its own name is only tested. For gaps.csv the text is proved, but writing it to the file is only tested.
 
@@ -117,6 +122,7 @@ The proofs don't cover reading the options, the lists, the rates, the work folde
 - That every command notices a missing job's file, that no crash makes one seem missing, and that an accepted bill is saved.
 - That a command notices a folder that's moved, deleted or replaced, and then starts nothing. That's tried before each of its file operations.
 - Which rows are blamed for a refusal, their messages, and the limit of 30 quotes for a piece of which nothing is accepted.
+- That edited rows take one job beside rows that are too large, and that a pair is only refused for its size if it's too large to send by itself.
 - `--max-jobs`, `--max-pairs`, `--poll-every`, `--wait` and `--patience`. Only the time allowed for each call is proved: it ends within 150 seconds of `--wait`, or of the start of a later silence, and before a silence has lasted 150 seconds more than `--patience`.
 - The reason, job and detail of each gap, the name of each job's status, and that the parts of gaps.csv reach its file.
 - That rates and periods are read, rounded and refused correctly, that each rate goes to its own storm, and that revising them buys nothing.

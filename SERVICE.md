@@ -15,7 +15,7 @@ The `PUT` has each row of the user's lists as an object, with every cell as text
      "buildings": [{"basin": "Avon", "id": "b1", "value": "250000"}],
      "storms": [{"id": "s1", "rain_mm": "80"}, {"id": "s2", "rain_mm": "140"}]}
 
-It may be answered with 413, if the job should be split, or with 400 or 422 and `{"message": "…"}`, if the service can't compute it. `flood` then describes parts of it, each under a new id, to find the rows that are to blame, and leaves those quotes to expire. Any call may get 401 or 403 for a bad token. Otherwise each call returns the job's state:
+It may be answered with 413, if the job should be split, or with 400 or 422 and `{"message": "…"}`, if the service can't compute it. Either way, `flood` then describes parts of it, each under a new id, to find the rows that are to blame, and leaves those quotes to expire. Any call may get 401 or 403 for a bad token. Otherwise each call returns the job's state:
 
     {"state": "quoted", "price_cents": 500}
     {"state": "running"}

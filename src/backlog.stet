@@ -47,20 +47,48 @@ spec fn times_due(known: Coverage, building: Int, storm: Int) -> Int {
   }
 }
 
-fn storms_needed(known: Coverage, building: Size) -> List<Size> {
+// Each is a building and a storm.
+type Pairs = Set<(Size, Size)>
+
+spec fn are_too_large(pairs: Pairs, jobs: [Job], today: Study) -> Bool {
+  every building: Size, storm: Size {
+    pairs.has((building, storm)) == is_too_large(jobs, today, building, storm)
+  }
+}
+
+fn pairs_too_large(jobs: [Job], today: Study) -> Pairs {
+  claim are_too_large(result, jobs, today)
+
+  var pairs = Pairs()
+  for done, job in jobs {
+    invariant are_too_large(pairs, jobs[..done], today)
+
+    if job.is_hopeless()
+        and job.work.model == today.model
+        and today.buildings.position(job.work.buildings[0]) is some(building)
+        and today.storms.position(job.work.storms[0]) is some(storm) {
+      _ = pairs.add((building, storm))
+    }
+  }
+
+  pairs
+}
+
+fn storms_due(known: Coverage, building: Size, too_large: Pairs) -> List<Size> {
   require building < known.study.buildings.list.size
+  proved require are_too_large(too_large, known.jobs, known.study)
   claim every storm: Int {
-    result.count(at => at == storm) == times_needed(known.jobs, known.study, building, storm)
+    result.count(at => at == storm) == times_due(known, building, storm)
   }
 
   var storms = List<Size>()
   for at, cell in known.row(building) {
     invariant every storm: Int {
       storms.count(other => other == storm)
-        == if storm < at { times_needed(known.jobs, known.study, building, storm) } else { 0 }
+        == if storm < at { times_due(known, building, storm) } else { 0 }
     }
 
-    if not cell.is_covered() { storms.push(at) }
+    if not cell.is_covered() and not too_large.has((building, at)) { storms.push(at) }
   }
 
   storms
@@ -90,18 +118,18 @@ fn add_to_group(edit groups: Groups, basin: Str, take storms: List<Size>, at: Si
 // Puts the buildings of a basin together if they lack the same storms.
 fn remainder(known: Coverage) -> Deque<Piece> {
   claim every building: Int, storm: Int {
-    times_in_all(result.items(), building, storm)
-      == times_needed(known.jobs, known.study, building, storm)
+    times_in_all(result.items(), building, storm) == times_due(known, building, storm)
   }
 
+  too_large = pairs_too_large(known.jobs, known.study)
   var groups = Groups()
   for at, item in known.study.buildings.list {
     invariant every building: Int, storm: Int {
       times_grouped(groups.entry_list(), building, storm)
-        == if building < at { times_needed(known.jobs, known.study, building, storm) } else { 0 }
+        == if building < at { times_due(known, building, storm) } else { 0 }
     }
 
-    storms = storms_needed(known, at)
+    storms = storms_due(known, at, too_large)
     if not storms.is_empty() { add_to_group(edit groups, item.basin, storms, at) }
   }
 
@@ -206,7 +234,7 @@ pub fn Backlog.resume(edit self) {
 }
 
 // Queues the halves of a piece, and returns false if it's a single pair.
-pub fn Backlog.split(edit self, piece: Piece) -> Bool {
+fn Backlog.split(edit self, piece: Piece) -> Bool {
   claim result == not (piece.buildings.size == 1 and piece.storms.size == 1)
   claim every building: Int, storm: Int {
     @times_queued(building, storm)

@@ -436,6 +436,39 @@ test "beside a storm that's too large, an added one is bought in one job" {
   })
 }
 
+test "a row that's too large to send is set apart even from one that's refused" {
+  with_tool(() => {
+    set_one_basin(20, 10)
+    Peers.wide_rows = ["b7", "s2"]
+    Peers.refused_rows = ["b9", "s5"]
+    expect new_purchases() == "18,8,145.00"
+  })
+}
+
+test "a quote that fails for a while doesn't add a job beside such a row" {
+  with_tool(() => {
+    set_one_basin(4, 10)
+    Peers.wide_rows = ["b2"]
+    Peers.unquotable = [each("b1", "b3")]
+    Peers.budget = 10_000
+    process = start_command("run buildings.csv storms.csv --dir work --model m1 --budget 100")
+    wait(2s)
+    Peers.unquotable = []
+    expect process.wait_for_exit(5m) == 1 and purchases() == "3,10,31.00"
+  })
+}
+
+test "one that always fails doesn't hold up the rest of a piece that's too large to send" {
+  with_tool(() => {
+    set_one_basin(4, 1)
+    Peers.largest_request = 1
+    id = each("b1", "b4")
+    Peers.unquotable = [id]
+    _ = buy(options: each("--wait 0s", "--patience 20s"))
+    expect Peers.started.size == 3 and gaps().contains("{id},s1,not_ordered")
+  })
+}
+
 // A row that's edited is sound.
 type Row = kept(Bulk) | edited
 

@@ -10,6 +10,7 @@ import ./money { Cents }
 import ./pieces { Piece }
 import ./refusals { Search }
 import ./report { Gap, Skipped }
+import ./sendable { Sendable }
 import ./service { Quote, Service, Trouble }
 import ./study { Study }
 import ./timer { OutOfTime, Timer }
@@ -40,6 +41,8 @@ pub type Run {
   too_costly: List<(Piece, Cents)> = [],
   refused: List<Skipped> = [],
   searches: Map<Piece, Search> = Map(),  // Those that a failed quote has interrupted.
+  sendable: Sendable = Sendable.new(),
+  failed_probes: Set<Piece> = Set(),  // The parts that `cut_for_size` couldn't get a quote for.
   has_advanced: Bool = false,  // In this turn, a quote came or a job was seen to have started.
   warnings: Set<Text> = Set(),
   pub readonly problems: List<Text> = [],  // What the user has to take up with the service.
@@ -203,7 +206,7 @@ fn Run.reserve(edit self, piece: Piece) -> Size? {
 
       @too_costly.push((piece, price))
     }
-    :too_large => if not @waiting.split(piece) { @refuse(piece, too_large_message) }
+    :too_large => @cut_for_size(piece)
     :refused(message) => @leave_out_refused_rows(piece, Search(piece, message))
   }
 
@@ -217,6 +220,35 @@ fn Run.quote(edit self, id: Str, work: Work) -> Quote {
   @timer.note_answer()
   @note_progress()
   quote
+}
+
+// Queues the two parts of a piece that's too large to send, or makes a gap of it if no pair can be.
+fn Run.cut_for_size(edit self, piece: Piece) {
+  proved require @still_needs(piece)
+  claim if fails { @still_needs(piece) }
+  claim Service.start never called
+  claim identical(@books, old @books)
+
+  var known = replace(edit @sendable, Sendable.new()), latest = piece
+  parts = known.cut(piece, probe => {
+    latest = probe
+    @quote(new_id(), probe.work(@today)) is not :too_large
+  }) catch Trouble(trouble) {
+    // A quote that always fails mustn't hold up the whole piece, so it gets one more try at most.
+    is_last_round = @timer.pause(Clock.monotonic(), @limits.poll_every) is none
+    if @failed_probes.add(latest) and not is_last_round {
+      @sendable = known
+      fail trouble
+    }
+
+    @tolerate("a quote for {piece.basin(@today)}", trouble)
+    piece.halves()
+  }
+
+  @sendable = known
+  (first, second) = parts else return @refuse(piece, too_large_message)
+  @waiting.put_first(second)
+  @waiting.put_first(first)
 }
 
 // Makes gaps of the rows that get a piece refused, and queues the rest of it as one piece.
