@@ -1586,6 +1586,24 @@ test "the largest losses, rates and periods are exact" {
   })
 }
 
+test "a storm whose rate is 1/N, to 15 places, gives the N-year loss" {
+  with_tool(() => {
+    set_buildings("b1,Avon,1")
+    write_done_job(1, "b1,Avon,1", "s1,1 s2,3", [[9_000_000, 10_000]])
+    (rates, years, average, amounts) = each(
+      ("s1,0.013333333333333334 s2,0.1", "74,75,76", "1210.00", "100.00,90000.00,90000.00"),
+      ("s1,0.013333333333332 s2,0.1", "75,76", "1210.00", "100.00,90000.00"),
+      ("s1,3.33333333333333E-03 s2,0.03", "29,30,300", "303.00", "0.00,100.00,90000.00"),
+      ("s1,0.006666666666666 s2,0.1", "150,151", "610.00", "100.00,90000.00"),
+    )
+    set_rates(rates)
+    printed = figures(run_command("{rated_report} --return-periods {years}"))
+    expect printed.map(line => Text(line.cut_last(' ').1 else "").replace(".00.", ".00")).join(",")
+      == "{average},{amounts}"
+    expect (by_basin() else "").ends_with(" Avon,{average},0,{amounts}")
+  })
+}
+
 test "a figure that leaves out a pair says so" {
   with_tool(() => {
     set_rated_study()
