@@ -28,12 +28,16 @@ spec fn rate_of_at_least(events: [ExactEvent], total: Int) -> Int {
   events.sum(event => if event.total >= total { event.rate } else { 0 })
 }
 
+// Says that a rate is at least 1/`years`, as that's rounded like a rate. Since halves round up,
+// that's so if 1/`years` is less than half a unit above it.
+spec fn is_often_enough(rate: Int, years: Int) -> Bool { (2 * rate + 1) * years > 2 * once_a_year }
+
 spec fn is_reached(events: [ExactEvent], total: Int, years: Int) -> Bool {
-  rate_of_at_least(events, total) * years >= once_a_year
+  is_often_enough(rate_of_at_least(events, total), years)
 }
 
-// Says that `loss` is the largest total such that the storms with at least that total have rates
-// that add up to 1/`years` or more, or is 0 if there's none.
+// Says that `loss` is the largest total such that the storms with at least that total come often
+// enough, or is 0 if there's none.
 pub spec fn is_period_loss(loss: Int, events: [ExactEvent], years: Int) -> Bool {
   loss >= 0
     and (every event in events {
@@ -86,7 +90,7 @@ fn loss_for(years: Years, worst_first: [Event], sums: [i128]) -> i128 {
 
   at = sums.partition_point(sum => sum * years < once_a_year)
   spec events = exact(worst_first)
-  prove events[..at].sum(event => event.rate) * years < once_a_year
+  prove not is_often_enough(events[..at].sum(event => event.rate), years)
   prove every event in events {
     if at == events.size or event.total > events[at].total {
       not is_reached(events, event.total, years)

@@ -1,3 +1,5 @@
+import ./samples { study_of }
+
 test "periods are put in rising order, each once" {
   expect parse("1000,2,100,100") == [2, 100, 1000]
   expect parse("1000000, 1") == [1, 1_000_000]
@@ -35,6 +37,27 @@ test "rates that add up to exactly 1/N are enough" {
 test "a rate just short of 1/N isn't" {
   expect losses([Event { total: 7, rate: 333_333_333_333_333 }], [3, 4]) == [0, 7]
   expect losses([Event { total: 7, rate: 333_333_333_333_334 }], [3]) == [7]
+}
+
+// Reads 1/N from a rates file that gives it to 30 places.
+fn rate_of_one_in(years: Years) -> Rate {
+  scaled = i128(once_a_year) * once_a_year / years
+  rates.parse("id,rate\ns1,{scaled}E-30", study_of("", "s1,1").storms)[0]
+}
+
+fn expect_to_be_just_enough(years: Years) {
+  rate = rate_of_one_in(years)
+  expect losses([Event { total: 7, rate }], [years]) == [7]
+  expect losses([Event { total: 7, rate: rate - 1 }], [years]) == [0]
+}
+
+test "for any N, a rate that's written as 1/N is just enough" (years: Years) {
+  expect_to_be_just_enough(years)
+}
+
+test "so it is for the usual periods, and where 1/N ends in half a unit" {
+  for years in 1..=1_000 { expect_to_be_just_enough(years) }
+  expect_to_be_just_enough(each(65_536, 327_680))
 }
 
 test "storms that tie count together" {
