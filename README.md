@@ -72,7 +72,7 @@ The file is CSV, with each storm's `id` and its `rate`, the number of times that
 
 All arithmetic is exact, and halves round up.
 - **A building's annual loss** is the sum of its loss in each storm times that storm's rate, rounded once, to a cent. A basin's is the sum of its buildings' rounded figures, and the study's is the sum of its basins'.
-- **The N-year loss** is the largest storm total such that the storms with at least that total have rates that add up to 1/N or more, or 0.00 if there's none. In the demo, the worst storm's rate of 0.001 falls short of 1/250, and the worst two add up to 0.01, so the second worst gives both the 100-year and the 250-year loss. A basin's comes from its own buildings' totals for each storm, so these don't add up across basins.
+- **The N-year loss** is the largest storm total such that the storms with at least that total have rates that add up to 1/N or more, or 0.00 if there's none. Here 1/N is rounded like a rate, to 15 decimal places, so a rate of 0.013333333333333 gives the 75-year loss. A rate with fewer digits, such as 0.01333, may still fall short, and so may a sum of rounded rates, such as three of 1/300 for the 100-year loss. In the demo, the worst storm's rate of 0.001 falls short of 1/250, and the worst two add up to 0.01, so the second worst gives both the 100-year and the 250-year loss. A basin's comes from its own buildings' totals for each storm, so these don't add up across basins.
 - **A missing pair** adds nothing, and its storm keeps its rate. Each printed amount then has `at least` before it, and the files count it in `pairs_missing`.
 
 ## Rows that the service refuses

@@ -74,11 +74,14 @@ fn model_annual_loss(sites: [Site], frequencies: [Frequency; 4]) -> i128 {
   })
 }
 
+// Works out 16 decimal places, and rounds the last away.
+fn model_one_in(years: Int) -> Int { (10.pow(16) / years + 5) / 10 }
+
 fn model_period_loss(sites: [Site], frequencies: [Frequency; 4], years: Int) -> i128 {
   totals = [0, 1, 2, 3].map(storm => sites.sum(site => site.cents(storm)))
   frequent_enough = totals.filter(total => {
     at_least = [0, 1, 2, 3].filter(storm => totals[storm] >= total)
-    at_least.sum(storm => frequencies[storm].thousandths) * years >= 1000
+    at_least.sum(storm => frequencies[storm].thousandths) * 1_000_000_000_000 >= model_one_in(years)
   })
 
   frequent_enough.max() else 0

@@ -80,6 +80,13 @@ fn rates_so_far(events: [Event]) -> List<i128> {
   sums
 }
 
+// Returns 1/`years`, rounded like a rate.
+fn one_in(years: Years) -> Rate {
+  claim every rate: Int { (rate >= result) == is_often_enough(rate, years) }
+
+  (once_a_year + years / 2) / years
+}
+
 fn loss_for(years: Years, worst_first: [Event], sums: [i128]) -> i128 {
   proved require is_worst_first(exact(worst_first)) and sums.size == worst_first.size
   proved require every at, sum in sums {
@@ -88,7 +95,8 @@ fn loss_for(years: Years, worst_first: [Event], sums: [i128]) -> i128 {
 
   claim is_period_loss(result, exact(worst_first), years)
 
-  at = sums.partition_point(sum => sum * years < once_a_year)
+  needed = one_in(years)
+  at = sums.partition_point(sum => sum < needed)
   spec events = exact(worst_first)
   prove not is_often_enough(events[..at].sum(event => event.rate), years)
   prove every event in events {
@@ -101,7 +109,7 @@ fn loss_for(years: Years, worst_first: [Event], sums: [i128]) -> i128 {
 
   if at == worst_first.size { return 0 }
   proof first_few_bound_the_rate(events, at + 1, events[at].total)
-  prove is_reached(events, events[at].total, years)
+  prove rate_of_at_least(events, events[at].total) >= sums[at] >= needed
   worst_first[at].total
 }
 
@@ -131,7 +139,7 @@ spec fn next_total(events: [ExactEvent], amount: Int) -> Int? {
 }
 
 // The N-year loss is the largest of all the amounts that are reached, and not just of the totals.
-proof fn no_larger_amount_is_reached(events: [ExactEvent], years: Int, loss: Int, amount: Int) {
+proof fn no_larger_amount_is_reached(events: [ExactEvent], years: Years, loss: Int, amount: Int) {
   require is_period_loss(loss, events, years), is_reached(events, amount, years)
   claim amount <= loss
 
@@ -161,11 +169,11 @@ proof fn higher_totals_come_as_often(first: [ExactEvent], later: [ExactEvent], a
 pub proof fn more_is_never_less(
   first: [ExactEvent],
   later: [ExactEvent],
-  years: Int,
+  years: Years,
   first_loss: Int,
   later_loss: Int,
 ) {
-  require only_raises_totals(first, later), years >= 1
+  require only_raises_totals(first, later)
   require is_period_loss(first_loss, first, years), is_period_loss(later_loss, later, years)
   claim first_loss <= later_loss
 

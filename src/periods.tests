@@ -34,9 +34,10 @@ test "rates that add up to exactly 1/N are enough" {
     == [0, 5, 5, 40, 40, 40, 90]
 }
 
-test "a rate just short of 1/N isn't" {
-  expect losses([Event { total: 7, rate: 333_333_333_333_333 }], [3, 4]) == [0, 7]
-  expect losses([Event { total: 7, rate: 333_333_333_333_334 }], [3]) == [7]
+test "a rate just short of the rounded 1/N isn't" {
+  expect losses([Event { total: 7, rate: 333_333_333_333_332 }], [3, 4]) == [0, 7]
+  expect losses([Event { total: 7, rate: 333_333_333_333_333 }], [3]) == [7]
+  expect losses([Event { total: 7, rate: 166_666_666_666_666 }], [6, 7]) == [0, 7]
 }
 
 // Reads 1/N from a rates file that gives it to 30 places.

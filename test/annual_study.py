@@ -53,7 +53,7 @@ def period_loss(worst_first, years):
     rate_so_far = 0
     for total, rate in worst_first:
         rate_so_far += rate
-        if rate_so_far * years >= scale:
+        if rate_so_far >= (2 * scale + years) // (2 * years):
             return total
     return 0
 
