@@ -531,6 +531,24 @@ test "a building's gaps can have different reasons, and all that didn't fit is a
   })
 }
 
+test "a run that has no quote for some of the rest says that its figure is only a part" {
+  with_tool(() => {
+    rows = List.filled_by(30, at => "b{at},basin{max(at, 9)},1")
+    set_buildings(rows.join(" "))
+    set_storms("s1,1")
+    set_pair_price(10)
+    Peers.budget = 250
+    (wait_option, line) = each(
+      ("--wait 0s", "Over budget: part of the rest was quoted at 3.00."),
+      ("", "Over budget: the rest was quoted at 42.90."),
+    )
+    result = run_command(
+      "run buildings.csv storms.csv --dir work --model m1 --budget 2.50 --max-jobs 1 {wait_option}"
+    )
+    expect result.exit_code == 1 and result.stdout.lines().last() == line
+  })
+}
+
 test "the budget covers all runs together" {
   with_tool(() => {
     expect buy(8).exit_code == 1 and account() == "done,5.00,0.00"
