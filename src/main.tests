@@ -2212,6 +2212,50 @@ test "whichever pieces can't be quoted, all of the others are bought" (
   })
 }
 
+type Snag = none_at_all | unquotable | refused | heavy | failing
+
+test "however a run ends, the rest costs just what it says, or it says that's a part" (
+  snags: [Snag; 4],
+  budget: Few,
+  max_jobs: Small,
+  waits: Bool,
+  answered_calls: Few?,
+) {
+  with_tool(() => {
+    // Each piece is one pair, whose price is 3.00.
+    var rows = List<Text>()
+    for at, snag in snags {
+      rows.push("b{at},{if snag is :failing { "Tyne" } else { "Avon" }},1")
+      if snag is :unquotable { Peers.unquotable.push("b{at}") }
+      if snag is :refused { Peers.refused_rows.push("b{at}") }
+      if snag is :heavy { Peers.heavy_rows.push("b{at}") }
+    }
+
+    set_buildings(rows.join(" "))
+    set_storms("s1,1")
+    Peers.failing_basin = "Tyne"
+    Peers.last_answered_call = answered_calls
+    limit = if waits { "--patience 10s" } else { "--wait 0s" }
+    line = buy(budget, "--max-pairs 1 --max-jobs {max_jobs} {limit}").stdout.lines()[2..].join("")
+
+    (reasons, ordered) = (gaps(), job_ids().size)
+    quoted = 3 * reasons.count("over_budget")
+    if quoted == 0 {
+      expect line == ""
+    } else if reasons.contains("not_ordered") or reasons.contains("failed") {
+      expect line == "Over budget: part of the rest was quoted at {quoted}.00."
+    } else {
+      expect line == "Over budget: the rest was quoted at {quoted}.00."
+
+      // A job that was left open may still fail, and then it's ordered again.
+      open_failures = columns("work/report/spending.csv", ["basin"]).count("Tyne")
+      Peers.last_answered_call = none
+      _ = buy(options: "--max-pairs 1")
+      expect 3 * (job_ids().size - ordered - open_failures) == quoted
+    }
+  })
+}
+
 type LaterFate = done | failed | out_of_memory
 
 test "whatever happened since its backup, a restored job pays for nothing again" (
