@@ -1,7 +1,7 @@
 # Notes
 
 ## Open questions
-None.
+- **Do the pairs of a job that has just failed count as left to order, with no quote?** For now they do, as do those whose quote expired, since the next run pays for them and the amount over budget leaves them out. So that run says `part of the rest`. Pairs that are refused, too large or in an open job don't count.
 
 ## Rules that must always hold
 1. Each building's loss in each storm is in that storm's total exactly once, or else is in the list of gaps.

@@ -27,6 +27,8 @@ To see what still holds for a list, without calling the service:
 
     tmp/flood report demo/buildings.csv demo/storms.csv --dir tmp/work --model demo-1
 
+If some pieces don't fit the budget, `run` ends with their prices added up, as in `Over budget: the rest was quoted at 42.90.` If anything else is left to order and has no quote, it says `part of the rest`, and the rest will cost more than that.
+
 If the service loses a job, its price stays held and its pairs stay missing. `write-off JOB --dir FOLDER` counts that price as spent, and lets the next run order them again.
 
 If the service bills more than a price, all ordering on that folder stops until you accept the bill, with `accept-bill JOB --dir FOLDER`. Meanwhile `run` still collects open jobs and writes the report, and names each such job.

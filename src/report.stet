@@ -22,6 +22,14 @@ pub type Reason =
   | failed
   | written_off
 
+// Says whether a later run will have to pay for such a pair, at a price that this one doesn't know.
+table Reason.lacks_quote(self) -> Bool {
+  :not_ordered or :failed or :written_off => true
+  :over_budget                            => false
+  :outcome_unknown or :running            => false
+  :refused or :too_large                  => false
+}
+
 pub data Gap { reason: Reason, job: Text = "", detail: Text = "" }
 
 // A piece that a run didn't order. The ledger knows nothing of it, so only that run can say why.
@@ -90,6 +98,31 @@ fn by_building(skipped: [Skipped], building_count: Size) -> List<List<Size>> {
   found
 }
 
+// Returns, for each storm, which of a building's `skips` has it.
+fn by_storm(skipped: [Skipped], skips: [Size], storm_count: Size) -> List<Size?> {
+  var found = List<Size?>.filled(storm_count, none)
+  for skip in skips {
+    for storm in skipped[skip].piece.storms { found[storm] = skip }
+  }
+
+  found
+}
+
+// It goes by the gaps, so it doesn't matter how the run came to leave them.
+pub fn has_unquoted_gaps(known: Coverage, skipped: [Skipped]) -> Bool {
+  for at, skips in by_building(skipped, known.study.buildings.list.size) {
+    row = known.row(at)
+    skip_at = by_storm(skipped, skips, row.size)
+    for storm in totals.missing_storms(row) {
+      if skip_at[storm] is none and gap_of(row[storm], known.jobs).reason.lacks_quote() {
+        return true
+      }
+    }
+  }
+
+  false
+}
+
 // The first three columns of gaps.csv, which say which pair a row is about.
 spec fn pairs_named(rows: [List<Text>]) -> List<List<Text>> {
   rows.map(row => row[..min(3, row.size)])
@@ -119,11 +152,7 @@ fn add_gaps(edit out: Sheet, known: Coverage, at: Size, skipped: [Skipped], skip
   claim pairs_named(out.rows) == pairs_named((old out).rows) + pairs_missing(known, at)
 
   (building, row) = (known.study.buildings.list[at], known.row(at))
-  var skip_at = List<Size?>.filled(row.size, none)
-  for skip in skips {
-    for storm in skipped[skip].piece.storms { skip_at[storm] = skip }
-  }
-
+  skip_at = by_storm(skipped, skips, row.size)
   missing = totals.missing_storms(row)
   for done, storm in missing {
     invariant pairs_named(out.rows)
