@@ -178,6 +178,7 @@ pub proof fn more_is_never_less(
   claim first_loss <= later_loss
 
   if first_loss > 0 {
+    // The first loss is still reached, so the later one is no smaller.
     higher_totals_come_as_often(first, later, first_loss)
     no_larger_amount_is_reached(later, years, later_loss, first_loss)
   }
