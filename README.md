@@ -27,7 +27,7 @@ To see what still holds for a list, without calling the service:
 
     tmp/flood report demo/buildings.csv demo/storms.csv --dir tmp/work --model demo-1
 
-If some pieces don't fit the budget, `run` ends with their prices added up, as in `Over budget: the rest was quoted at 42.90.` If anything else is left to order and has no quote, it says `part of the rest`, and the rest will cost more than that.
+If some pieces don't fit the budget, `run` ends with their prices added up, as in `Over budget: the rest was quoted at 42.90.` If anything else is left to order and has no quote, it says `part of the rest`, and finishing may cost far more.
 
 If the service loses a job, its price stays held and its pairs stay missing. `write-off JOB --dir FOLDER` counts that price as spent, and lets the next run order them again.
 
@@ -98,7 +98,7 @@ A *pair* is one building in one storm, under one model, with their rows as they'
 - **No writing by the folder's name.** A command opens at most one folder, and only changes files through that. So a name that comes to mean another folder can't redirect a write.
 - **Bills above their price.** No job is started while the ledger has such a bill that's unaccepted, however its job ended and whichever run ordered it. Only `accept-bill` accepts one, and that changes nothing else in the ledger.
 - **Nothing is bought twice.** No job is started if another job in the ledger has computed one of its pairs, or is still open and includes one. That covers split jobs, repeats and restarts. A job that you write off no longer counts, even if the service did compute it.
-- **Nothing is left out of the plan.** A run begins with a plan that has each pair exactly once, unless it's computed, is in an open job or has run out of memory by itself, and has no others. That the run then orders all of it is only tested.
+- **Nothing is left out of the plan.** A run begins with a plan that has each pair exactly once, unless it's computed, is in an open job or has run out of memory by itself. The plan has no other pairs. That the run then orders all of it is only tested.
 - **Reuse.** Each loss that's used is one that the ledger holds for exactly the same model, building and storm, as they would be sent today. A pair that a job in the ledger has computed always gets a loss.
 - **totals.csv.** It has a row for each storm, whose total adds each building's loss once, or counts that building as missing.
 - **gaps.csv.** It names the basin, building and storm of each pair that the totals leave out, once, and of no other.
