@@ -26,16 +26,17 @@ pub shared type FakeService {
   pub ignored_columns: List<Text> = [],
 
   pub pair_price: Int = 100,
-  pub memory: Int = 1_000,  // in pairs. A building named "huge" never fits.
+  pub memory: Int = 1_000,  // in pairs
   pub largest_request: Int = 1_000,
   pub heavy_rows: List<Text> = [],  // the ids of buildings and storms that never fit in memory
   pub wide_rows: List<Text> = [],   // and of those that always make a request too large
   pub job_time: Duration = 8s,
   pub fixed_losses: Map<Text, List<Int>> = Map(),  // by building, for a job with all of the storms
   pub failing_basin: Text = "",
-  pub unquotable: List<Text> = [],  // the ids of buildings that no job can get a price with
-  pub quote_failure: FakeResponse = FakeResponse { status: 500 },  // what such a job gets instead
+  pub unquotable: List<Text> = [],  // the ids of buildings and storms that make a quote fail
+  pub quote_failure: FakeResponse = FakeResponse { status: 500 },  // how that quote fails
   pub refused_rows: List<Text> = [],  // the ids of buildings and storms that get a job refused
+  pub refused_basin: Text = "",  // Its jobs are refused with a message that names no row.
   pub surcharge: Int = 0,  // added to each bill that the client is shown
   pub loses_starts: Bool = false,
   pub quotes_expire: Bool = false,  // before they can be started
@@ -81,6 +82,14 @@ fn Order.losses(self, fixed: Map<Text, List<Int>>) -> List<List<Int>> {
   )
 }
 
+// Makes a job that's done cost just its price, which is 2.00 plus `pair_price` for each pair, so a
+// test's sums are simple. The surcharge makes up the fee by which a bill is otherwise lower. It's
+// on every bill, so a job that gives no losses then costs 2.00.
+pub fn FakeService.bill_full_price(edit self, pair_price: Int) {
+  @pair_price = pair_price
+  @surcharge = fee
+}
+
 pub fn FakeService.forget_everything(edit self) { self = FakeService {} }
 
 // What the client owes, counting each job that's still running at its full price.
@@ -106,7 +115,7 @@ fn FakeService.start(edit self, job: FakeJob, now: Moment) -> Stage {
   expect not @ran_out.any(failure => order.includes_all_of(failure))
   expect order.buildings.all(building => building.basin == order.basin)
 
-  fate: Fate = if order.pair_count() > @memory or order.has_any_of(@heavy_rows + ["huge"]) {
+  fate: Fate = if order.pair_count() > @memory or order.has_any_of(@heavy_rows) {
     :out_of_memory
   } else if order.basin == @failing_basin {
     :failed
@@ -147,7 +156,7 @@ fn FakeService.hangs_on(self, call: Call, order: Order) -> Bool {
 
 // Like most services, it only names the first fault that it finds.
 fn FakeService.objection(self, order: Order) -> Text? {
-  if order.basin == "Styx" { return "no such basin" }
+  if order.basin == @refused_basin { return "no such basin" }
   if order.buildings.first_where(row => @refused_rows.has(row.id)) is some(building) {
     return "can't place building {building.id}"
   }
@@ -177,11 +186,7 @@ pub FakeService is Peers {
         return FakeResponse { status: 413 }
       }
 
-      if order.basin.starts_with("Lethe")
-          or order.buildings.any(building => @unquotable.has(building.id)) {
-        return @quote_failure
-      }
-
+      if order.has_any_of(@unquotable) { return @quote_failure }
       if @objection(order) is some(message) {
         return FakeResponse { status: 422, body: json.object().put("message", message).finish() }
       }

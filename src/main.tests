@@ -141,9 +141,10 @@ test "a job that runs out of memory is split until it fits" {
 
 test "a pair that's too large by itself is a gap, and isn't bought again" {
   with_tool(() => {
-    set_buildings("b1,Avon,100 huge,Avon,400")
+    set_buildings("b1,Avon,100 b3,Avon,400")
+    Peers.heavy_rows = ["b3"]
     expect buy().exit_code == 1
-    expect losses() == "s1,1.00 s2,3.00" and gaps() == "huge,s1,too_large huge,s2,too_large"
+    expect losses() == "s1,1.00 s2,3.00" and gaps() == "b3,s1,too_large b3,s2,too_large"
 
     bought = Peers.started.size
     expect buy().exit_code == 1 and Peers.started.size == bought
@@ -237,7 +238,8 @@ test "a job that an earlier run left open, and that fails, is ordered again once
 
 test "a piece that the service refuses is a gap, with its reason" {
   with_tool(() => {
-    set_buildings("b1,Styx,100 b2,Tyne,200")
+    set_buildings("b1,Avon,100 b2,Tyne,200")
+    Peers.refused_basin = "Avon"
     expect buy().exit_code == 1 and losses() == "s1,2.00 s2,6.00"
     expect columns("work/report/gaps.csv", ["building", "reason", "detail"])
       == "b1,refused,no such basin b1,refused,no such basin"
@@ -250,20 +252,14 @@ test "a piece that the service refuses is a gap, with its reason" {
 // ## Rows that the service refuses
 
 // The buildings are b1, b2 and so on, and the storms s1, s2 and so on.
-fn set_one_basin(buildings: Size, storms: Size, basin: Str = "Avon") {
-  set_buildings(List.filled_by(buildings, at => "b{at + 1},{basin},1").join(" "))
+fn set_one_basin(buildings: Size, storms: Size) {
+  set_buildings(List.filled_by(buildings, at => "b{at + 1},Avon,1").join(" "))
   set_storms(List.filled_by(storms, at => "s{at + 1},1").join(" "))
 }
 
-// A job is priced and billed at 2.00, plus this for each pair.
-fn set_pair_price(cents: Int) {
-  Peers.pair_price = cents
-  Peers.surcharge = 100
-}
-
-fn set_large_basin(basin: Str = "Avon") {
-  set_one_basin(500, 100, basin)
-  set_pair_price(1)
+fn set_large_basin() {
+  set_one_basin(500, 100)
+  Peers.bill_full_price(pair_price: 1)
   Peers.memory = 50_000
   Peers.largest_request = 50_000
 }
@@ -310,7 +306,8 @@ test "refused buildings and storms are all left out of one job" {
 test "a piece of which nothing is accepted is left after 30 quotes" {
   set_time_limit(120s)
   with_tool(() => {
-    set_large_basin("Styx")
+    set_large_basin()
+    Peers.refused_basin = "Avon"
     expect buy().exit_code == 1 and Peers.calls <= 30 and account() == ""
     expect (read_file("work/report/gaps.csv") else "").count(",refused,,no such basin\n") == 50_000
   })
@@ -406,7 +403,7 @@ test "beside a building that's too large, an edited or added one is bought in on
   set_time_limit(120s)
   with_tool(() => {
     set_one_basin(20, 100)
-    set_pair_price(1)
+    Peers.bill_full_price(pair_price: 1)
     Peers.memory = 50_000
     Peers.largest_request = 50_000
     (bulk, reason) = each((Bulk.heavy, "too_large,"), (Bulk.wide, "refused,it's too large to send"))
@@ -426,7 +423,7 @@ test "beside a storm that's too large, an added one is bought in one job" {
   set_time_limit(120s)
   with_tool(() => {
     set_one_basin(200, 5)
-    set_pair_price(1)
+    Peers.bill_full_price(pair_price: 1)
     each(Bulk.heavy, Bulk.wide).give_to("s2")
     _ = buy(10_000)
     its_pairs = explained_gaps()
@@ -536,7 +533,7 @@ test "a run that has no quote for some of the rest says that its figure is only 
     rows = List.filled_by(30, at => "b{at},basin{max(at, 9)},1")
     set_buildings(rows.join(" "))
     set_storms("s1,1")
-    set_pair_price(10)
+    Peers.bill_full_price(pair_price: 10)
     Peers.budget = 250
     (wait_option, line) = each(
       ("--wait 0s", "Over budget: part of the rest was quoted at 3.00."),
@@ -856,9 +853,15 @@ test "a service that stays down ends the run with a report" {
   })
 }
 
+// Returns rows for `set_buildings`, and has every quote with one of those buildings fail.
+fn unquotable_rows(count: Size, basin_of: fn(Size) -> Text) -> Text {
+  Peers.unquotable = List.filled_by(count, at => "a{at}")
+  List.filled_by(count, at => "a{at},{basin_of(at)},1").join(" ")
+}
+
 test "a basin that can't be quoted doesn't hold up the others" {
   with_tool(() => {
-    set_buildings("b1,Lethe,1 b2,Lethe,1 b3,Lethe,1 b4,Tyne,200")
+    set_buildings("{unquotable_rows(3, _ => "Avon")} b2,Tyne,200")
     expect buy(options: "--max-pairs 1 --patience 10s").exit_code == 4
     expect losses() == "s1,2.00 s2,6.00"
   })
@@ -866,7 +869,8 @@ test "a basin that can't be quoted doesn't hold up the others" {
 
 test "a run of one round gets past a basin that can't be quoted" {
   with_tool(() => {
-    set_buildings("b1,Lethe,1 b2,Tyne,200")
+    set_buildings("b1,Avon,1 b2,Tyne,200")
+    Peers.unquotable = ["b1"]
     expect buy(options: "--wait 0s").exit_code == 1
     expect Peers.started == ["b2 x s1 s2"]
   })
@@ -874,7 +878,7 @@ test "a run of one round gets past a basin that can't be quoted" {
 
 test "a run gets past more such basins than its patience has rounds" {
   with_tool(() => {
-    set_buildings("{List.filled_by(10, at => "a{at},Lethe{at},1").join(" ")} b2,Tyne,200")
+    set_buildings("{unquotable_rows(10, at => "basin{at}")} b2,Tyne,200")
     expect buy(options: "--patience 20s").exit_code == 4
     expect losses() == "s1,2.00 s2,6.00"
   })
@@ -882,7 +886,8 @@ test "a run gets past more such basins than its patience has rounds" {
 
 test "money that a bill leaves over is used, even beside such a basin" {
   with_tool(() => {
-    set_buildings("b1,Avon,100 b2,Tyne,200 b3,Lethe,1")
+    set_buildings("b1,Avon,100 b2,Tyne,200 b3,Wye,1")
+    Peers.unquotable = ["b3"]
     expect buy(7, "--patience 20s").exit_code == 4
     expect gaps() == "b3,s1,not_ordered b3,s2,not_ordered"
   })
@@ -910,7 +915,7 @@ test "a round doesn't go through every piece when the service can't be reached" 
 
 test "quotes that fail for longer than the patience don't end a run whose job is healthy" {
   with_tool(() => {
-    set_buildings("b2,Tyne,200 {List.filled_by(10, at => "a{at},Lethe,1").join(" ")}")
+    set_buildings("b2,Tyne,200 {unquotable_rows(10, _ => "Avon")}")
     Peers.quote_failure = FakeResponse { status: 500, delay_ms: 8_000 }
     Peers.job_time = 2m
     expect buy(options: "--max-pairs 2 --patience 10s").exit_code == 4
@@ -993,7 +998,7 @@ test "a run of one round makes all of it, however slowly the service answers" {
 
 test "a service that answers with errors isn't taken for a silent one" {
   with_tool(() => {
-    set_buildings("{List.filled_by(6, at => "a{at},Lethe{at},1").join(" ")} b2,Tyne,200")
+    set_buildings("{unquotable_rows(6, at => "basin{at}")} b2,Tyne,200")
     Peers.quote_failure = FakeResponse { status: each(500, 503), delay_ms: 15_000 }
     expect buy(options: "--wait 0s").exit_code == 1 and Peers.started == ["b2 x s1 s2"]
   })
@@ -1126,7 +1131,8 @@ test "a restored job that never started is withdrawn, if a later job has bought 
 
 test "a restored job that never started is withdrawn, if its work has since run out of memory" {
   with_tool(() => {
-    set_buildings("huge,Avon,100")
+    set_buildings("b1,Avon,100")
+    Peers.heavy_rows = ["b1"]
     set_storms("s1,1")
     Peers.loses_starts = true
     _ = buy(options: "--wait 0s")
@@ -1136,7 +1142,7 @@ test "a restored job that never started is withdrawn, if its work has since run 
     _ = buy()
 
     write_file(first_job, backup)
-    expect buy().exit_code == 1 and gaps() == "huge,s1,too_large"
+    expect buy().exit_code == 1 and gaps() == "b1,s1,too_large"
     expect account() == "withdrawn,0.00,0.00 out_of_memory,1.00,0.00"
   })
 }
@@ -1296,7 +1302,7 @@ const tight_run = "run buildings.csv storms.csv --dir work --model m1 --budget 4
 fn set_two_basins() {
   set_buildings("b1,Avon,100 b2,Tyne,200")
   set_storms("s1,1")
-  set_pair_price(1)
+  Peers.bill_full_price(pair_price: 1)
   Peers.budget = 402
 }
 
@@ -1532,8 +1538,7 @@ test "rates give annual and return-period losses" {
 // Each job is priced and billed at 2.00.
 fn set_rated_service() {
   set_rated_lists()
-  Peers.pair_price = 0
-  Peers.surcharge = 100
+  Peers.bill_full_price(pair_price: 0)
   Peers.fixed_losses = Map.of_pairs([
     ("b1", [10_000, 200_000, 5_000_000]),
     ("b2", [50_000, 9_000_000, 400_000]),
@@ -1849,7 +1854,7 @@ fn set_floors(floors: [Text]) {
   rows = List.filled_by(floors.size, at => "b{at + 1},Avon,100000,{floors[at]}\n")
   write_file("buildings.csv", "id,basin,value,floor\n{rows.join("")}")
   set_storms("s1,1")
-  set_pair_price(1)
+  Peers.bill_full_price(pair_price: 1)
 }
 
 test "naming a column that was sent buys its rows once more, edited or not" {
