@@ -5,8 +5,8 @@ import json
 import sim
 import tasks
 import server/scenarios {
-  CommandResult, FakeResponse, Peers, check_all_or_nothing, main_host, peer_address, read_file,
-  remove_file, run_command, set_peer, start_command, wait, write_file,
+  CommandResult, FakeResponse, HostProcess, Peers, check_all_or_nothing, main_host, peer_address,
+  read_file, remove_file, run_command, set_peer, start_command, wait, write_file,
 }
 import ./fake_service { FakeService }
 import ./samples { Version }
@@ -34,11 +34,23 @@ fn with_tool(story: fn()) {
   })
 }
 
+fn run_line(budget: Str, options: Str = "", model: Str = "m1") -> Text {
+  "run buildings.csv storms.csv --dir work --model {model} --budget {budget} {options}"
+}
+
 // The fake service fails the test if it's asked to start a job that passes this budget.
 fn buy(budget: Int = 1_000, options: Str = "", model: Str = "m1") -> CommandResult {
   Peers.budget = budget * 100
-  run_command("run buildings.csv storms.csv --dir work --model {model} --budget {budget} {options}")
+  run_command(run_line("{budget}", options, model))
 }
+
+// Like `buy`, but it doesn't wait for the run to end.
+fn start_buying(budget: Int, options: Str = "") -> HostProcess {
+  Peers.budget = budget * 100
+  start_command(run_line("{budget}", options))
+}
+
+fn write_off_job(id: Str) -> CommandResult { run_command("write-off {id} --dir work") }
 
 // Returns the named columns of a CSV file, with commas between cells and spaces between rows.
 fn columns(file: Str, names: [Text]) -> Text {
@@ -105,6 +117,51 @@ test "a model needs a name" {
     result = run_command("report buildings.csv storms.csv --dir work --model=")
     expect result.exit_code == 2 and result.stderr.contains("can't be blank")
   })
+}
+
+test "a folder with a done and a running job is reported on, written off and then damaged" {
+  with_tool(() => {
+    buildings = "value, id ,basin\n300,b3,Tyne\n100.0,b2,Avon\n 250 ,b1, Avon\n"
+    write_file("buildings.csv", buildings)
+    write_file("storms.csv", "rain,id\n150,s2\n45,s1\n")
+    storms = "s1,45 s2,150"
+    write_job(1, "b1,Avon,250 b2,Avon,100", storms, done([[10_000, 50_000], [0, 2_500]]), 240)
+    write_job(2, "b3,Tyne,300", storms, `"running"`, 350)
+    expect run_command(report_command) == CommandResult {
+      exit_code: 1,
+      stdout: "Pairs: 2 counted, 4 missing.\nSpending: 2.00 charged, 3.50 held for 1 open job.\n",
+    }
+
+    expect write_off_job("job-2") == CommandResult {
+      stdout: "Wrote off 3.50. The next run will order that job's pairs again.\n",
+    }
+
+    expect write_off_job("job-2")
+      == CommandResult { exit_code: 2, stderr: "flood: job job-2 has already ended\n" }
+    expect run_command(report_command.replace("m1", "m2")) == CommandResult {
+      exit_code: 1,
+      stdout: "Pairs: 0 counted, 6 missing.\nSpending: 5.50 charged, 0.00 held for 0 open jobs.\n",
+    }
+
+    write_file("work/report/gaps.csv", "id,basin\nb1,Avon\n")
+    expect_report_to_stop(2, "overwritten", buildings: "work/report/gaps.csv")
+
+    write_file("buildings.csv", "id,basin,value\nb1,Avon,250\n b1,Tyne,300\n")
+    expect_report_to_stop(2, "twice")
+
+    write_file("buildings.csv", buildings)
+    write_file("work/job-count.txt", "3\n")
+    expect_report_to_stop(3, "000003.json")
+
+    write_file("work/job-count.txt", "2\n")
+    write_job(2, "b3,Tyne,300", storms, done([[700]], bill: 350), 350)
+    expect_report_to_stop(3, "damaged")
+  })
+}
+
+fn expect_report_to_stop(exit_code: u8, reason: Str, buildings: Str = "buildings.csv") {
+  result = run_command(report_command.replace("buildings.csv", buildings))
+  expect result.exit_code == exit_code and result.stdout == "" and result.stderr.contains(reason)
 }
 
 test "a damaged work folder exits with 3" {
@@ -447,8 +504,7 @@ test "a quote that fails for a while doesn't add a job beside such a row" {
     set_one_basin(4, 10)
     Peers.wide_rows = ["b2"]
     Peers.unquotable = [each("b1", "b3")]
-    Peers.budget = 10_000
-    process = start_command("run buildings.csv storms.csv --dir work --model m1 --budget 100")
+    process = start_buying(100)
     wait(2s)
     Peers.unquotable = []
     expect process.wait_for_exit(5m) == 1 and purchases() == "3,10,31.00"
@@ -539,9 +595,7 @@ test "a run that has no quote for some of the rest says that its figure is only 
       ("--wait 0s", "Over budget: part of the rest was quoted at 3.00."),
       ("", "Over budget: the rest was quoted at 42.90."),
     )
-    result = run_command(
-      "run buildings.csv storms.csv --dir work --model m1 --budget 2.50 --max-jobs 1 {wait_option}"
-    )
+    result = run_command(run_line("2.50", "--max-jobs 1 {wait_option}"))
     expect result.exit_code == 1 and result.stdout.lines().last() == line
   })
 }
@@ -562,9 +616,7 @@ test "money that a bill leaves over is used in the same run" {
 test "a budget has to be an amount of money" {
   with_tool(() => {
     budget = each("-1", "1.005", "lots", "1000000000000.01")
-    expect run_command(
-      "run buildings.csv storms.csv --dir work --model m1 --budget {budget}"
-    ).exit_code == 2
+    expect run_command(run_line(budget)).exit_code == 2
   })
 }
 
@@ -689,39 +741,57 @@ test "whatever fails, no run orders after a bill above its price" {
   })
 }
 
-// Writes a job's file as it was before bills could be accepted. Its price is 2.00.
-fn write_old_job(number: Int, id: Str, building: Str, basin: Str, state: Str) {
-  row = `"{\"basin\":\"` + basin + `\",\"id\":\"` + building + `\"}"`
-  work =
-    `{"model":"m","basin":"` + basin + `","buildings":[` + row + `],"storms":["{\"id\":\"s1\"}"]}`
-  write_file(
-    "work/jobs/00000{number}.json",
-    `{"id":"` + id + `","price":200,"work":` + work + `,"state":` + state + "}",
-  )
+// Returns a JSON list with what a job's file has for each of these rows.
+fn descriptions(rows: Str, columns: [Text]) -> Text {
+  json.encode(rows.words().map(row => {
+    cells = row.split(',').list()
+    members = List.filled_by(cells.size, at => "\"{columns[at]}\":\"{cells[at]}\"")
+    "\{{members.sorted().join(",")}}"
+  }))
 }
 
-fn write_old_folder() {
-  write_file("buildings.csv", "id,basin\nb1,Avon\nb2,Tees\nb3,Wye\n")
-  write_file("storms.csv", "id\ns1\n")
-  write_old_job(1, "job-a", "b1", "Avon", `{"ended":[450,{"done":[[10000]]}]}`)
-  write_old_job(2, "job-b", "b2", "Tees", `{"ended":[200,{"done":[[2550]]}]}`)
-  write_old_job(3, "job-c", "b3", "Wye", `"running"`)
+// Writes the file of a job whose id is job-1, job-2 or so on, for one basin's buildings. It's
+// spelled out here as the first versions wrote it, so these tests also show that an old folder
+// still opens.
+fn write_job(number: Int, buildings: Str, storms: Str, state: Str, price: Int = 200) {
+  work = json.object()
+    .put("model", "m1")
+    .put("basin", buildings.split(',').list()[1])
+    .raw("buildings", descriptions(buildings, ["id", "basin", "value"]))
+    .raw("storms", descriptions(storms, ["id", "rain"]))
+    .finish()
+  job = json.object().put("id", "job-{number}").put("price", price).raw("work", work)
+  write_file("work/jobs/{number.zero_pad(6)}.json", job.raw("state", state).finish())
+}
+
+// Returns a state for `write_job`.
+fn done(losses: List<List<Int>>, bill: Int = 200) -> Text {
+  `{"ended":[` + "{bill}" + `,{"done":` + json.encode(losses) + "}]}"
+}
+
+// Each job is priced at 2.00. The first was billed more, and the last is still running.
+fn write_three_jobs() {
+  set_buildings("b1,Avon,1 b2,Tees,1 b3,Wye,1")
+  set_storms("s1,1")
+  write_job(1, "b1,Avon,1", "s1,1", done([[10_000]], bill: 450))
+  write_job(2, "b2,Tees,1", "s1,1", done([[2_550]]))
+  write_job(3, "b3,Wye,1", "s1,1", `"running"`)
 }
 
 test "accept-bill only takes a bill above its price, and changes no amount" {
   with_tool(() => {
-    write_old_folder()
+    write_three_jobs()
     for _ in 0..2 {
-      expect accept("job-a")
+      expect accept("job-1")
         == CommandResult { stdout: "Accepted a bill of 4.50 for a job priced at 2.00.\n" }
     }
 
-    for id in ["job-b", "job-c", "job-z"] {
+    for id in ["job-2", "job-3", "job-9"] {
       result = accept(id)
       expect result.exit_code == 2 and result.stdout == "" and result.stderr.contains(id)
     }
 
-    expect run_command("report buildings.csv storms.csv --dir work --model m") == CommandResult {
+    expect run_command(report_command) == CommandResult {
       exit_code: 1,
       stdout: "Pairs: 2 counted, 1 missing.\nSpending: 6.50 charged, 2.00 held for 1 open job.\n",
     }
@@ -732,19 +802,19 @@ test "accept-bill only takes a bill above its price, and changes no amount" {
 
 test "a bill in an old folder stops ordering, even one cent over for a job with no losses" {
   with_tool(() => {
-    write_old_job(1, "job-d", "b1", "Avon", `{"ended":[201,"out_of_memory"]}`)
-    expect buy().exit_code == 4 and Peers.calls == 0
-    expect accept("job-d")
+    write_job(1, "b1,Avon,1", "s1,1", `{"ended":[201,"out_of_memory"]}`)
+    expect buy(model: "m2").exit_code == 4 and Peers.calls == 0
+    expect accept("job-1")
       == CommandResult { stdout: "Accepted a bill of 2.01 for a job priced at 2.00.\n" }
-    expect buy().exit_code == 0
+    expect buy(model: "m2").exit_code == 0
   })
 }
 
 test "a bill can't be accepted while another job's file is missing" {
   with_tool(() => {
-    write_old_folder()
+    write_three_jobs()
     remove_file("work/jobs/000002.json")
-    result = accept("job-a")
+    result = accept("job-1")
     expect result.exit_code == 3 and result.stdout == "" and result.stderr.contains("000002.json")
   })
 }
@@ -834,8 +904,7 @@ test "such a job is withdrawn if the list or the budget no longer allows it" {
 
 test "a run outlasts a short outage" {
   with_tool(() => {
-    Peers.budget = 1_000
-    process = start_command("run buildings.csv storms.csv --dir work --model m1 --budget 10")
+    process = start_buying(10)
     wait(2s)
     set_peer("service", :down)
     wait(3m)
@@ -1076,10 +1145,10 @@ test "a job that the service has lost stays open until it's written off" {
     expect buy(options: "--patience 10s").exit_code == 4
     expect account() == "running,0.00,4.00" and Peers.started.is_empty()
 
-    id = columns("work/report/spending.csv", ["job"])
-    expect run_command("write-off other --dir work").exit_code == 2
-    expect run_command("write-off {id} --dir work").exit_code == 0
-    expect run_command("write-off {id} --dir work").exit_code == 2
+    id = job_ids()[0]
+    expect write_off_job("other").exit_code == 2
+    expect write_off_job(id).exit_code == 0
+    expect write_off_job(id).exit_code == 2
 
     expect buy(7).exit_code == 1 and gaps() == "b2,s1,over_budget b2,s2,over_budget"
     expect buy(8).exit_code == 0 and account() == "written_off,4.00,0.00 done,3.00,0.00"
@@ -1117,7 +1186,7 @@ test "a restored job that never started is withdrawn, if a later job has bought 
     _ = buy(options: "--wait 0s")
     backup = back_up_first_job()
     Peers.loses_starts = false
-    _ = run_command("write-off {columns("work/report/spending.csv", ["job"])} --dir work")
+    expect write_off_job(job_ids()[0]).exit_code == 0
     set_buildings("b1,Avon,100")
     expect buy().exit_code == 0
 
@@ -1138,7 +1207,7 @@ test "a restored job that never started is withdrawn, if its work has since run 
     _ = buy(options: "--wait 0s")
     backup = back_up_first_job()
     Peers.loses_starts = false
-    _ = run_command("write-off {columns("work/report/spending.csv", ["job"])} --dir work")
+    expect write_off_job(job_ids()[0]).exit_code == 0
     _ = buy()
 
     write_file(first_job, backup)
@@ -1168,7 +1237,7 @@ fn report_files() -> List<Text?> {
 fn expect_every_command_to_stop(missing_file: Str) {
   (report_before, calls_before) = (report_files(), Peers.calls)
   commands: List<Text> = [
-    "run buildings.csv storms.csv --dir work --model m2 --budget 1000",
+    run_line("1000", model: "m2"),
     "report buildings.csv storms.csv --dir work --model m2",
     "write-off some-job --dir work",
     "accept-bill some-job --dir work",
@@ -1246,10 +1315,7 @@ test "an old folder is protected even by a command that it stops" {
 
 test "a run starts nothing more once a job's file goes missing under it" {
   with_tool(() => {
-    Peers.budget = 100_000
-    process = start_command(
-      "run buildings.csv storms.csv --dir work --model m1 --budget 1000 --max-jobs 2 --max-pairs 1"
-    )
+    process = start_buying(1_000, "--max-jobs 2 --max-pairs 1")
     wait(12s)
     expect Peers.started.size == 4
     remove_file(first_job)
@@ -1297,7 +1363,7 @@ fn copy_folder(from: Path, to: Path) {
 fn delete_work() { main_host().run_function(() => io.remove_tree("work")) }
 
 // The budget is enough for the two jobs of `set_two_basins`.
-const tight_run = "run buildings.csv storms.csv --dir work --model m1 --budget 4.02 --max-jobs 1"
+const tight_run = run_line("4.02", "--max-jobs 1")
 
 fn set_two_basins() {
   set_buildings("b1,Avon,100 b2,Tyne,200")
@@ -1426,9 +1492,9 @@ test "whenever its folder is taken away, a run starts nothing more and leaves th
 test "so does every other command" {
   set_time_limit(120s)
   with_tool(() => {
-    write_old_folder()
+    write_three_jobs()
     set_rates("s1,1")
-    command = each(rated_report, "write-off job-c --dir work", "accept-bill job-a --dir work")
+    command = each(rated_report, "write-off job-3 --dir work", "accept-bill job-1 --dir work")
     _ = is_stopped_by(each(Upset.all), command, 300)
   })
 }
@@ -1439,12 +1505,6 @@ const rated_report = "{report_command} --rates rates.csv"
 
 fn set_rates(rows: Str) {
   write_file("rates.csv", "id,rate\n{rows.replace(" ", "\n")}")
-}
-
-// Writes a finished job that cost 2.00, for one basin's buildings and all of the storms.
-fn write_done_job(number: Int, buildings: Str, storms: Str, take losses: List<List<money.Cents>>) {
-  job = samples.job_for(samples.study_of(buildings, storms), :ended(200, :done(losses)))
-  write_file("work/jobs/{number.zero_pad(6)}.json", json.encode(Job { ..job, price: 200 }))
 }
 
 const three_buildings = "b1,Tyne,900000 b2,Avon,400000 b3,Tyne,250000"
@@ -1458,9 +1518,9 @@ fn set_rated_lists() {
 
 fn set_rated_study() {
   set_rated_lists()
-  tyne: List<List<money.Cents>> = [[10_000, 200_000, 5_000_000], [0, 100_000, 3_000_000]]
-  write_done_job(1, "b1,Tyne,900000 b3,Tyne,250000", three_storms, tyne)
-  write_done_job(2, "b2,Avon,400000", three_storms, [[50_000, 9_000_000, 400_000]])
+  tyne = done([[10_000, 200_000, 5_000_000], [0, 100_000, 3_000_000]])
+  write_job(1, "b1,Tyne,900000 b3,Tyne,250000", three_storms, tyne)
+  write_job(2, "b2,Avon,400000", three_storms, done([[50_000, 9_000_000, 400_000]]))
 }
 
 const all_bought =
@@ -1591,7 +1651,7 @@ test "a basin adds up its buildings' rounded figures" {
     set_buildings(buildings)
     set_storms(three_storms)
     set_rates("s1,0.7 s2,0.2 s3,0.1")
-    write_done_job(1, buildings, three_storms, [[0, 0, 5], [0, 2, 4], [0, 0, 5], [115, 50, 0]])
+    write_job(1, buildings, three_storms, done([[0, 0, 5], [0, 2, 4], [0, 0, 5], [115, 50, 0]]))
     expect figures(run_command("{rated_report} --return-periods 1,2"))
       == ["Average annual loss: 0.94.", "1-year loss: 0.14.", "2-year loss: 1.15."]
     expect columns("work/report/annual_by_building.csv", ["annual_loss"]) == "0.01 0.01 0.01 0.91"
@@ -1602,8 +1662,8 @@ test "the largest losses, rates and periods are exact" {
   with_tool(() => {
     set_buildings("b1,Avon,1 b2,Avon,1")
     set_rates("s1,100 s2,3.33333333666667E-07")
-    most = money.Cents(100_000_000_000_000)
-    write_done_job(1, "b1,Avon,1 b2,Avon,1", "s1,1 s2,3", [[most - 1, most], [most, most]])
+    most = 100_000_000_000_000
+    write_job(1, "b1,Avon,1 b2,Avon,1", "s1,1 s2,3", done([[most - 1, most], [most, most]]))
     expect figures(run_command("{rated_report} --return-periods 1000000"))
       == ["Average annual loss: 200000000666665.66.", "1000000-year loss: 1999999999999.99."]
   })
@@ -1612,7 +1672,7 @@ test "the largest losses, rates and periods are exact" {
 test "a storm whose rate is 1/N, to 15 places, gives the N-year loss" {
   with_tool(() => {
     set_buildings("b1,Avon,1")
-    write_done_job(1, "b1,Avon,1", "s1,1 s2,3", [[9_000_000, 10_000]])
+    write_job(1, "b1,Avon,1", "s1,1 s2,3", done([[9_000_000, 10_000]]))
     (rates, years, average, amounts) = each(
       ("s1,0.013333333333333334 s2,0.1", "74,75,76", "1210.00", "100.00,90000.00,90000.00"),
       ("s1,0.013333333333332 s2,0.1", "75,76", "1210.00", "100.00,90000.00"),
@@ -1895,7 +1955,7 @@ test "a report only counts the losses of rows that were sent as they would be to
   with_tool(() => {
     set_floors(["raised"])
     _ = buy()
-    write_done_job(2, "b2,Avon,100000", "s1,1", [[100_000]])
+    write_job(2, "b2,Avon,100000", "s1,1", done([[100_000]]))
     set_rates("s1,1")
     options = "--rates rates.csv --return-periods 1"
     for floor in ["ground", "raised"] {
@@ -2276,9 +2336,7 @@ test "whatever happened since its backup, a restored job pays for nothing again"
     Peers.loses_starts = not had_started
     _ = buy(options: "--wait 0s")
     backup = back_up_first_job()
-    if not had_started {
-      _ = run_command("write-off {columns("work/report/spending.csv", ["job"])} --dir work")
-    }
+    if not had_started { expect write_off_job(job_ids()[0]).exit_code == 0 }
 
     Peers.loses_starts = false
     if later_fate is not :failed { Peers.failing_basin = "" }
