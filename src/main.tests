@@ -2090,46 +2090,6 @@ fn named_values(prefix: Str, versions: [Version]) -> List<(Text, Int)> {
   found
 }
 
-test "over any history, each pair is in its total once or is a gap" (
-  visits: [Visit; 3],
-  memory: Small,
-) {
-  with_tool(() => {
-    Peers.memory = memory
-    var budget = 0
-    for visit in visits {
-      (buildings, storms) = (named_values("b", visit.buildings), named_values("s", visit.storms))
-      set_buildings(
-        buildings
-          .map(((id, value)) => "{id},{if id == "b1" { "Tyne" } else { "Avon" }},{value}")
-          .join(" ")
-      )
-      set_storms(storms.map(((id, rain)) => "{id},{rain}").join(" "))
-      budget += visit.added_budget * 3
-      Peers.loses_starts = visit.loses_starts
-      Peers.max_jobs = visit.max_jobs
-      Peers.max_pairs = visit.max_pairs
-      wait_option = if visit.waits and not visit.loses_starts { "" } else { "--wait 0s" }
-      result =
-        buy(budget, "--max-pairs {visit.max_pairs} --max-jobs {visit.max_jobs} {wait_option}")
-
-      missing = columns("work/report/gaps.csv", ["building", "storm"])
-      expected = storms.map(((storm, rain)) => {
-        counted = buildings.filter(((id, _)) => not missing.contains("{id},{storm}"))
-        "{storm},{money.TwoPlaces.units(counted.sum(((_, value)) => value * rain))}"
-      })
-
-      expect losses() == expected.join(" ")
-      expect result.exit_code == if missing.is_empty() { 0 } else { 1 }
-    }
-
-    Peers.loses_starts = false
-    Peers.max_jobs = 8
-    Peers.max_pairs = 100_000
-    expect buy().exit_code == 0 and account_matches_the_bills()
-  })
-}
-
 // Gives every building and storm this note.
 fn set_noted_lists(note: Str, buildings: [Text], storms: [Text]) {
   write_file(
@@ -2139,33 +2099,70 @@ fn set_noted_lists(note: Str, buildings: [Text], storms: [Text]) {
   write_file("storms.csv", "id,rain,note\n" + storms.map(row => "{row},{note}\n").join(""))
 }
 
-// Returns what each run printed, bought and totaled. With `notes`, a run's lists may have a column
-// of notes, which it ignores.
-fn play(visits: [Visit], memory: Small, notes: [Version]?) -> List<(Text, List<Text>, Text)> {
-  var seen = List<(Text, List<Text>, Text)>(), budget = 0
+// Writes the lists, and runs on them. b1 is in `second_basin`, and the others are in Avon. Unless
+// `note` is absent, the lists have a column of notes, which the run ignores.
+fn Visit.buy(self, budget: Int, second_basin: Str, note: Version) -> CommandResult {
+  buildings = named_values("b", @buildings)
+    .map(((id, value)) => "{id},{if id == "b1" { second_basin } else { "Avon" }},{value}")
+  storms = named_values("s", @storms).map(((id, rain)) => "{id},{rain}")
+  Peers.loses_starts = @loses_starts
+  Peers.max_jobs = @max_jobs
+  Peers.max_pairs = @max_pairs
+  wait_option = if @waits and not @loses_starts { "" } else { "--wait 0s" }
+  options = "--max-pairs {@max_pairs} --max-jobs {@max_jobs} {wait_option}"
+  if note is not :absent {
+    set_noted_lists(note.name, buildings, storms)
+    return buy_ignoring("note", budget, options)
+  }
+
+  set_buildings(buildings.join(" "))
+  set_storms(storms.join(" "))
+  buy(budget, options)
+}
+
+const no_notes: [Version; 3] = [:absent, :absent, :absent]
+
+// Makes each visit with a budget that has grown, and then calls `inspect`.
+fn play(visits: [Visit], second_basin: Str, notes: [Version], inspect: fn(Visit, CommandResult)) {
+  var budget = 0
+  for at, visit in visits {
+    budget += visit.added_budget * 3
+    inspect(visit, visit.buy(budget, second_basin, notes[at]))
+  }
+}
+
+test "over any history, each pair is in its total once or is a gap" (
+  visits: [Visit; 3],
+  memory: Small,
+) {
+  with_tool(() => {
+    Peers.memory = memory
+    play(visits, "Tyne", no_notes, (visit, result) => {
+      (buildings, storms) = (named_values("b", visit.buildings), named_values("s", visit.storms))
+      missing = columns("work/report/gaps.csv", ["building", "storm"])
+      expected = storms.map(((storm, rain)) => {
+        counted = buildings.filter(((id, _)) => not missing.contains("{id},{storm}"))
+        "{storm},{money.TwoPlaces.units(counted.sum(((_, value)) => value * rain))}"
+      })
+
+      expect losses() == expected.join(" ")
+      expect result.exit_code == if missing.is_empty() { 0 } else { 1 }
+    })
+
+    Peers.loses_starts = false
+    Peers.max_jobs = 8
+    Peers.max_pairs = 100_000
+    expect buy().exit_code == 0 and account_matches_the_bills()
+  })
+}
+
+// Returns what each run printed, bought and totaled, starting from a new folder.
+fn outcomes(visits: [Visit], memory: Small, notes: [Version]) -> List<(Text, List<Text>, Text)> {
+  var seen = List<(Text, List<Text>, Text)>()
   Peers.forget_everything()
   Peers.memory = memory
   with_tool(() => {
-    for at, visit in visits {
-      buildings = named_values("b", visit.buildings).map(((id, value)) => "{id},Avon,{value}")
-      storms = named_values("s", visit.storms).map(((id, rain)) => "{id},{rain}")
-      set_buildings(buildings.join(" "))
-      set_storms(storms.join(" "))
-      note: Version = if notes is some(all) { all[at] } else { :absent }
-      if note is not :absent { set_noted_lists(note.name, buildings, storms) }
-
-      budget += visit.added_budget * 3
-      Peers.loses_starts = visit.loses_starts
-      wait_option = if visit.waits and not visit.loses_starts { "" } else { "--wait 0s" }
-      options = "--max-pairs {visit.max_pairs} --max-jobs {visit.max_jobs} {wait_option}"
-      result = if note is :absent {
-        buy(budget, options)
-      } else {
-        buy_ignoring("note", budget, options)
-      }
-
-      seen.push((result.stdout, Peers.started, losses()))
-    }
+    play(visits, "Avon", notes, (_, result) => seen.push((result.stdout, Peers.started, losses())))
   })
 
   seen
@@ -2177,7 +2174,7 @@ test "over any history, an ignored column changes no total and nothing that's bo
   notes: [Version; 3],
 ) {
   set_time_limit(120s)
-  expect play(visits, memory, notes[..]) == play(visits, memory, none)
+  expect outcomes(visits, memory, notes) == outcomes(visits, memory, no_notes)
 }
 
 data Survey {
