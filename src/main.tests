@@ -174,7 +174,7 @@ test "a damaged work folder exits with 3" {
 
 // ## Buying
 
-test "it buys a job for each basin, and adds up the losses" {
+test "a run buys a job for each basin, and adds up the losses" {
   with_tool(() => {
     result = buy()
     expect result.exit_code == 0
@@ -415,7 +415,7 @@ test "the search for refused rows gets past calls that fail" {
   })
 }
 
-test "a search that can't finish doesn't outlast the patience, or hold up other basins" {
+test "an endless search for refused rows doesn't outlast the patience, or hold up other basins" {
   with_tool(() => {
     set_buildings("b1,Avon,1 b2,Avon,1 b3,Avon,1 b4,Tyne,200")
     Peers.refused_rows = ["b1"]
@@ -499,7 +499,7 @@ test "a row that's too large to send is set apart even from one that's refused" 
   })
 }
 
-test "a quote that fails for a while doesn't add a job beside such a row" {
+test "a quote that fails for a while doesn't add a job beside a row that's too large to send" {
   with_tool(() => {
     set_one_basin(4, 10)
     Peers.wide_rows = ["b2"]
@@ -511,7 +511,7 @@ test "a quote that fails for a while doesn't add a job beside such a row" {
   })
 }
 
-test "one that always fails doesn't hold up the rest of a piece that's too large to send" {
+test "a quote that always fails doesn't hold up the rest of a piece that's too large to send" {
   with_tool(() => {
     set_one_basin(4, 1)
     Peers.largest_request = 1
@@ -584,7 +584,7 @@ test "a building's gaps can have different reasons, and all that didn't fit is a
   })
 }
 
-test "a run that has no quote for some of the rest says that its figure is only a part" {
+test "a run that has no quote for some of the rest says that its amount over budget is a part" {
   with_tool(() => {
     rows = List.filled_by(30, at => "b{at},basin{max(at, 9)},1")
     set_buildings(rows.join(" "))
@@ -629,7 +629,7 @@ test "after a bill above its price, nothing more is ordered and the account show
   })
 }
 
-test "a job that gives no losses can be billed above its price too" {
+test "a bill above its price stops ordering, even if its job gave no losses" {
   with_tool(() => {
     status = each("failed", "out_of_memory")
     if status == "failed" { Peers.failing_basin = "Avon" } else { Peers.memory = 2 }
@@ -640,7 +640,7 @@ test "a job that gives no losses can be billed above its price too" {
   })
 }
 
-test "a bill of exactly the price is fair" {
+test "a bill of exactly the price doesn't stop ordering" {
   with_tool(() => {
     Peers.surcharge = 100
     expect buy(options: "--max-jobs 1").exit_code == 0
@@ -671,7 +671,7 @@ fn set_three_inflated_basins() {
   Peers.surcharge = 350
 }
 
-test "after a bill above its price, the next run orders nothing either" {
+test "a bill above its price stops later runs from ordering" {
   with_tool(() => {
     set_three_inflated_basins()
     for _ in 0..2 {
@@ -874,7 +874,7 @@ test "a job whose start went unanswered holds its price, until the next run star
   })
 }
 
-test "such a job is started again if it takes the budget to the cent" {
+test "a job whose start went unanswered is started again if it takes the budget to the cent" {
   with_tool(() => {
     set_buildings("b2,Tyne,200")
     Peers.loses_starts = true
@@ -885,7 +885,7 @@ test "such a job is started again if it takes the budget to the cent" {
   })
 }
 
-test "such a job is withdrawn if the list or the budget no longer allows it" {
+test "a job whose start went unanswered is withdrawn if the list or the budget now rules it out" {
   with_tool(() => {
     Peers.loses_starts = true
     _ = buy(9, "--wait 0s")
@@ -945,7 +945,7 @@ test "a run of one round gets past a basin that can't be quoted" {
   })
 }
 
-test "a run gets past more such basins than its patience has rounds" {
+test "a run gets past more basins that can't be quoted than its patience has rounds" {
   with_tool(() => {
     set_buildings("{unquotable_rows(10, at => "basin{at}")} b2,Tyne,200")
     expect buy(options: "--patience 20s").exit_code == 4
@@ -953,7 +953,7 @@ test "a run gets past more such basins than its patience has rounds" {
   })
 }
 
-test "money that a bill leaves over is used, even beside such a basin" {
+test "money that a bill leaves over is used, even beside a basin that can't be quoted" {
   with_tool(() => {
     set_buildings("b1,Avon,100 b2,Tyne,200 b3,Wye,1")
     Peers.unquotable = ["b3"]
@@ -1489,7 +1489,7 @@ test "whenever its folder is taken away, a run starts nothing more and leaves th
   })
 }
 
-test "so does every other command" {
+test "whenever its folder is taken away, a command that doesn't buy leaves that name alone" {
   set_time_limit(120s)
   with_tool(() => {
     write_three_jobs()
@@ -1606,7 +1606,7 @@ fn set_rated_service() {
   ])
 }
 
-test "a run gives the same figures, and revising the rates is free" {
+test "a run gives annual and return-period losses, and revising the rates is free" {
   with_tool(() => {
     set_rated_service()
 
@@ -1625,7 +1625,7 @@ const nothing_known: List<Text> = [
   "250-year loss: at least 0.00.",
 ]
 
-test "a run that's over budget gives the figures, and then what the rest costs" {
+test "a run that's over budget gives the annual figures, and then what the rest costs" {
   with_tool(() => {
     set_rated_service()
     result = buy(0, "--rates rates.csv")
@@ -1634,7 +1634,7 @@ test "a run that's over budget gives the figures, and then what the rest costs" 
   })
 }
 
-test "a run that stops early gives the figures too" {
+test "a run that stops early still gives the annual figures" {
   with_tool(() => {
     set_rated_service()
     (option, exit_code) = each(("--wait 0s", 1), ("--patience 10s", 4))
@@ -1748,7 +1748,7 @@ test "bad rates exit with 2, before the service is called or the report is touch
   })
 }
 
-test "so do bad periods, and periods without rates" {
+test "bad periods, or periods without rates, exit with 2 before anything is called or written" {
   with_tool(() => {
     set_rated_lists()
     (options, message) = each(
@@ -1864,7 +1864,7 @@ test "a run doesn't send ignored columns, and only buys a row again if another o
   })
 }
 
-test "the list of storms can give the rates too, and they're free to revise" {
+test "rates that are kept in an ignored column of the storms are free to revise" {
   with_tool(() => {
     set_rated_service()
     set_renewals(2027)
@@ -1888,7 +1888,7 @@ test "the list of storms can give the rates too, and they're free to revise" {
   })
 }
 
-test "a bad name exits with 2, before the service is called or the report is touched" {
+test "a bad name to ignore exits with 2, before the service is called or the report is touched" {
   with_tool(() => {
     set_renewals(2027)
     set_storms_with_rates()
@@ -1917,7 +1917,7 @@ fn set_floors(floors: [Text]) {
   Peers.bill_full_price(pair_price: 1)
 }
 
-test "naming a column that was sent buys its rows once more, edited or not" {
+test "ignoring a column that was sent buys its rows once more, edited or not" {
   with_tool(() => {
     set_floors(["raised"])
     expect buy().exit_code == 0 and losses() == "s1,100.00"
@@ -1933,7 +1933,7 @@ test "naming a column that was sent buys its rows once more, edited or not" {
   })
 }
 
-test "an open job that was sent the column is collected, and its rows are bought again" {
+test "an open job with a column that's now ignored is collected, and its rows are bought again" {
   with_tool(() => {
     set_floors(["raised"])
     runs_out = each(true, false)
@@ -1972,7 +1972,7 @@ test "a report only counts the losses of rows that were sent as they would be to
   })
 }
 
-test "a job that was sent the column, and never started, is withdrawn" {
+test "a job with a column that's now ignored is withdrawn, if it never started" {
   with_tool(() => {
     set_floors(["raised"])
     Peers.loses_starts = true
@@ -2276,7 +2276,7 @@ test "whichever pieces can't be quoted, all of the others are bought" (
 
 type Snag = none_at_all | unquotable | refused | heavy | failing
 
-test "however a run ends, the rest costs just what it says, or it says that's a part" (
+test "however a run ends, its amount over budget is what the rest costs, or is called a part" (
   snags: [Snag; 4],
   budget: Few,
   max_jobs: Small,

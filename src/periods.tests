@@ -34,7 +34,7 @@ test "rates that add up to exactly 1/N are enough" {
     == [0, 5, 5, 40, 40, 40, 90]
 }
 
-test "a rate just short of the rounded 1/N isn't" {
+test "a rate just short of the rounded 1/N isn't enough" {
   expect losses([Event { total: 7, rate: 333_333_333_333_332 }], [3, 4]) == [0, 7]
   expect losses([Event { total: 7, rate: 333_333_333_333_333 }], [3]) == [7]
   expect losses([Event { total: 7, rate: 166_666_666_666_666 }], [6, 7]) == [0, 7]
@@ -56,7 +56,7 @@ test "for any N, a rate that's written as 1/N is just enough" (years: Years) {
   expect_to_be_just_enough(years)
 }
 
-test "so it is for the usual periods, and where 1/N ends in half a unit" {
+test "a rate of 1/N is just enough for the usual periods, and where it ends in half a unit" {
   for years in 1..=1_000 { expect_to_be_just_enough(years) }
   expect_to_be_just_enough(each(65_536, 327_680))
 }

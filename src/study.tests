@@ -10,7 +10,7 @@ test "the layout of the file doesn't change a description" {
     == description_of("\u{feff}value, id ,basin\r\n\r\n\"100\", b1 ,Avon")
 }
 
-test "any other difference does" {
+test "any difference in a row's cells or columns changes its description" {
   changed = each(
     "id,basin,value\nb1,Avon,101",
     "id,basin,value\nb1,Tyne,100",
