@@ -1,30 +1,26 @@
 // These tests run the real main on a simulated machine, against a fake service.
-import csv
 import io
-import json
 import sim
 import tasks
 import server/scenarios {
-  CommandResult, FakeResponse, HostProcess, Peers, check_all_or_nothing, main_host, peer_address,
-  read_file, remove_file, run_command, set_peer, start_command, wait, write_file,
+  CommandResult, FakeResponse, Peers, check_all_or_nothing, main_host, peer_address, read_file,
+  remove_file, run_command, set_peer, start_command, wait, write_file,
 }
 import ./fake_service { FakeService }
 import ./samples { Version }
+import ./scenes/helpers {
+  Few, Small, account, account_matches_the_bills, all_bought, back_up_first_job, buy, buy_ignoring,
+  by_basin, by_building, charged, columns, done, explained_gaps, figures, first_job, gaps, job_ids,
+  losses, move, purchases, rated_report, report_command, report_files, run_line, set_buildings,
+  set_one_basin, set_rated_lists, set_rated_service, set_rated_study, set_rates, set_storms,
+  start_buying, three_buildings, three_storms, whole_report, write_job, write_off_job,
+  write_three_jobs,
+}
 
 with scenarios
 with Peers = FakeService.new()
 
-const report_command = "report buildings.csv storms.csv --dir work --model m1"
-
-// Each list is written as its rows with spaces between.
-fn set_buildings(rows: Str) {
-  write_file("buildings.csv", "id,basin,value\n{rows.replace(" ", "\n")}")
-}
-
-fn set_storms(rows: Str) {
-  write_file("storms.csv", "id,rain\n{rows.replace(" ", "\n")}")
-}
-
+// Runs a story on a new machine, which has the tool and two small lists.
 fn with_tool(story: fn()) {
   settings: [Str] = ["FLOOD_URL={peer_address("service")}", "FLOOD_TOKEN=placeholder-token"]
   scenarios.run(main, autostart: false, settings: settings, () => {
@@ -32,45 +28,6 @@ fn with_tool(story: fn()) {
     set_storms("s1,1 s2,3")
     story()
   })
-}
-
-fn run_line(budget: Str, options: Str = "", model: Str = "m1") -> Text {
-  "run buildings.csv storms.csv --dir work --model {model} --budget {budget} {options}"
-}
-
-// The fake service fails the test if it's asked to start a job that passes this budget.
-fn buy(budget: Int = 1_000, options: Str = "", model: Str = "m1") -> CommandResult {
-  Peers.budget = budget * 100
-  run_command(run_line("{budget}", options, model))
-}
-
-// Like `buy`, but it doesn't wait for the run to end.
-fn start_buying(budget: Int, options: Str = "") -> HostProcess {
-  Peers.budget = budget * 100
-  start_command(run_line("{budget}", options))
-}
-
-fn write_off_job(id: Str) -> CommandResult { run_command("write-off {id} --dir work") }
-
-// Returns the named columns of a CSV file, with commas between cells and spaces between rows.
-fn columns(file: Str, names: [Text]) -> Text {
-  text = read_file(file) else panic("{file} is missing")
-  var reader = csv.named_reader(text, ','), rows = List<Text>()
-  while reader.next() {
-    rows.push(names.map(name => Text(reader.get(name) else panic("no column {name}"))).join(","))
-  }
-
-  rows.join(" ")
-}
-
-fn losses() -> Text { columns("work/report/totals.csv", ["storm", "loss"]) }
-
-fn gaps() -> Text {
-  columns("work/report/gaps.csv", ["building", "storm", "reason"])
-}
-
-fn account() -> Text {
-  columns("work/report/spending.csv", ["status", "charged", "held"])
 }
 
 // ## Reporting
@@ -308,25 +265,11 @@ test "a piece that the service refuses is a gap, with its reason" {
 
 // ## Rows that the service refuses
 
-// The buildings are b1, b2 and so on, and the storms s1, s2 and so on.
-fn set_one_basin(buildings: Size, storms: Size) {
-  set_buildings(List.filled_by(buildings, at => "b{at + 1},Avon,1").join(" "))
-  set_storms(List.filled_by(storms, at => "s{at + 1},1").join(" "))
-}
-
 fn set_large_basin() {
   set_one_basin(500, 100)
   Peers.bill_full_price(pair_price: 1)
   Peers.memory = 50_000
   Peers.largest_request = 50_000
-}
-
-fn explained_gaps() -> Text {
-  columns("work/report/gaps.csv", ["building", "storm", "reason", "detail"])
-}
-
-fn purchases() -> Text {
-  columns("work/report/spending.csv", ["buildings", "storms", "charged"])
 }
 
 test "one refused building doesn't cost the rest of its basin" {
@@ -680,10 +623,6 @@ test "a bill above its price stops later runs from ordering" {
   })
 }
 
-fn job_ids() -> List<Text> {
-  columns("work/report/spending.csv", ["job"]).words().map(id => Text(id))
-}
-
 fn accept(id: Str) -> CommandResult { run_command("accept-bill {id} --dir work") }
 
 fn complaint_about(id: Str) -> Text {
@@ -739,43 +678,6 @@ test "whatever fails, no run orders after a bill above its price" {
     _ = simulate(() => buy(7, "--max-jobs 1"))
     expect buy(7, "--max-jobs 1").exit_code == 4 and Peers.started.size == 1
   })
-}
-
-// Returns a JSON list with what a job's file has for each of these rows.
-fn descriptions(rows: Str, columns: [Text]) -> Text {
-  json.encode(rows.words().map(row => {
-    cells = row.split(',').list()
-    members = List.filled_by(cells.size, at => "\"{columns[at]}\":\"{cells[at]}\"")
-    "\{{members.sorted().join(",")}}"
-  }))
-}
-
-// Writes the file of a job whose id is job-1, job-2 or so on, for one basin's buildings. It's
-// spelled out here as the first versions wrote it, so these tests also show that an old folder
-// still opens.
-fn write_job(number: Int, buildings: Str, storms: Str, state: Str, price: Int = 200) {
-  work = json.object()
-    .put("model", "m1")
-    .put("basin", buildings.split(',').list()[1])
-    .raw("buildings", descriptions(buildings, ["id", "basin", "value"]))
-    .raw("storms", descriptions(storms, ["id", "rain"]))
-    .finish()
-  job = json.object().put("id", "job-{number}").put("price", price).raw("work", work)
-  write_file("work/jobs/{number.zero_pad(6)}.json", job.raw("state", state).finish())
-}
-
-// Returns a state for `write_job`.
-fn done(losses: List<List<Int>>, bill: Int = 200) -> Text {
-  `{"ended":[` + "{bill}" + `,{"done":` + json.encode(losses) + "}]}"
-}
-
-// Each job is priced at 2.00. The first was billed more, and the last is still running.
-fn write_three_jobs() {
-  set_buildings("b1,Avon,1 b2,Tees,1 b3,Wye,1")
-  set_storms("s1,1")
-  write_job(1, "b1,Avon,1", "s1,1", done([[10_000]], bill: 450))
-  write_job(2, "b2,Tees,1", "s1,1", done([[2_550]]))
-  write_job(3, "b3,Wye,1", "s1,1", `"running"`)
 }
 
 test "accept-bill only takes a bill above its price, and changes no amount" {
@@ -1006,8 +908,6 @@ test "a silent service doesn't hold a run with eight open jobs far past its limi
   })
 }
 
-type Few = Int where 0 <= it <= 12
-
 table Span | length: Duration {
   second   | 1s
   short    | 10s
@@ -1157,10 +1057,6 @@ test "a job that the service has lost stays open until it's written off" {
 
 // ## A job's file that's restored from a backup, from when the job was still open
 
-const first_job = "work/jobs/000001.json"
-
-fn back_up_first_job() -> Text { read_file(first_job) else panic("no job was saved") }
-
 test "a restored job that ends with no losses doesn't buy again what later jobs bought" {
   with_tool(() => {
     set_buildings("b1,Avon,100 b3,Avon,400")
@@ -1226,12 +1122,6 @@ test "deleting the newest job's file doesn't let its money be spent again" {
     expect result.exit_code == 3 and result.stderr.contains("jobs/000002.json is missing")
     expect Peers.started.size == 2
   })
-}
-
-fn move(from: Path, to: Path) { main_host().run_function(() => io.rename(from, to)) }
-
-fn report_files() -> List<Text?> {
-  ["totals", "gaps", "spending"].map(name => read_file("work/report/{name}.csv"))
 }
 
 fn expect_every_command_to_stop(missing_file: Str) {
@@ -1501,47 +1391,6 @@ test "whenever its folder is taken away, a command that doesn't buy leaves that 
 
 // ## Annual losses
 
-const rated_report = "{report_command} --rates rates.csv"
-
-fn set_rates(rows: Str) {
-  write_file("rates.csv", "id,rate\n{rows.replace(" ", "\n")}")
-}
-
-const three_buildings = "b1,Tyne,900000 b2,Avon,400000 b3,Tyne,250000"
-const three_storms = "s1,45 s2,150 s3,130"
-
-fn set_rated_lists() {
-  set_buildings(three_buildings)
-  set_storms(three_storms)
-  set_rates("s1,0.1 s2,0.004 s3,0.006")
-}
-
-fn set_rated_study() {
-  set_rated_lists()
-  tyne = done([[10_000, 200_000, 5_000_000], [0, 100_000, 3_000_000]])
-  write_job(1, "b1,Tyne,900000 b3,Tyne,250000", three_storms, tyne)
-  write_job(2, "b2,Avon,400000", three_storms, done([[50_000, 9_000_000, 400_000]]))
-}
-
-const all_bought =
-  "Pairs: 9 counted, 0 missing.\nSpending: 4.00 charged, 0.00 held for 0 open jobs.\n"
-
-// What's printed after the Spending line.
-fn figures(result: CommandResult) -> List<Text> {
-  result.stdout.lines()[2..].map(line => Text(line))
-}
-
-// Each returns a file's lines, with spaces between.
-fn by_building() -> Text? {
-  read_file("work/report/annual_by_building.csv")?.lines().join(" ")
-}
-
-fn by_basin() -> Text? {
-  read_file("work/report/annual_by_basin.csv")?.lines().join(" ")
-}
-
-fn whole_report() -> List<Text?> { report_files() + [by_building(), by_basin()] }
-
 // `flood` is `report` or `run`, on the study of `set_rated_lists`.
 fn expect_first_and_revised_figures(flood: fn(Str) -> CommandResult) {
   expect flood("--rates rates.csv") == CommandResult {
@@ -1593,17 +1442,6 @@ test "rates give annual and return-period losses" {
     set_rated_study()
     expect_first_and_revised_figures(options => run_command("{report_command} {options}"))
   })
-}
-
-// Each job is priced and billed at 2.00.
-fn set_rated_service() {
-  set_rated_lists()
-  Peers.bill_full_price(pair_price: 0)
-  Peers.fixed_losses = Map.of_pairs([
-    ("b1", [10_000, 200_000, 5_000_000]),
-    ("b2", [50_000, 9_000_000, 400_000]),
-    ("b3", [0, 100_000, 3_000_000]),
-  ])
 }
 
 test "a run gives annual and return-period losses, and revising the rates is free" {
@@ -1775,14 +1613,6 @@ test "a rates file in the report's folder is never overwritten" {
 }
 
 // ## Ignored columns
-
-// The fake service fails the test if it's sent one of these columns.
-fn buy_ignoring(names: Str, budget: Int = 1_000, options: Str = "") -> CommandResult {
-  Peers.ignored_columns = names.split(',').map(name => Text(name.trim()))
-  result = buy(budget, "--ignore-columns '{names}' {options}")
-  Peers.ignored_columns = []
-  result
-}
 
 fn report_ignoring(names: Str, options: Str = "") -> CommandResult {
   run_command("{report_command} --ignore-columns '{names}' {options}")
@@ -1987,15 +1817,6 @@ test "a job with a column that's now ignored is withdrawn, if it never started" 
 // ## Crashes, races and generated histories
 // At each start, the fake checks the budget, and that nothing is being bought twice.
 
-fn charged() -> Int {
-  columns("work/report/spending.csv", ["charged"]).words().list().sum(amount => {
-    (money.TwoPlaces.read(amount) else panic("{amount} isn't an amount")).units
-  })
-}
-
-// A job that the account had lost would show as a difference here.
-fn account_matches_the_bills() -> Bool { charged() == Peers.billed() }
-
 test "whatever fails, the next run finishes, and pays for nothing twice" {
   with_tool(() => {
     Peers.memory = 2
@@ -2067,8 +1888,6 @@ test "a service that gets a third of its calls wrong still gives the right total
     expect account_matches_the_bills()
   })
 }
-
-type Small = Int where 1 <= it <= 8
 
 data Visit {
   buildings: [Version; 4],
