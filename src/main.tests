@@ -10,18 +10,17 @@ import ./fake_service { FakeService }
 import ./samples { Version }
 import ./scenes/helpers {
   Few, Small, account, account_matches_the_bills, all_bought, back_up_first_job, buy, buy_ignoring,
-  by_basin, by_building, charged, columns, done, explained_gaps, figures, first_job, gaps, job_ids,
-  losses, move, purchases, rated_report, report_command, report_files, run_line, set_buildings,
-  set_one_basin, set_rated_lists, set_rated_service, set_rated_study, set_rates, set_storms,
-  start_buying, three_buildings, three_storms, whole_report, write_job, write_off_job,
-  write_three_jobs,
+  by_basin, by_building, charged, columns, done, figures, first_job, gaps, job_ids, losses, move,
+  rated_report, report_command, report_files, run_line, set_buildings, set_rated_lists,
+  set_rated_service, set_rated_study, set_rates, set_storms, start_buying, three_buildings,
+  three_storms, whole_report, write_job, write_off_job, write_three_jobs,
 }
 
 with scenarios
 with Peers = FakeService.new()
 
 // Runs a story on a new machine, which has the tool and two small lists.
-fn with_tool(story: fn()) {
+pub fn with_tool(story: fn()) {
   settings: [Str] = ["FLOOD_URL={peer_address("service")}", "FLOOD_TOKEN=placeholder-token"]
   scenarios.run(main, autostart: false, settings: settings, () => {
     set_buildings("b1,Avon,100 b2,Tyne,200 b3,Avon,400")
@@ -126,382 +125,6 @@ test "a damaged work folder exits with 3" {
     write_file("work/jobs/000001.json", "")
     result = run_command(report_command)
     expect result.exit_code == 3 and result.stderr.contains("jobs/000001.json is damaged")
-  })
-}
-
-// ## Buying
-
-test "a run buys a job for each basin, and adds up the losses" {
-  with_tool(() => {
-    result = buy()
-    expect result.exit_code == 0
-    expect result.stdout
-      == "Pairs: 6 counted, 0 missing.\nSpending: 8.00 charged, 0.00 held for 0 open jobs.\n"
-    expect losses() == "s1,7.00 s2,21.00" and gaps() == ""
-    expect Peers.started == ["b1 b3 x s1 s2", "b2 x s1 s2"]
-  })
-}
-
-test "a job that runs out of memory is split until it fits" {
-  with_tool(() => {
-    Peers.memory = 1
-    set_buildings("b1,Avon,100 b3,Avon,400")
-    expect buy(options: "--max-jobs 1").exit_code == 0
-    expect losses() == "s1,5.00 s2,15.00"
-    expect Peers.started
-      == ["b1 b3 x s1 s2", "b1 b3 x s1", "b1 x s1", "b3 x s1", "b1 b3 x s2", "b1 x s2", "b3 x s2"]
-  })
-}
-
-test "a pair that's too large by itself is a gap, and isn't bought again" {
-  with_tool(() => {
-    set_buildings("b1,Avon,100 b3,Avon,400")
-    Peers.heavy_rows = ["b3"]
-    expect buy().exit_code == 1
-    expect losses() == "s1,1.00 s2,3.00" and gaps() == "b3,s1,too_large b3,s2,too_large"
-
-    bought = Peers.started.size
-    expect buy().exit_code == 1 and Peers.started.size == bought
-  })
-}
-
-test "a job that's too large to send is split for free" {
-  with_tool(() => {
-    Peers.largest_request = 2
-    expect buy().exit_code == 0
-    expect Peers.started == ["b1 b3 x s1", "b1 b3 x s2", "b2 x s1 s2"]
-  })
-}
-
-test "--max-pairs limits the size of a job" {
-  with_tool(() => {
-    expect buy(options: "--max-pairs 3").exit_code == 0
-    expect Peers.started == ["b1 b3 x s1", "b1 b3 x s2", "b2 x s1 s2"]
-  })
-}
-
-test "--max-jobs limits the open jobs, counting those of an earlier run" {
-  with_tool(() => {
-    limit = each(1..=5)
-    Peers.max_jobs = limit
-    options = "--max-pairs 1 --max-jobs {limit}"
-    for _ in 0..2 {
-      expect buy(options: "{options} --wait 0s").exit_code == 1
-      expect account().count("running") == limit and Peers.started.size == limit
-    }
-
-    expect buy(options: options).exit_code == 0 and Peers.started.size == 6
-  })
-}
-
-test "when the lists change, only the remainder is bought" {
-  with_tool(() => {
-    _ = buy()
-    set_buildings("b4,Tyne,800 b3,Avon,500 b1,Avon,100")
-    expect buy().exit_code == 0 and losses() == "s1,14.00 s2,42.00"
-    expect Peers.started[2..] == ["b4 x s1 s2", "b3 x s1 s2"]
-
-    set_storms("s1,1 s2,2")
-    expect buy().exit_code == 0 and losses() == "s1,14.00 s2,28.00"
-    expect Peers.started[4..] == ["b4 x s2", "b3 b1 x s2"]
-
-    // Going back to the first lists costs nothing.
-    set_buildings("b1,Avon,100 b2,Tyne,200 b3,Avon,400")
-    set_storms("s1,1 s2,3")
-    expect buy().exit_code == 0 and losses() == "s1,7.00 s2,21.00" and Peers.started.size == 6
-
-    expect buy(model: "m2").exit_code == 0 and losses() == "s1,14.00 s2,42.00"
-  })
-}
-
-test "a job that fails is tried again by the next run, and not by this one" {
-  with_tool(() => {
-    Peers.failing_basin = "Tyne"
-    expect buy().exit_code == 1 and gaps() == "b2,s1,failed b2,s2,failed"
-    expect account() == "done,5.00,0.00 failed,1.00,0.00"
-
-    Peers.failing_basin = ""
-    expect buy().exit_code == 0 and Peers.started[2..] == ["b2 x s1 s2"]
-  })
-}
-
-test "a job whose quote expires is ordered again by the next run, and not by this one" {
-  with_tool(() => {
-    Peers.quotes_expire = true
-    expect buy().exit_code == 1 and account() == "withdrawn,0.00,0.00 withdrawn,0.00,0.00"
-
-    Peers.quotes_expire = false
-    expect buy().exit_code == 0 and Peers.started.size == 2
-  })
-}
-
-test "a job that an earlier run left open, and that fails, is ordered again once" {
-  with_tool(() => {
-    set_buildings("b2,Tyne,200")
-    Peers.failing_basin = "Tyne"
-    expect buy(options: "--wait 0s").exit_code == 1 and account() == "running,0.00,4.00"
-
-    if each(true, false) {
-      expect buy().exit_code == 1 and account() == "failed,1.00,0.00 failed,1.00,0.00"
-    } else {
-      Peers.failing_basin = ""
-      expect buy().exit_code == 0 and account() == "failed,1.00,0.00 done,3.00,0.00"
-    }
-  })
-}
-
-test "a piece that the service refuses is a gap, with its reason" {
-  with_tool(() => {
-    set_buildings("b1,Avon,100 b2,Tyne,200")
-    Peers.refused_basin = "Avon"
-    expect buy().exit_code == 1 and losses() == "s1,2.00 s2,6.00"
-    expect columns("work/report/gaps.csv", ["building", "reason", "detail"])
-      == "b1,refused,no such basin b1,refused,no such basin"
-
-    Peers.largest_request = 0
-    expect buy().exit_code == 1 and gaps() == "b1,s1,refused b1,s2,refused"
-  })
-}
-
-// ## Rows that the service refuses
-
-fn set_large_basin() {
-  set_one_basin(500, 100)
-  Peers.bill_full_price(pair_price: 1)
-  Peers.memory = 50_000
-  Peers.largest_request = 50_000
-}
-
-test "one refused building doesn't cost the rest of its basin" {
-  set_time_limit(120s)
-  with_tool(() => {
-    set_large_basin()
-    Peers.refused_rows = ["b17"]
-    its_pairs = List.filled_by(100, at => "b17,s{at + 1},refused,can't place building b17")
-    for _ in 0..2 {
-      result = buy()
-      expect result.exit_code == 1 and result.stdout.contains("49,900 counted, 100 missing")
-      expect purchases() == "499,100,501.00" and Peers.started.size == 1
-      expect explained_gaps() == its_pairs.join(" ")
-    }
-
-    corrected = (read_file("buildings.csv") else "").replace("b17,Avon,1", "b17,Avon,2")
-    write_file("buildings.csv", corrected)
-    Peers.refused_rows = []
-    expect buy().exit_code == 0 and purchases() == "499,100,501.00 1,100,3.00"
-  })
-}
-
-test "refused buildings and storms are all left out of one job" {
-  set_time_limit(120s)
-  with_tool(() => {
-    set_large_basin()
-    Peers.refused_rows = ["b1", "b500", "s1"]
-    result = buy()
-    expect result.exit_code == 1 and result.stdout.contains("49,302 counted, 698 missing")
-    expect purchases() == "498,99,495.02" and gaps().count("refused") == 698
-  })
-}
-
-test "a piece of which nothing is accepted is left after 30 quotes" {
-  set_time_limit(120s)
-  with_tool(() => {
-    set_large_basin()
-    Peers.refused_basin = "Avon"
-    expect buy().exit_code == 1 and Peers.calls <= 30 and account() == ""
-    expect (read_file("work/report/gaps.csv") else "").count(",refused,,no such basin\n") == 50_000
-  })
-}
-
-test "whichever rows are refused, the rest is bought in one job, and each gap names its row" (
-  is_building_refused: [Bool; 5],
-  is_storm_refused: [Bool; 4],
-  waits: Bool,
-) {
-  with_tool(() => {
-    set_one_basin(5, 4)
-    var expected_gaps = List<Text>()
-    for b in 1..=5 {
-      if is_building_refused[b - 1] { Peers.refused_rows.push("b{b}") }
-      for s in 1..=4 {
-        if is_storm_refused[s - 1] { Peers.refused_rows.push_unique("s{s}") }
-        if is_building_refused[b - 1] {
-          expected_gaps.push("b{b},s{s},refused,can't place building b{b}")
-        } else if is_storm_refused[s - 1] {
-          expected_gaps.push("b{b},s{s},refused,can't model storm s{s}")
-        }
-      }
-    }
-
-    (buildings, storms) =
-      (is_building_refused.count(it => not it), is_storm_refused.count(it => not it))
-    pairs = buildings * storms
-    if not waits {
-      _ = buy(options: "--wait 0s")
-      expect Peers.started.size == min(pairs, 1)
-    }
-
-    for _ in 0..2 {
-      expect buy().exit_code == if pairs == 20 { 0 } else { 1 }
-      expect explained_gaps() == expected_gaps.join(" ")
-      expect purchases() == if pairs == 0 { "" } else { "{buildings},{storms},{pairs + 1}.00" }
-    }
-  })
-}
-
-test "the search for refused rows gets past calls that fail" {
-  with_tool(() => {
-    set_one_basin(20, 4)
-    Peers.refused_rows = ["b1", "b7", "b20", "s3"]
-    set_peer("service", :flaky(33))
-    expect buy(options: "--patience 1h --wait 2h").exit_code == 1 and purchases() == "17,3,52.00"
-  })
-}
-
-test "an endless search for refused rows doesn't outlast the patience, or hold up other basins" {
-  with_tool(() => {
-    set_buildings("b1,Avon,1 b2,Avon,1 b3,Avon,1 b4,Tyne,200")
-    Peers.refused_rows = ["b1"]
-    Peers.hangs = [(:quote, "b3")]
-    expect buy(options: "--patience 1m --wait 1h").exit_code == 4
-    expect Peers.started == ["b4 x s1 s2"]
-  })
-}
-
-test "whatever fails, looking for refused rows buys only the rest" {
-  with_tool(() => {
-    set_one_basin(2, 2)
-    Peers.refused_rows = ["b1"]
-    _ = simulate(() => buy(4, "--wait 0s"))
-    expect buy(4).exit_code == 1 and gaps() == "b1,s1,refused b1,s2,refused"
-    expect Peers.started == ["b2 x s1 s2"]
-  })
-}
-
-// ## Rows that are too large
-
-// How a row is too large, if it is.
-type Bulk = sound | heavy | wide
-
-fn Bulk.give_to(self, id: Str) {
-  if self is :heavy { Peers.heavy_rows.push(id) }
-  if self is :wide { Peers.wide_rows.push(id) }
-}
-
-fn edit_list(file: Str, before: Str, after: Str) {
-  write_file(file, (read_file(file) else panic("{file} is missing")).replace(before, after))
-}
-
-// Returns the size and the charge of each job that this run orders.
-fn new_purchases() -> Text {
-  earlier = Peers.started.size
-  _ = buy(10_000)
-  purchases().words().list()[earlier..].join(" ")
-}
-
-test "beside a building that's too large, an edited or added one is bought in one job" {
-  set_time_limit(120s)
-  with_tool(() => {
-    set_one_basin(20, 100)
-    Peers.bill_full_price(pair_price: 1)
-    Peers.memory = 50_000
-    Peers.largest_request = 50_000
-    (bulk, reason) = each((Bulk.heavy, "too_large,"), (Bulk.wide, "refused,it's too large to send"))
-    bulk.give_to("b7")
-    its_pairs = List.filled_by(100, at => "b7,s{at + 1},{reason}").join(" ")
-    expect buy(10_000).exit_code == 1 and explained_gaps() == its_pairs
-
-    edit_list("buildings.csv", "b3,Avon,1", "b3,Avon,2")
-    expect new_purchases() == "1,100,3.00" and explained_gaps() == its_pairs
-
-    edit_list("buildings.csv", "b20,", "b21,Avon,1\nb20,")
-    expect new_purchases() == "1,100,3.00" and explained_gaps() == its_pairs
-  })
-}
-
-test "beside a storm that's too large, an added one is bought in one job" {
-  set_time_limit(120s)
-  with_tool(() => {
-    set_one_basin(200, 5)
-    Peers.bill_full_price(pair_price: 1)
-    each(Bulk.heavy, Bulk.wide).give_to("s2")
-    _ = buy(10_000)
-    its_pairs = explained_gaps()
-
-    set_one_basin(200, 6)
-    expect new_purchases() == "200,1,4.00" and explained_gaps() == its_pairs
-  })
-}
-
-test "a row that's too large to send is set apart even from one that's refused" {
-  with_tool(() => {
-    set_one_basin(20, 10)
-    Peers.wide_rows = ["b7", "s2"]
-    Peers.refused_rows = ["b9", "s5"]
-    expect new_purchases() == "18,8,145.00"
-  })
-}
-
-test "a quote that fails for a while doesn't add a job beside a row that's too large to send" {
-  with_tool(() => {
-    set_one_basin(4, 10)
-    Peers.wide_rows = ["b2"]
-    Peers.unquotable = [each("b1", "b3")]
-    process = start_buying(100)
-    wait(2s)
-    Peers.unquotable = []
-    expect process.wait_for_exit(5m) == 1 and purchases() == "3,10,31.00"
-  })
-}
-
-test "a quote that always fails doesn't hold up the rest of a piece that's too large to send" {
-  with_tool(() => {
-    set_one_basin(4, 1)
-    Peers.largest_request = 1
-    id = each("b1", "b4")
-    Peers.unquotable = [id]
-    _ = buy(options: each("--wait 0s", "--patience 20s"))
-    expect Peers.started.size == 3 and gaps().contains("{id},s1,not_ordered")
-  })
-}
-
-// A row that's edited is sound.
-type Row = kept(Bulk) | edited
-
-test "whichever rows are too large, the edited rows of a list are bought in one job" (
-  rows: [Row; 6],
-  is_other_wide: [Bool; 4],
-  edits_buildings: Bool,
-) {
-  with_tool(() => {
-    (file, prefix, other_prefix, cells) = if edits_buildings {
-      ("buildings.csv", "b", "s", "Avon,")
-    } else {
-      ("storms.csv", "s", "b", "")
-    }
-
-    if edits_buildings { set_one_basin(6, 4) } else { set_one_basin(4, 6) }
-    for at, row in rows {
-      if row is :kept(bulk) { bulk.give_to("{prefix}{at + 1}") }
-    }
-
-    for at, is_wide in is_other_wide {
-      if is_wide { Bulk.wide.give_to("{other_prefix}{at + 1}") }
-    }
-
-    _ = buy()
-    gaps_before = explained_gaps()
-    for at, row in rows {
-      if row is :edited {
-        edit_list(file, "{prefix}{at + 1},{cells}1", "{prefix}{at + 1},{cells}2")
-      }
-    }
-
-    (edited, others) = (rows.count(row => row is :edited), is_other_wide.count(it => not it))
-    size = if edits_buildings { "{edited},{others}" } else { "{others},{edited}" }
-    expect new_purchases()
-      == if edited * others == 0 { "" } else { "{size},{edited * others + 1}.00" }
-    expect explained_gaps() == gaps_before
   })
 }
 
