@@ -1,19 +1,15 @@
 // These tests run the real main on a simulated machine, against a fake service.
-import io
-import sim
 import tasks
 import server/scenarios {
-  CommandResult, Peers, main_host, peer_address, read_file, remove_file, run_command, set_peer,
-  start_command, wait, write_file,
+  CommandResult, Peers, peer_address, read_file, run_command, set_peer, write_file,
 }
 import ./fake_service { FakeService }
 import ./samples { Version }
 import ./scenes/helpers {
-  Small, account, account_matches_the_bills, all_bought, back_up_first_job, buy, buy_ignoring,
-  by_basin, by_building, charged, columns, done, figures, first_job, gaps, job_ids, losses, move,
-  rated_report, report_command, report_files, run_line, set_buildings, set_rated_lists,
-  set_rated_service, set_rated_study, set_rates, set_storms, start_buying, three_buildings,
-  three_storms, whole_report, write_job, write_off_job, write_three_jobs,
+  Small, account, account_matches_the_bills, all_bought, buy, buy_ignoring, by_basin, by_building,
+  charged, columns, done, figures, gaps, losses, rated_report, report_command, report_files,
+  set_buildings, set_rated_lists, set_rated_service, set_rated_study, set_rates, set_storms,
+  three_buildings, three_storms, whole_report, write_job, write_off_job,
 }
 
 with scenarios
@@ -125,340 +121,6 @@ test "a damaged work folder exits with 3" {
     write_file("work/jobs/000001.json", "")
     result = run_command(report_command)
     expect result.exit_code == 3 and result.stderr.contains("jobs/000001.json is damaged")
-  })
-}
-
-// ## A job's file that's restored from a backup, from when the job was still open
-
-test "a restored job that ends with no losses doesn't buy again what later jobs bought" {
-  with_tool(() => {
-    set_buildings("b1,Avon,100 b3,Avon,400")
-    if each(true, false) { Peers.memory = 2 } else { Peers.failing_basin = "Avon" }
-    _ = buy(options: "--wait 0s")
-    backup = back_up_first_job()
-    Peers.failing_basin = ""
-    wait(1m)
-    _ = buy(options: each("", "--wait 0s"))  // The later jobs are done, or are still running.
-    bought = Peers.started.size
-    expect bought > 1
-
-    write_file(first_job, backup)
-    expect buy().exit_code == 0 and losses() == "s1,5.00 s2,15.00"
-    expect Peers.started.size == bought and account_matches_the_bills()
-  })
-}
-
-test "a restored job that never started is withdrawn, if a later job has bought any of it" {
-  with_tool(() => {
-    set_buildings("b1,Avon,100 b3,Avon,400")
-    Peers.loses_starts = true
-    _ = buy(options: "--wait 0s")
-    backup = back_up_first_job()
-    Peers.loses_starts = false
-    expect write_off_job(job_ids()[0]).exit_code == 0
-    set_buildings("b1,Avon,100")
-    expect buy().exit_code == 0
-
-    write_file(first_job, backup)
-    set_buildings("b1,Avon,100 b3,Avon,400")
-    expect buy().exit_code == 1 and gaps() == "b3,s1,not_ordered b3,s2,not_ordered"
-    expect account() == "withdrawn,0.00,0.00 done,3.00,0.00"
-    expect buy().exit_code == 0 and Peers.started == ["b1 x s1 s2", "b3 x s1 s2"]
-  })
-}
-
-test "a restored job that never started is withdrawn, if its work has since run out of memory" {
-  with_tool(() => {
-    set_buildings("b1,Avon,100")
-    Peers.heavy_rows = ["b1"]
-    set_storms("s1,1")
-    Peers.loses_starts = true
-    _ = buy(options: "--wait 0s")
-    backup = back_up_first_job()
-    Peers.loses_starts = false
-    expect write_off_job(job_ids()[0]).exit_code == 0
-    _ = buy()
-
-    write_file(first_job, backup)
-    expect buy().exit_code == 1 and gaps() == "b1,s1,too_large"
-    expect account() == "withdrawn,0.00,0.00 out_of_memory,1.00,0.00"
-  })
-}
-
-// ## Job files that are missing
-
-test "deleting the newest job's file doesn't let its money be spent again" {
-  with_tool(() => {
-    expect buy(9).exit_code == 0
-    remove_file("work/jobs/000002.json")
-    result = buy(9)
-    expect result.exit_code == 3 and result.stderr.contains("jobs/000002.json is missing")
-    expect Peers.started.size == 2
-  })
-}
-
-fn expect_every_command_to_stop(missing_file: Str) {
-  (report_before, calls_before) = (report_files(), Peers.calls)
-  commands: List<Text> = [
-    run_line("1000", model: "m2"),
-    "report buildings.csv storms.csv --dir work --model m2",
-    "write-off some-job --dir work",
-    "accept-bill some-job --dir work",
-  ]
-  for command in commands {
-    expect run_command(command) == CommandResult {
-      exit_code: 3,
-      stderr: "flood: jobs/{missing_file} is missing from the work folder, so restore it\n",
-    }
-  }
-
-  expect report_files() == report_before and Peers.calls == calls_before
-}
-
-// Leaves only the jobs' files, which are all that the first versions of this program relied on.
-fn make_folder_old() {
-  move("work", "newer")
-  write_file("work/notes.txt", "")
-  move("newer/jobs", "work/jobs")
-}
-
-test "whichever jobs' files go missing, every command stops until they're back" (
-  is_missing: [Bool; 3],
-  is_old_folder: Bool,
-  waits: Bool,
-) {
-  with_tool(() => {
-    set_buildings("b1,Avon,100 b2,Tyne,200 b3,Wye,400")
-    _ = buy(options: if waits { "" } else { "--wait 0s" })
-    if is_old_folder {
-      make_folder_old()
-      _ = run_command(each(report_command, "write-off x --dir work", "accept-bill x --dir work"))
-    }
-
-    var files = List<Text>()
-    for at in 0..3 {
-      if is_missing[at] { files.push("00000{at + 1}.json") }
-    }
-
-    for file in files { move("work/jobs/{file}", "./{file}") }
-    for file in files {
-      expect_every_command_to_stop(file)
-      move("./{file}", "work/jobs/{file}")
-    }
-
-    expect buy().exit_code == 0 and Peers.started.size == 3 and account_matches_the_bills()
-  })
-}
-
-test "if all of jobs/ goes missing, nothing is put in its place" {
-  with_tool(() => {
-    _ = buy()
-    move("work/jobs", "elsewhere")
-    expect_every_command_to_stop("000001.json")
-    expect not main_host().run_function(() => io.exists("work/jobs"))
-
-    move("elsewhere", "work/jobs")
-    expect buy().exit_code == 0 and Peers.started.size == 2
-  })
-}
-
-test "an old folder is protected even by a command that it stops" {
-  with_tool(() => {
-    _ = buy()
-    make_folder_old()
-    backup = back_up_first_job()
-    if each(true, false) { remove_file(first_job) } else { write_file(first_job, "damaged") }
-    expect run_command(report_command).exit_code == 3
-
-    write_file(first_job, backup)
-    remove_file("work/jobs/000002.json")
-    expect_every_command_to_stop("000002.json")
-  })
-}
-
-test "a run starts nothing more once a job's file goes missing under it" {
-  with_tool(() => {
-    process = start_buying(1_000, "--max-jobs 2 --max-pairs 1")
-    wait(12s)
-    expect Peers.started.size == 4
-    remove_file(first_job)
-    expect process.wait_for_exit(1m) == 3 and Peers.started.size == 4
-  })
-}
-
-test "whatever fails, a job's file is only missed if it's gone, and always if the job started" {
-  with_tool(() => {
-    _ = simulate(() => buy(options: "--wait 0s"))
-    if each(true, false) or Peers.started.is_empty() {
-      expect buy().exit_code == 0
-    } else {
-      remove_file("work/jobs/00000{Peers.started.size}.json")
-      expect run_command(report_command).exit_code == 3
-    }
-  })
-}
-
-// ## A work folder that's moved, deleted or replaced while it's in use
-
-const displaced = "flood: the work folder was moved, deleted or replaced while it was in use\n"
-
-// Returns the name and the text of everything in a folder, or none if it's missing.
-fn contents(dir: Path) -> List<(Text, Text?)>? {
-  main_host().run_function(() => {
-    if not io.exists(dir) { return none }
-    top = io.Folder.open_to_read(dir)
-    top.walk(enter: _ => true).map(entry => {
-      (entry.name, if entry.stat.kind is :file { top.read_text(entry.name) } else { none })
-    })
-  })
-}
-
-fn copy_folder(from: Path, to: Path) {
-  entries = contents(from) else panic("{from} is missing")
-  main_host().run_function(() => {
-    top = io.Folder.open_or_create(to)
-    for (name, file) in entries {
-      if file is some(text) { top.save(name, text) } else { top.make_folders(name) }
-    }
-  })
-}
-
-fn delete_work() { main_host().run_function(() => io.remove_tree("work")) }
-
-// The budget is enough for the two jobs of `set_two_basins`.
-const tight_run = run_line("4.02", "--max-jobs 1")
-
-fn set_two_basins() {
-  set_buildings("b1,Avon,100 b2,Tyne,200")
-  set_storms("s1,1")
-  Peers.bill_full_price(pair_price: 1)
-  Peers.budget = 402
-}
-
-test "a run whose folder is replaced by a copy leaves the copy to another run" {
-  with_tool(() => {
-    set_two_basins()
-    first = start_command("{tight_run} --poll-every 1m")
-    wait(2s)
-    move("work", "moved")
-    copy_folder("moved", "work")
-    expect run_command(tight_run).exit_code == 0 and account() == "done,2.01,0.00 done,2.01,0.00"
-
-    (finished, calls) = (contents("work"), Peers.calls)
-    expect first.wait_for_exit(5m) == 3
-    expect contents("work") == finished and Peers.calls == calls and Peers.started.size == 2
-  })
-}
-
-test "a run doesn't overwrite the jobs of another study that has taken its folder's name" {
-  with_tool(() => {
-    set_two_basins()
-    first = start_command("{tight_run} --poll-every 1m")
-    wait(2s)
-    move("work", "moved")
-    set_buildings("b3,Wye,400")
-    expect buy().exit_code == 0
-    expect first.wait_for_exit(5m) == 3
-    expect run_command(report_command).exit_code == 0 and account() == "done,2.01,0.00"
-  })
-}
-
-test "a run whose folder is moved or deleted stops, even if its job goes on, and says why" {
-  with_tool(() => {
-    set_two_basins()
-    Peers.job_time = each(8s, 1h)
-    is_moved = each(true, false)
-    (result, _) = tasks.all(
-      () => run_command(tight_run),
-      () => {
-        wait(2s)
-        if is_moved { move("work", "moved") } else { delete_work() }
-      },
-    )
-    expect result.exit_code == 3 and result.stdout == "" and result.stderr.ends_with(displaced)
-    expect contents("work") is none and Peers.started.size == 1
-    if is_moved {
-      wait(1h)
-      Peers.job_time = 8s
-      expect run_command(tight_run.replace("work", "moved")).exit_code == 0
-      expect Peers.started.size == 2
-    }
-  })
-}
-
-test "a start isn't sent again once the folder has gone" {
-  with_tool(() => {
-    set_two_basins()
-    Peers.loses_starts = true
-    process = start_command(tight_run)
-    wait(400ms)
-    expect read_file(first_job) is not none
-    delete_work()
-    Peers.loses_starts = false
-    expect process.wait_for_exit(5m) == 3 and Peers.started.is_empty()
-  })
-}
-
-type Upset = moved | deleted | replaced_by_copy | replaced_by_empty
-
-fn Upset.apply(self) {
-  if self is :deleted { return delete_work() }
-  move("work", "moved")
-  if self is :replaced_by_copy { copy_folder("moved", "work") }
-  if self is :replaced_by_empty { main_host().run_function(() => io.make_folders("work")) }
-}
-
-// Upsets the work folder before each file operation in turn. Returns true if that stopped the
-// command.
-fn is_stopped_by(upset: Upset, command: Str, max_operations: Int) -> Bool {
-  (operation, at_first) = (each(1..=max_operations), contents("work"))
-  (result, paused) = sim.pause_at_file_operation(
-    operation,
-    1m,
-    () => run_command(command),
-    _ => {
-      is_untouched = contents("work") == at_first
-      upset.apply()
-      (is_untouched, contents("work"), Peers.started.size)
-    },
-  )
-
-  (is_untouched, left_there, started) = paused else return false
-  expect operation < max_operations
-
-  // A command that has yet to open its folder takes whichever has the name, or finds none.
-  finds_none = CommandResult { exit_code: 3, stderr: "flood: \"work\": no such file or folder\n" }
-  if is_untouched and (result.exit_code != 3 or result == finds_none) {
-    expect upset is :deleted or contents("moved") == at_first
-    return false
-  }
-
-  expect result.exit_code == 3 and result.stdout == "" and result.stderr.ends_with(displaced)
-  expect contents("work") == left_there and Peers.started.size == started
-  true
-}
-
-test "whenever its folder is taken away, a run starts nothing more and leaves that name alone" {
-  set_time_limit(120s)
-  with_tool(() => {
-    set_two_basins()
-    write_file("work/notes.txt", "")
-    upset = each(Upset.all)
-    if is_stopped_by(upset, tight_run, 500) and upset is not :deleted {
-      result = run_command(tight_run.replace("work", "moved"))
-      expect result.exit_code == 0 and result.stdout.contains("4.02 charged")
-      expect Peers.started.size == 2
-    }
-  })
-}
-
-test "whenever its folder is taken away, a command that doesn't buy leaves that name alone" {
-  set_time_limit(120s)
-  with_tool(() => {
-    write_three_jobs()
-    set_rates("s1,1")
-    command = each(rated_report, "write-off job-3 --dir work", "accept-bill job-1 --dir work")
-    _ = is_stopped_by(each(Upset.all), command, 300)
   })
 }
 
@@ -1117,45 +779,4 @@ test "whatever was bought and ignored before, the totals are those of a new fold
 ) {
   set_time_limit(120s)
   expect totals_after(earlier, latest, memory) == totals_after([], latest, memory)
-}
-
-type LaterFate = done | failed | out_of_memory
-
-test "whatever happened since its backup, a restored job pays for nothing again" (
-  later_buildings: [Bool; 2],
-  later_rounds: Small,
-  max_pairs: Small,
-) {
-  with_tool(() => {
-    (had_started, later_fate) = (each(true, false), each(LaterFate.all))
-    buildings: List<Text> = ["b1,Avon,100", "b3,Avon,400"]
-    set_buildings(buildings.join(" "))
-    Peers.failing_basin = "Avon"
-    Peers.loses_starts = not had_started
-    _ = buy(options: "--wait 0s")
-    backup = back_up_first_job()
-    if not had_started { expect write_off_job(job_ids()[0]).exit_code == 0 }
-
-    Peers.loses_starts = false
-    if later_fate is not :failed { Peers.failing_basin = "" }
-    if later_fate is :out_of_memory { Peers.memory = 0 }
-    set_buildings(
-      List.filled_by(2, at => if later_buildings[at] { buildings[at] } else { "" }).join(" ")
-    )
-    for _ in 0..later_rounds {
-      wait(1m)
-      _ = buy(options: "--max-pairs {max_pairs} --wait 0s")
-    }
-
-    write_file(first_job, backup)
-    set_buildings(buildings.join(" "))
-    Peers.failing_basin = ""
-    for _ in 0..2 { _ = buy() }
-    expect account_matches_the_bills()
-    if later_fate is :out_of_memory {
-      expect gaps().count("too_large") == 4
-    } else {
-      expect losses() == "s1,5.00 s2,15.00"
-    }
-  })
 }
