@@ -2,6 +2,7 @@
 // row is to blame if it's refused beside rows that were accepted. If that blames no row, the whole
 // piece stays refused.
 import random
+import ./halving
 import ./pieces { Piece, times_in_any, times_included }
 
 // With the piece's own, that's 30 quotes for a piece of which nothing is accepted.
@@ -58,18 +59,13 @@ fn Search.blame_beside<E>(edit self, accepted: Size, quote: fn(Piece) -> Text? f
   Blame { buildings, storms }
 }
 
-// Halves each group that's refused, down to single rows.
 fn refused_among<E>(rows: [Size], objection: fn([Size]) -> Text? fails E) -> Messages {
-  var found = Messages(), suspects: List<[Size]> = [rows]
-  while suspects.pop() is some(group) {
-    message = objection(group) else continue
-    if group is [row] {
-      found[row] = message
-    } else {
-      suspects.push(group[group.size / 2..])
-      suspects.push(group[..group.size / 2])
-    }
-  }
+  var found = Messages()
+  halving.narrow_down(rows, group => {
+    message = objection(group) else return true
+    if group is [row] { found[row] = message }
+    false
+  })
 
   found
 }

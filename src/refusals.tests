@@ -1,6 +1,4 @@
-fn piece_of(buildings: Size, storms: Size) -> Piece {
-  Piece { buildings: List.filled_by(buildings, at => at), storms: List.filled_by(storms, at => at) }
-}
+import ./samples { whole_piece }
 
 // Returns the blame and the number of quotes, counting the piece's own.
 fn search(piece: Piece, objection: fn(Piece) -> Text?) -> (Blame, Int) {
@@ -55,7 +53,7 @@ fn rows_below(size: Size, drawn: [u8]) -> List<Size> {
 
 test "the samples are different pairs, with as many rows as they can have" {
   (buildings, storms) = (each(1..=32), each(1..=32))
-  samples = sample_pairs(piece_of(buildings, storms))
+  samples = sample_pairs(whole_piece(buildings, storms))
   expect Set.of(samples).size == samples.size and samples.size == min(buildings * storms, 29)
   expect Set.of(samples.map(pair => pair.0)).size == min(buildings, 29)
   expect Set.of(samples.map(pair => pair.1)).size == min(storms, 29)
@@ -65,7 +63,7 @@ test "up to 28 refused rows of a large piece are found exactly" (
   extra: (Side, Side),
   drawn: (Rows, Rows),
 ) {
-  piece = piece_of(28 + extra.0, 28 + extra.1)
+  piece = whole_piece(28 + extra.0, 28 + extra.1)
   buildings = rows_below(piece.buildings.size, drawn.0)
   storms = rows_below(piece.storms.size, drawn.1)
   if buildings.is_empty() and storms.is_empty() { return }
@@ -73,7 +71,7 @@ test "up to 28 refused rows of a large piece are found exactly" (
 }
 
 test "long runs of refused rows don't hide the rest" {
-  all = piece_of(500, 100)
+  all = whole_piece(500, 100)
   (buildings, storms) = each(
     (all.buildings[..499], all.storms[..0]),
     (all.buildings[1..], all.storms[..0]),
@@ -88,7 +86,7 @@ test "a piece of which nothing is accepted takes at most 30 quotes" (
   buildings: Side,
   storms: Side,
 ) {
-  piece = piece_of(buildings, storms)
+  piece = whole_piece(buildings, storms)
   (blame, quotes) = search(piece, _ => "no such model")
   expect quotes <= 30 and blame.rest_of(piece) is none
   expect blame.messages(piece) == List.filled(piece.pair_count(), Text("no such model"))
@@ -96,13 +94,13 @@ test "a piece of which nothing is accepted takes at most 30 quotes" (
 
 test "a piece of only refused buildings, or only refused storms, has a message for each" {
   (few, others) = (each(2, 10, 28), each(1, 2, 20, 500))
-  rows = piece_of(few, 1).buildings
-  expect_exact_messages(piece_of(few, others), rows, [])
-  expect_exact_messages(piece_of(others, few), [], rows)
+  rows = whole_piece(few, 1).buildings
+  expect_exact_messages(whole_piece(few, others), rows, [])
+  expect_exact_messages(whole_piece(others, few), [], rows)
 }
 
 test "in a small piece, each pair has its own row's message, even if none is accepted" {
-  piece = piece_of(each(1..=5), each(1..=5))
+  piece = whole_piece(each(1..=5), each(1..=5))
   for buildings in 0..=piece.buildings.size {
     for storms in 0..=piece.storms.size {
       if buildings + storms == 0 { continue }
@@ -112,7 +110,7 @@ test "in a small piece, each pair has its own row's message, even if none is acc
 }
 
 test "refused buildings keep their messages if the service names a refused storm first" {
-  piece = piece_of(2, 100)
+  piece = whole_piece(2, 100)
   (blame, _) = search(piece, probe => {
     objection_to(probe, [], [0]) else objection_to(probe, piece.buildings, [])
   })
@@ -121,7 +119,7 @@ test "refused buildings keep their messages if the service names a refused storm
 }
 
 test "buildings that are only refused together leave their piece refused" {
-  piece = piece_of(8, 3)
+  piece = whole_piece(8, 3)
   (blame, _) = search(piece, probe => {
     if probe.buildings.has(2) and probe.buildings.has(5) { "they overlap" } else { none }
   })
@@ -130,7 +128,7 @@ test "buildings that are only refused together leave their piece refused" {
 }
 
 test "a building that's only refused in one storm costs one row" {
-  (piece, building, storm) = (piece_of(4, 3), each(0..4), each(0..3))
+  (piece, building, storm) = (whole_piece(4, 3), each(0..4), each(0..3))
   (blame, _) = search(piece, probe => {
     if probe.buildings.has(building) and probe.storms.has(storm) { "out of range" } else { none }
   })
@@ -142,7 +140,7 @@ test "a building that's only refused in one storm costs one row" {
 test "whatever the service says, some row is blamed, and each pair is in one part" (
   refuses: [Bool; 40],
 ) {
-  piece = piece_of(4, 3)
+  piece = whole_piece(4, 3)
   var quotes = 0
   (blame, _) = search(piece, _ => {
     quotes += 1

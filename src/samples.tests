@@ -2,6 +2,7 @@
 // jobs often overlap each other and the study.
 import ./ledger { Job, State, Work }
 import ./money { Cents }
+import ./pieces { Piece }
 import ./study { Study }
 
 // Each list is written as its rows with spaces between, such as "b1,Avon,1 b2,Avon,1".
@@ -23,6 +24,11 @@ pub fn job_for(whole: Study, take state: State) -> Job {
   }
 
   Job { id: "job", price: 10, work, state }
+}
+
+// A piece for the whole of a study of this size.
+pub fn whole_piece(buildings: Size, storms: Size) -> Piece {
+  Piece { buildings: List.filled_by(buildings, at => at), storms: List.filled_by(storms, at => at) }
 }
 
 pub type Version = absent | first | second

@@ -1,6 +1,7 @@
 // Decides where to cut a piece that's too large to send. If that's down to a few rows, halving
 // would leave them in piece after piece, and their neighbors would be bought in scraps, with a fee
 // for each. So those rows are found by asking for quotes, and are set apart first.
+import ./halving
 import ./pieces { Piece, times_included }
 
 // The rows that have been in a request that wasn't too large, by their positions in the study.
@@ -65,19 +66,12 @@ fn pair_that_fits<E>(piece: Piece, fits: fn(Piece) -> Bool fails E) -> (Size, Si
   none
 }
 
-// Halves each group that doesn't fit, down to single rows.
 fn add_those_that_fit<E>(edit known: Set<Size>, rows: [Size], fits: fn([Size]) -> Bool fails E) {
-  untried = rows.filter(row => not known.has(row))
-  if untried.is_empty() { return }
-  var groups: List<[Size]> = [untried[..]]
-  while groups.pop() is some(group) {
-    if fits(group) {
-      known.extend(group)
-    } else if group.size > 1 {
-      groups.push(group[group.size / 2..])
-      groups.push(group[..group.size / 2])
-    }
-  }
+  halving.narrow_down(rows.filter(row => not known.has(row)), group => {
+    if not fits(group) { return false }
+    known.extend(group)
+    true
+  })
 }
 
 // Returns the rows that are known and those that aren't, if there are some of each.

@@ -1,6 +1,4 @@
-fn piece_of(buildings: Size, storms: Size) -> Piece {
-  Piece { buildings: List.filled_by(buildings, at => at), storms: List.filled_by(storms, at => at) }
-}
+import ./samples { whole_piece }
 
 data Outcome { accepted: List<Piece> = [], refused: List<Piece> = [], quotes: Int = 0 }
 
@@ -30,7 +28,7 @@ fn cut_up(whole: Piece, fits: fn(Piece) -> Bool) -> Outcome {
 }
 
 test "a limit on pairs is met by halving, with three more quotes" {
-  outcome = cut_up(piece_of(64, 64), piece => piece.pair_count() <= 64)
+  outcome = cut_up(whole_piece(64, 64), piece => piece.pair_count() <= 64)
   expect outcome.accepted.size == 64 and outcome.quotes == 127 + 3
   expect outcome.accepted.all(piece => piece.buildings.size == 8 and piece.storms.size == 8)
 }
@@ -38,7 +36,7 @@ test "a limit on pairs is met by halving, with three more quotes" {
 test "one good pair is found, however many rows are too large" {
   (building, storm) = (each(0, 17, 39), each(0, 22, 39))
   good = Piece { buildings: [building], storms: [storm] }
-  expect cut_up(piece_of(40, 40), piece => piece == good).accepted == [good]
+  expect cut_up(whole_piece(40, 40), piece => piece == good).accepted == [good]
 }
 
 type Weight = Int where 0 <= it <= 5
@@ -48,7 +46,7 @@ test "only a pair that's too large by itself is refused" (
   storms: [Weight; 4],
   limit: Weight,
 ) {
-  outcome = cut_up(piece_of(5, 4), piece => {
+  outcome = cut_up(whole_piece(5, 4), piece => {
     piece.buildings.sum(at => buildings[at]) + piece.storms.sum(at => storms[at]) <= 2 * limit
   })
 
