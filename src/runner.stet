@@ -1,8 +1,7 @@
 // One run: it orders the backlog, a few jobs at a time, and polls them until they've all ended.
-import system
 import tasks
-import uuid
 import ./backlog { Backlog, MaxPairs, times_needed }
+import ./caller { Caller, new_job_id }
 import ./coverage
 import ./folder { Folder }
 import ./ledger { Job, Ledger, State, Work }
@@ -11,7 +10,7 @@ import ./pieces { Piece }
 import ./refusals { Search }
 import ./report { Gap, Skipped }
 import ./sendable { Sendable }
-import ./service { Quote, Service, Trouble }
+import ./service { Service, Trouble }
 import ./study { Study }
 import ./timer { OutOfTime, Timer }
 
@@ -31,9 +30,8 @@ pub data Limits {
 pub type Run {
   today: read Study,
   store: read Folder,
-  api: read Service,
   limits: Limits,
-  timer: Timer,
+  calls: Caller,
   pub readonly books: Ledger,
   waiting: Backlog,
   open_jobs: List<Size>,
@@ -43,8 +41,6 @@ pub type Run {
   searches: Map<Piece, Search> = Map(),  // Those that a failed quote has interrupted.
   sendable: Sendable = Sendable.new(),
   failed_probes: Set<Piece> = Set(),  // The parts that `cut_for_size` couldn't get a quote for.
-  has_advanced: Bool = false,  // In this turn, a quote came or a job was seen to have started.
-  warnings: Set<Text> = Set(),
   pub readonly problems: List<Text> = [],  // What the user has to take up with the service.
 }
   // A pair that's bought isn't waiting to be ordered, and no pair is waiting twice.
@@ -84,15 +80,16 @@ pub fn Run.new(today: Study, store: Folder, api: Service, limits: Limits) -> Run
   waiting = backlog.of(coverage.of(today, books.jobs), limits.max_pairs)
   (open_jobs, first_new_job) = (books.open_jobs(), books.jobs.size)
   clock = Timer(Clock.monotonic(), limits.wait, limits.patience)
-  Run { today, store, api, limits, timer: clock, books, waiting, open_jobs, first_new_job }
+  calls = Caller(store, api, clock, limits.poll_every)
+  Run { today, store, limits, calls, books, waiting, open_jobs, first_new_job }
 }
 
 // Works until nothing is left to do, or it's time to stop. Jobs that are still open keep their
 // prices held, and the next run takes them up.
 pub fn Run.finish(edit self) {
   loop {
-    @has_advanced = false
-    is_finished = @take_turn() catch e {
+    @calls.begin_round()
+    is_finished = @make_round() catch e {
       return match e {
         Trouble(denial) => @give_up("check FLOOD_TOKEN: {denial.message}")
         OutOfTime(limit) => if limit is :patience { @lose_patience() }
@@ -101,22 +98,11 @@ pub fn Run.finish(edit self) {
     }
 
     if is_finished { return }
-    if not @has_advanced and @timer.note_stall(Clock.monotonic()) { return @lose_patience() }
+    if @calls.end_round() { return @lose_patience() }
 
-    pause = @timer.pause(Clock.monotonic(), @limits.poll_every) else return
+    pause = @calls.pause() else return
     if tasks.sleep(pause) is not :woke { return }
   }
-}
-
-fn Run.note_progress(edit self) {
-  @has_advanced = true
-  @timer.note_progress()
-}
-
-// Returns the service, for one call. A run that has lost its folder makes no more.
-fn Run.begin_call(edit self) -> Service {
-  @store.check_place()
-  @api.within(@timer.begin_call(Clock.monotonic()))
 }
 
 fn Run.give_up(edit self, take message: Text) { @problems.push(message) }
@@ -125,36 +111,33 @@ fn Run.lose_patience(edit self) {
   @give_up("gave up after {@limits.patience} with no progress")
 }
 
-// Polls each open job, and fills the free slots. Returns true if nothing is left to do.
-fn Run.take_turn(edit self) -> Bool {
+// Polls each open job, and fills the free slots. A call that fails is made again in the next round.
+// Returns true if nothing is left to do.
+fn Run.make_round(edit self) -> Bool {
   for number in copy @open_jobs {
-    @check_on(number) catch Trouble(trouble) { @tolerate("job {@books.jobs[number].id}", trouble) }
+    @check_on(number) catch Trouble(trouble) {
+      @calls.tolerate("job {@books.jobs[number].id}", trouble)
+    }
   }
 
   @waiting.resume()
   while @may_order() and @open_jobs.size < @limits.max_jobs and @next_piece() is some(piece) {
     ordered = @reserve(piece) catch Trouble(trouble) {
       @waiting.postpone(piece, @today)
-      @tolerate("a quote for {piece.basin(@today)}", trouble)
+      @calls.tolerate("a quote for {piece.basin(@today)}", trouble)
 
       // The trouble may be with this piece alone, so the others still get their turn.
-      if trouble.is_unreachable or @timer.note_stall(Clock.monotonic()) { return false }
+      if trouble.is_unreachable or @calls.note_stall() { return false }
       continue
     }
 
     number = ordered else continue
-    @start(number) catch Trouble(trouble) { @tolerate("job {@books.jobs[number].id}", trouble) }
+    @start(number) catch Trouble(trouble) {
+      @calls.tolerate("job {@books.jobs[number].id}", trouble)
+    }
   }
 
   @open_jobs.is_empty() and not @waiting.has_postponed()
-}
-
-// The call will be made again in the next turn, unless the token is bad.
-fn Run.tolerate(edit self, subject: Str, trouble: Trouble) {
-  if trouble.is_denied { fail trouble }
-  if not trouble.is_unanswered { @timer.note_answer() }
-  warning = "{subject}: {trouble.message}"
-  if @warnings.add(warning) { Log.line("will try again: {system.unquoted_line(warning)}") }
 }
 
 // Once the service has billed more than a price, its prices no longer protect the budget. Only
@@ -194,10 +177,10 @@ fn Run.reserve(edit self, piece: Piece) -> Size? {
     return none
   }
 
-  id = new_id()
+  id = new_job_id()
   work = piece.work(@today)
   proof needed_work_is_new(work, piece, @books.jobs, @today)
-  match @quote(id, work) {
+  match @calls.quote(id, work) {
     :price(price) => {
       if @books.reserve(id, price, work, @limits.budget) is some(number) {
         @open_jobs.push(number)
@@ -213,15 +196,6 @@ fn Run.reserve(edit self, piece: Piece) -> Size? {
   none
 }
 
-fn new_id() -> Text { "{uuid.v4(Random.bytes(16))}" }
-
-fn Run.quote(edit self, id: Str, work: Work) -> Quote {
-  quote = @begin_call().quote(id, work)
-  @timer.note_answer()
-  @note_progress()
-  quote
-}
-
 // Queues the two parts of a piece that's too large to send, or makes a gap of it if no pair can be.
 fn Run.cut_for_size(edit self, piece: Piece) {
   proved require @still_needs(piece)
@@ -232,16 +206,16 @@ fn Run.cut_for_size(edit self, piece: Piece) {
   var known = replace(edit @sendable, Sendable.new()), latest = piece
   parts = known.cut(piece, probe => {
     latest = probe
-    @quote(new_id(), probe.work(@today)) is not :too_large
+    @calls.quote(new_job_id(), probe.work(@today)) is not :too_large
   }) catch Trouble(trouble) {
     // A quote that always fails mustn't hold up the whole piece, so it gets one more try at most.
-    is_last_round = @timer.pause(Clock.monotonic(), @limits.poll_every) is none
+    is_last_round = @calls.pause() is none
     if @failed_probes.add(latest) and not is_last_round {
       @sendable = known
       fail trouble
     }
 
-    @tolerate("a quote for {piece.basin(@today)}", trouble)
+    @calls.tolerate("a quote for {piece.basin(@today)}", trouble)
     piece.halves()
   }
 
@@ -271,7 +245,7 @@ fn Run.leave_out_refused_rows(edit self, piece: Piece, take search: Search) {
 
 // Returns the service's message if it refuses this part of a piece. The quote is left to expire.
 fn Run.objection_to(edit self, probe: Piece) -> Text? {
-  match @quote(new_id(), probe.work(@today)) {
+  match @calls.quote(new_job_id(), probe.work(@today)) {
     :price(_) => none
     :too_large => if probe.pair_count() == 1 { too_large_message } else { none }
     :refused(message) => message
@@ -346,7 +320,7 @@ fn Run.start(edit self, number: Size) {
   proved require ledger.buys_nothing_twice(@books.jobs, number)
   proved require ledger.all_bills_are_agreed(@books.jobs)
 
-  api = @begin_call()
+  api = @calls.begin_call()
   @record(number, start_job(api, @store, @books, number, @limits.budget))
 }
 
@@ -357,7 +331,7 @@ fn Run.is_sole_buyer(self, number: Size) -> Bool {
 }
 
 fn Run.check_on(edit self, number: Size) {
-  @record(number, @begin_call().poll(@books.jobs[number].id, @books.jobs[number].work))
+  @record(number, @calls.begin_call().poll(@books.jobs[number].id, @books.jobs[number].work))
   if @books.jobs[number].state is not :unconfirmed { return }
 
   // The study or the budget may have changed since this job was reserved. Only the service's word
@@ -367,7 +341,7 @@ fn Run.check_on(edit self, number: Size) {
   if is_wanted and @may_order() and @books.committed <= @limits.budget and @is_sole_buyer(number) {
     @start(number)
   } else {
-    @record(number, @begin_call().withdraw(@books.jobs[number].id, @books.jobs[number].work))
+    @record(number, @calls.begin_call().withdraw(@books.jobs[number].id, @books.jobs[number].work))
   }
 }
 
@@ -377,8 +351,7 @@ fn Run.record(edit self, number: Size, take state: State) {
     bill <= (old @books).jobs[number].price or not ledger.all_bills_are_agreed(@books.jobs)
   }
 
-  @timer.note_answer()
-  if state is not :unconfirmed { @note_progress() }
+  @calls.note_state(state)
   if state == @books.jobs[number].state { return }
 
   // allow(slow-guard): it counts a job's rows once, which is far less work than saving them.
