@@ -5,7 +5,8 @@ import random
 import ./halving
 import ./pieces { Piece, times_in_any, times_included }
 
-// With the piece's own, that's 30 quotes for a piece of which nothing is accepted.
+// With the piece's own, that's 30 quotes for a piece of which nothing is accepted. There's a limit
+// because a whole basin or model may be refused, and each run would then ask about every pair.
 const max_samples = 29
 
 // The service's message about each refused row, by its position in the study.
@@ -15,7 +16,7 @@ pub type Blame { buildings: Messages = Map(), storms: Messages = Map() }
 
 // `answers` has the service's objection, if any, to each part that has been quoted. So a search
 // that a failed call has interrupted can be run again, without repeating its quotes.
-pub type Search { piece: Piece, message: Text, answers: Map<Piece, Text?> }
+pub type Search { piece: Piece, pub readonly message: Text, answers: Map<Piece, Text?> }
 
 pub fn Search.new(piece: Piece, message: Str) -> Search {
   var search = Search { piece, message, answers: Map() }

@@ -7,14 +7,11 @@ import ./folder { Folder }
 import ./ledger { Job, Ledger, State, Work }
 import ./money { Cents }
 import ./pieces { Piece }
-import ./refusals { Search }
 import ./report { Gap, Skipped }
-import ./sendable { Sendable }
+import ./searches { Searches, too_large_message }
 import ./service { Service, Trouble }
 import ./study { Study }
 import ./timer { OutOfTime, Timer }
-
-const too_large_message = "it's too large to send"
 
 pub type MaxJobs = Int where it >= 1
 
@@ -32,15 +29,13 @@ pub type Run {
   store: read Folder,
   limits: Limits,
   calls: Caller,
+  searches: Searches,
   pub readonly books: Ledger,
   waiting: Backlog,
   open_jobs: List<Size>,
   first_new_job: Size,  // Jobs before this one were ordered by earlier runs.
   too_costly: List<(Piece, Cents)> = [],
   refused: List<Skipped> = [],
-  searches: Map<Piece, Search> = Map(),  // Those that a failed quote has interrupted.
-  sendable: Sendable = Sendable.new(),
-  failed_probes: Set<Piece> = Set(),  // The parts that `cut_for_size` couldn't get a quote for.
   pub readonly problems: List<Text> = [],  // What the user has to take up with the service.
 }
   // A pair that's bought isn't waiting to be ordered, and no pair is waiting twice.
@@ -81,7 +76,17 @@ pub fn Run.new(today: Study, store: Folder, api: Service, limits: Limits) -> Run
   (open_jobs, first_new_job) = (books.open_jobs(), books.jobs.size)
   clock = Timer(Clock.monotonic(), limits.wait, limits.patience)
   calls = Caller(store, api, clock, limits.poll_every)
-  Run { today, store, limits, calls, books, waiting, open_jobs, first_new_job }
+  Run {
+    today,
+    store,
+    limits,
+    calls,
+    searches: Searches(today),
+    books,
+    waiting,
+    open_jobs,
+    first_new_job,
+  }
 }
 
 // Works until nothing is left to do, or it's time to stop. Jobs that are still open keep their
@@ -171,9 +176,8 @@ fn Run.reserve(edit self, piece: Piece) -> Size? {
 
   claim @books.unaccepted_bills == old @books.unaccepted_bills
 
-  // Being refused again would count as progress, and the run might never lose its patience.
-  if @searches.swap_remove(piece) is some(search) {
-    @leave_out_refused_rows(piece, search)
+  if @searches.earlier_refusal(piece) is some(message) {
+    @leave_out_refused_rows(piece, message)
     return none
   }
 
@@ -190,7 +194,7 @@ fn Run.reserve(edit self, piece: Piece) -> Size? {
       @too_costly.push((piece, price))
     }
     :too_large => @cut_for_size(piece)
-    :refused(message) => @leave_out_refused_rows(piece, Search(piece, message))
+    :refused(message) => @leave_out_refused_rows(piece, message)
   }
 
   none
@@ -203,30 +207,13 @@ fn Run.cut_for_size(edit self, piece: Piece) {
   claim Service.start never called
   claim identical(@books, old @books)
 
-  var known = replace(edit @sendable, Sendable.new()), latest = piece
-  parts = known.cut(piece, probe => {
-    latest = probe
-    @calls.quote(new_job_id(), probe.work(@today)) is not :too_large
-  }) catch Trouble(trouble) {
-    // A quote that always fails mustn't hold up the whole piece, so it gets one more try at most.
-    is_last_round = @calls.pause() is none
-    if @failed_probes.add(latest) and not is_last_round {
-      @sendable = known
-      fail trouble
-    }
-
-    @calls.tolerate("a quote for {piece.basin(@today)}", trouble)
-    piece.halves()
-  }
-
-  @sendable = known
-  (first, second) = parts else return @refuse(piece, too_large_message)
+  (first, second) = @searches.cut(piece, edit @calls) else return @refuse(piece, too_large_message)
   @waiting.put_first(second)
   @waiting.put_first(first)
 }
 
 // Makes gaps of the rows that get a piece refused, and queues the rest of it as one piece.
-fn Run.leave_out_refused_rows(edit self, piece: Piece, take search: Search) {
+fn Run.leave_out_refused_rows(edit self, piece: Piece, message: Str) {
   proved require @still_needs(piece)
   claim if fails { @still_needs(piece) }
 
@@ -234,22 +221,9 @@ fn Run.leave_out_refused_rows(edit self, piece: Piece, take search: Search) {
   claim Service.start never called
   claim identical(@books, old @books)
 
-  blame = search.run(probe => @objection_to(probe)) catch Trouble(trouble) {
-    @searches[piece] = search
-    fail trouble
-  }
-
-  for (refused, message) in blame.refused_parts(piece) { @refuse(refused, message) }
+  blame = @searches.blame(piece, message, edit @calls)
+  for (refused, reason) in blame.refused_parts(piece) { @refuse(refused, reason) }
   if blame.rest_of(piece) is some(rest) { @waiting.put_first(rest) }
-}
-
-// Returns the service's message if it refuses this part of a piece. The quote is left to expire.
-fn Run.objection_to(edit self, probe: Piece) -> Text? {
-  match @calls.quote(new_job_id(), probe.work(@today)) {
-    :price(_) => none
-    :too_large => if probe.pair_count() == 1 { too_large_message } else { none }
-    :refused(message) => message
-  }
 }
 
 // Goes from positions in today's study to the descriptions that the ledger holds.

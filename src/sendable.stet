@@ -54,7 +54,9 @@ pub fn Sendable.cut<E>(
   )
 }
 
-// Goes along the diagonals, so that one bad row doesn't use up the first tries.
+// Goes along the diagonals, so that one bad row doesn't use up the first tries. Unlike the search
+// for refused rows, it tries every pair if it has to, since only a pair's own size may make it a
+// gap.
 fn pair_that_fits<E>(piece: Piece, fits: fn(Piece) -> Bool fails E) -> (Size, Size)? {
   for shift in 0..piece.storms.size {
     for at, building in piece.buildings {
