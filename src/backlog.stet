@@ -2,7 +2,7 @@
 // the ledger and today's study.
 import ./coverage { Coverage }
 import ./ledger { Job }
-import ./pieces { Piece, TooLarge, times_in_all, times_included, times_paired }
+import ./pieces { Piece, RanOut, times_in_all, times_included, times_paired }
 import ./study { Study }
 
 pub type MaxPairs = Int where it >= 1
@@ -10,7 +10,7 @@ pub type MaxPairs = Int where it >= 1
 pub type Backlog {
   waiting: Deque<Piece>,
   postponed: List<Piece> = [],  // `next` passes over these until `resume` is called.
-  too_large: TooLarge,
+  ran_out: RanOut,
   max_pairs: MaxPairs,
 }
 
@@ -19,8 +19,9 @@ pub spec fn Backlog.times_queued(self, building: Int, storm: Int) -> Int {
   times_in_all(@waiting.items(), building, storm) + times_in_all(@postponed, building, storm)
 }
 
-// A pair of the study has to be ordered once, unless it's been bought.
-pub spec fn times_needed(jobs: [Job], today: Study, building: Int, storm: Int) -> Int {
+// Is 1 for a pair of the study that hasn't been bought, even if it's hopeless, and 0 for any other.
+// No pair may be ordered more times than this.
+pub spec fn times_unbought(jobs: [Job], today: Study, building: Int, storm: Int) -> Int {
   if today.has_pair(building, storm) and not coverage.is_bought(jobs, today, building, storm) {
     1
   } else {
@@ -29,7 +30,7 @@ pub spec fn times_needed(jobs: [Job], today: Study, building: Int, storm: Int) -
 }
 
 // Says that a job of just this pair has run out of memory.
-spec fn is_too_large(jobs: [Job], today: Study, building: Int, storm: Int) -> Bool {
+spec fn is_hopeless(jobs: [Job], today: Study, building: Int, storm: Int) -> Bool {
   any job in jobs {
     job.state is :ended(_, :out_of_memory)
       and job.work.buildings.size == 1
@@ -38,30 +39,31 @@ spec fn is_too_large(jobs: [Job], today: Study, building: Int, storm: Int) -> Bo
   }
 }
 
-// A pair that's too large is never ordered, so a piece that had it could only be cut up.
-spec fn times_due(known: Coverage, building: Int, storm: Int) -> Int {
-  if is_too_large(known.jobs, known.study, building, storm) {
+// Is like `times_unbought`, but 0 for a hopeless pair. A run's plan has each pair just this many
+// times, since a piece that had a hopeless pair could only be cut up.
+spec fn times_worth_ordering(known: Coverage, building: Int, storm: Int) -> Int {
+  if is_hopeless(known.jobs, known.study, building, storm) {
     0
   } else {
-    times_needed(known.jobs, known.study, building, storm)
+    times_unbought(known.jobs, known.study, building, storm)
   }
 }
 
 // Each is a building and a storm.
 type Pairs = Set<(Size, Size)>
 
-spec fn are_too_large(pairs: Pairs, jobs: [Job], today: Study) -> Bool {
+spec fn are_hopeless(pairs: Pairs, jobs: [Job], today: Study) -> Bool {
   every building: Size, storm: Size {
-    pairs.has((building, storm)) == is_too_large(jobs, today, building, storm)
+    pairs.has((building, storm)) == is_hopeless(jobs, today, building, storm)
   }
 }
 
-fn pairs_too_large(jobs: [Job], today: Study) -> Pairs {
-  claim are_too_large(result, jobs, today)
+fn hopeless_pairs(jobs: [Job], today: Study) -> Pairs {
+  claim are_hopeless(result, jobs, today)
 
   var pairs = Pairs()
   for done, job in jobs {
-    invariant are_too_large(pairs, jobs[..done], today)
+    invariant are_hopeless(pairs, jobs[..done], today)
 
     if job.is_hopeless()
         and job.work.model == today.model
@@ -74,21 +76,21 @@ fn pairs_too_large(jobs: [Job], today: Study) -> Pairs {
   pairs
 }
 
-fn storms_due(known: Coverage, building: Size, too_large: Pairs) -> List<Size> {
+fn storms_worth_ordering(known: Coverage, building: Size, hopeless: Pairs) -> List<Size> {
   require building < known.study.buildings.list.size
-  proved require are_too_large(too_large, known.jobs, known.study)
+  proved require are_hopeless(hopeless, known.jobs, known.study)
   claim every storm: Int {
-    result.count(at => at == storm) == times_due(known, building, storm)
+    result.count(at => at == storm) == times_worth_ordering(known, building, storm)
   }
 
   var storms = List<Size>()
   for at, cell in known.row(building) {
     invariant every storm: Int {
       storms.count(other => other == storm)
-        == if storm < at { times_due(known, building, storm) } else { 0 }
+        == if storm < at { times_worth_ordering(known, building, storm) } else { 0 }
     }
 
-    if not cell.is_covered() and not too_large.has((building, at)) { storms.push(at) }
+    if not cell.is_covered() and not hopeless.has((building, at)) { storms.push(at) }
   }
 
   storms
@@ -118,18 +120,18 @@ fn add_to_group(edit groups: Groups, basin: Str, take storms: List<Size>, at: Si
 // Puts the buildings of a basin together if they lack the same storms.
 fn remainder(known: Coverage) -> Deque<Piece> {
   claim every building: Int, storm: Int {
-    times_in_all(result.items(), building, storm) == times_due(known, building, storm)
+    times_in_all(result.items(), building, storm) == times_worth_ordering(known, building, storm)
   }
 
-  too_large = pairs_too_large(known.jobs, known.study)
+  hopeless = hopeless_pairs(known.jobs, known.study)
   var groups = Groups()
   for at, item in known.study.buildings.list {
     invariant every building: Int, storm: Int {
       times_grouped(groups.entry_list(), building, storm)
-        == if building < at { times_due(known, building, storm) } else { 0 }
+        == if building < at { times_worth_ordering(known, building, storm) } else { 0 }
     }
 
-    storms = storms_due(known, at, too_large)
+    storms = storms_worth_ordering(known, at, hopeless)
     if not storms.is_empty() { add_to_group(edit groups, item.basin, storms, at) }
   }
 
@@ -148,10 +150,10 @@ fn remainder(known: Coverage) -> Deque<Piece> {
 
 pub fn of(known: Coverage, max_pairs: MaxPairs) -> Backlog {
   claim every building: Int, storm: Int {
-    result.times_queued(building, storm) == times_due(known, building, storm)
+    result.times_queued(building, storm) == times_worth_ordering(known, building, storm)
   }
 
-  var backlog = Backlog { waiting: remainder(known), too_large: TooLarge.new(), max_pairs }
+  var backlog = Backlog { waiting: remainder(known), ran_out: RanOut.new(), max_pairs }
   for job in known.jobs { backlog.learn_from(job, known.study) }
   backlog
 }
@@ -162,11 +164,11 @@ pub fn Backlog.learn_from(edit self, job: Job, today: Study) {
 
   if job.state is :ended(_, :out_of_memory)
       and pieces.wholly_wanted(job.work, today) is some(piece) {
-    @too_large.add(piece)
+    @ran_out.add(piece)
   }
 }
 
-pub fn Backlog.would_run_out(self, piece: Piece) -> Bool { @too_large.rules_out(piece) }
+pub fn Backlog.would_run_out(self, piece: Piece) -> Bool { @ran_out.rules_out(piece) }
 
 // Takes back what today's study still wants of a job that ended with no losses.
 pub fn Backlog.take_back(edit self, job: Job, today: Study) {
@@ -248,11 +250,10 @@ fn Backlog.split(edit self, piece: Piece) -> Bool {
   true
 }
 
-// Returns the next piece to order. It drops a single pair that has run out of memory, which the
-// report then lists as too large.
+// Returns the next piece to order. It drops a hopeless pair, which the report then lists as a gap.
 pub fn Backlog.next(edit self) -> Piece? {
   claim if result is some(piece) {
-    piece.pair_count() <= @max_pairs and not @too_large.rules_out(piece)
+    piece.pair_count() <= @max_pairs and not @ran_out.rules_out(piece)
   }
 
   // What's returned has left the backlog, and nothing has been added to it.
@@ -267,7 +268,7 @@ pub fn Backlog.next(edit self) -> Piece? {
     }
 
     piece = try @waiting.pop_front()
-    if piece.pair_count() <= @max_pairs and not @too_large.rules_out(piece) { return piece }
+    if piece.pair_count() <= @max_pairs and not @ran_out.rules_out(piece) { return piece }
     _ = @split(piece)
   }
 }

@@ -46,7 +46,8 @@ pub fn Job.is_open(self) -> Bool { @state is not :ended(_, _) }
 // Ordering one of a live job's pairs again would pay for it twice.
 fn Job.is_live(self) -> Bool { @state is :unconfirmed | :running | :ended(_, :done(_)) }
 
-// A single pair that ran out of memory can't be split, so there's no point in ordering it again.
+// A single pair that ran out of memory is hopeless. It can't be split, so there's no point in
+// ordering it again.
 pub fn Job.is_hopeless(self) -> Bool {
   @state is :ended(_, :out_of_memory) and @work.pair_count() == 1
 }

@@ -132,18 +132,18 @@ pub fn wholly_wanted(work: Work, today: Study) -> Piece? {
   if piece.pair_count() == work.pair_count() { piece } else { none }
 }
 
-// The pieces that have run out of memory, each under its first building.
-pub type TooLarge { by_building: Map<Size, List<Piece>> = Map() }
+// The pieces of any size that have run out of memory, each under its first building.
+pub type RanOut { by_building: Map<Size, List<Piece>> = Map() }
 
-pub fn TooLarge.new() -> TooLarge { TooLarge {} }
+pub fn RanOut.new() -> RanOut { RanOut {} }
 
-pub fn TooLarge.add(edit self, take piece: Piece) {
+pub fn RanOut.add(edit self, take piece: Piece) {
   first = piece.buildings[0]
   @by_building.get_or_insert(first, []).push(piece)
 }
 
 // A piece that includes all of one that ran out of memory would run out too.
-pub fn TooLarge.rules_out(self, piece: Piece) -> Bool {
+pub fn RanOut.rules_out(self, piece: Piece) -> Bool {
   (buildings, storms) = (Set.of(piece.buildings), Set.of(piece.storms))
   piece.buildings.any(first => {
     @by_building.get(first) is some(failures) and failures.any(failure => {

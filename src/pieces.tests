@@ -23,12 +23,12 @@ test "old work is found in today's study" {
 }
 
 test "only a piece that includes a whole failure is ruled out" {
-  var too_large = TooLarge.new()
-  too_large.add(piece_of([1, 2], [0, 1]))
-  expect too_large.rules_out(piece_of([2, 1], [0, 1]))
-  expect too_large.rules_out(piece_of([0, 1, 2], [0, 1, 2]))
-  expect not too_large.rules_out(piece_of([0, 1, 3], [0, 1, 2]))
-  expect not too_large.rules_out(piece_of([1, 2], [1, 2]))
+  var ran_out = RanOut.new()
+  ran_out.add(piece_of([1, 2], [0, 1]))
+  expect ran_out.rules_out(piece_of([2, 1], [0, 1]))
+  expect ran_out.rules_out(piece_of([0, 1, 2], [0, 1, 2]))
+  expect not ran_out.rules_out(piece_of([0, 1, 3], [0, 1, 2]))
+  expect not ran_out.rules_out(piece_of([1, 2], [1, 2]))
 }
 
 test "work that names a building twice is only wanted once" {

@@ -15,10 +15,10 @@ import ./totals { Total }
 pub type Reason =
   | not_ordered
   | over_budget
-  | refused
+  | refused  // This includes a pair that's too large to send.
   | outcome_unknown
   | running
-  | too_large
+  | too_large  // This is the user's word for a pair that's hopeless (see Job.is_hopeless).
   | failed
   | written_off
 

@@ -1,6 +1,6 @@
 // One run: it orders the backlog, a few jobs at a time, and polls them until they've all ended.
 import tasks
-import ./backlog { Backlog, MaxPairs, times_needed }
+import ./backlog { Backlog, MaxPairs, times_unbought }
 import ./caller { Caller, new_job_id }
 import ./coverage
 import ./folder { Folder }
@@ -8,7 +8,7 @@ import ./ledger { Job, Ledger, State, Work }
 import ./money { Cents }
 import ./pieces { Piece }
 import ./report { Gap, Skipped }
-import ./searches { Searches, too_large_message }
+import ./searches { Searches, unsendable_message }
 import ./service { Service, Trouble }
 import ./study { Study }
 import ./timer { OutOfTime, Timer }
@@ -41,7 +41,7 @@ pub type Run {
   // A pair that's bought isn't waiting to be ordered, and no pair is waiting twice.
   claim every building: Int, storm: Int {
     times_waiting(@waiting, @too_costly, building, storm)
-      <= times_needed(@books.jobs, @today, building, storm)
+      <= times_unbought(@books.jobs, @today, building, storm)
   }
   // So this run's own open jobs overlap no other.
   claim every number, job in @books.jobs {
@@ -66,7 +66,7 @@ spec fn Run.still_needs(self, piece: Piece) -> Bool {
   every building: Int, storm: Int {
     times_waiting(@waiting, @too_costly, building, storm)
         + pieces.times_included(piece, building, storm)
-      <= times_needed(@books.jobs, @today, building, storm)
+      <= times_unbought(@books.jobs, @today, building, storm)
   }
 }
 
@@ -183,7 +183,7 @@ fn Run.reserve(edit self, piece: Piece) -> Size? {
 
   id = new_job_id()
   work = piece.work(@today)
-  proof needed_work_is_new(work, piece, @books.jobs, @today)
+  proof unbought_work_is_new(work, piece, @books.jobs, @today)
   match @calls.quote(id, work) {
     :price(price) => {
       if @books.reserve(id, price, work, @limits.budget) is some(number) {
@@ -193,7 +193,7 @@ fn Run.reserve(edit self, piece: Piece) -> Size? {
 
       @too_costly.push((piece, price))
     }
-    :too_large => @cut_for_size(piece)
+    :unsendable => @cut_for_size(piece)
     :refused(message) => @leave_out_refused_rows(piece, message)
   }
 
@@ -207,7 +207,7 @@ fn Run.cut_for_size(edit self, piece: Piece) {
   claim Service.start never called
   claim identical(@books, old @books)
 
-  (first, second) = @searches.cut(piece, edit @calls) else return @refuse(piece, too_large_message)
+  (first, second) = @searches.cut(piece, edit @calls) else return @refuse(piece, unsendable_message)
   @waiting.put_first(second)
   @waiting.put_first(first)
 }
@@ -227,10 +227,10 @@ fn Run.leave_out_refused_rows(edit self, piece: Piece, message: Str) {
 }
 
 // Goes from positions in today's study to the descriptions that the ledger holds.
-proof fn needed_work_is_new(work: Work, piece: Piece, jobs: [Job], today: Study) {
+proof fn unbought_work_is_new(work: Work, piece: Piece, jobs: [Job], today: Study) {
   require piece.is_described_by(work, today)
   require every building: Int, storm: Int {
-    pieces.times_included(piece, building, storm) <= times_needed(jobs, today, building, storm)
+    pieces.times_included(piece, building, storm) <= times_unbought(jobs, today, building, storm)
   }
 
   claim every job in jobs {
@@ -339,12 +339,12 @@ fn Run.record(edit self, number: Size, take state: State) {
   :ended(_, outcome) = job.state else return
   @open_jobs.retain(other => other != number)
   @waiting.learn_from(job, @today)
-  is_due_again = match outcome {
+  should_order_again = match outcome {
     :done(_) => false
     :out_of_memory => true
     // A run doesn't repeat its own failures, which could use up the budget for nothing.
     :failed(_) | :withdrawn | :written_off => number < @first_new_job
   }
 
-  if is_due_again and @is_sole_buyer(number) { @waiting.take_back(job, @today) }
+  if should_order_again and @is_sole_buyer(number) { @waiting.take_back(job, @today) }
 }

@@ -7,11 +7,11 @@
 // - What they keep. Rows may be refused only when they're together, so those answers are kept for
 //   just one piece. A row that has fitted once will again, and a large piece is cut many times, so
 //   the rows that fit are kept for the whole run.
-// - Whether they give up. A piece that's too large can always be halved, at the risk of a fee, so
+// - Whether they give up. An unsendable piece can always be halved, at the risk of a fee, so
 //   that search gives up on a quote that keeps failing. Only quotes can show which rows are
 //   refused, so that search goes on for as long as the run does.
 // - How they resume. A refused piece isn't quoted again, since that would count as progress in
-//   every round, and the run might never lose its patience. One that's too large is, which does no
+//   every round, and the run might never lose its patience. An unsendable one is, which does no
 //   harm, as its search gives up by itself.
 import ./caller { Caller, new_job_id }
 import ./pieces { Piece, times_included }
@@ -20,7 +20,7 @@ import ./sendable { Sendable }
 import ./service { Quote, Trouble }
 import ./study { Study }
 
-pub const too_large_message = "it's too large to send"
+pub const unsendable_message = "it's too large to send"
 
 pub type Searches {
   today: read Study,
@@ -55,7 +55,7 @@ fn objection_to(probe: Piece, quote: Quote) -> Text? {
     // A single pair that can't be sent can never be bought. A larger part may only need cutting, so
     // its size is no reason to blame its rows. They stay in the rest of the piece, which is quoted
     // again, and is then cut or searched as it needs.
-    :too_large => if probe.pair_count() == 1 { too_large_message } else { none }
+    :unsendable => if probe.pair_count() == 1 { unsendable_message } else { none }
   }
 }
 
@@ -77,7 +77,7 @@ pub fn Searches.cut(edit self, piece: Piece, edit calls: Caller) -> (Piece, Piec
       fail GaveUp { trouble }
     }
 
-    quote is not :too_large
+    quote is not :unsendable
   }) catch GaveUp(ending) {
     calls.tolerate("a quote for {piece.basin(@today)}", ending.trouble)
     piece.halves()

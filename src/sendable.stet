@@ -4,13 +4,13 @@
 import ./halving
 import ./pieces { Piece, times_included }
 
-// The rows that have been in a request that wasn't too large, by their positions in the study.
+// The rows that have been in a request that could be sent, by their positions in the study.
 pub type Sendable { buildings: Set<Size> = Set(), storms: Set<Size> = Set() }
 
 pub fn Sendable.new() -> Sendable { Sendable {} }
 
-// Returns none if each of the piece's pairs is too large by itself. `fits` asks the service about a
-// part of the piece.
+// Returns none if each of the piece's pairs is unsendable by itself. `fits` asks the service about
+// a part of the piece.
 pub fn Sendable.cut<E>(
   edit self,
   piece: Piece,

@@ -70,7 +70,10 @@ fn read_reply(response: web.Response) -> Reply {
   }
 }
 
-pub type Quote = price(Cents) | too_large | refused(message: Text)
+pub type Quote =
+  | price(Cents)
+  | unsendable  // The request was too large to send, which says nothing about the job's memory.
+  | refused(message: Text)
 
 // Describes a job to the service, which costs nothing.
 pub fn Service.quote(self, id: Str, work: Work) -> Quote {
@@ -81,7 +84,7 @@ pub fn Service.quote(self, id: Str, work: Work) -> Quote {
     .raw_list("storms", work.storms)
     .finish()
   response = response_of(@api.send("/jobs/{id}", web.Request { method: "PUT", body: :json(body) }))
-  if response.status == 413 { return :too_large }
+  if response.status == 413 { return :unsendable }
   if response.status is 400 | 422 {
     reason = json.try_decode<Refusal>(response.lossy_text())
     return :refused(reason?.message else "status {response.status}")

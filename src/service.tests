@@ -23,7 +23,7 @@ fn polled_with(status: u16, body: Str) -> State {
 
 test "a quote is a price, or a reason why there's none" {
   expect quoted_with(201, `{"state":"quoted","price_cents":500}`) == :price(500)
-  expect quoted_with(413, "") == :too_large
+  expect quoted_with(413, "") == :unsendable
   expect quoted_with(422, `{"message":"no such basin"}`) == :refused("no such basin")
   expect quoted_with(400, "<html>") == :refused("status 400")
   expect quoted_with(201, `{"state":"quoted","price_cents":-1}`) fails Trouble { .. }
