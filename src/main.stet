@@ -177,12 +177,7 @@ fn buy_and_publish(today: Study, dir: Path, options: RunOptions) -> Exit {
   store = folder.open(dir)
   var run = Run(today, store, api, limits)
   with Http = client.new_pool(quiet: true) { run.finish() }
-  (known, skipped) = (coverage.of(today, run.books.jobs), run.skipped())
-  exit = publish(store, known, basis, skipped)
-  if run.unaffordable() > 0 {
-    what = if report.has_unquoted_gaps(known, skipped) { "part of the rest" } else { "the rest" }
-    Console.print("Over budget: {what} was quoted at {money.text(run.unaffordable())}.")
-  }
+  exit = publish(store, coverage.of(today, run.books.jobs), basis, run.skipped())
 
   var problems = List<Text>()
   for job in run.books.jobs {

@@ -5,14 +5,14 @@ import ./annual_report
 import ./coverage { Cell, Coverage }
 import ./folder { Folder }
 import ./ledger { Job }
-import ./money
+import ./money { Cents }
 import ./pieces { Piece }
 import ./sheet { Sheet }
 import ./study { Item, Study }
 import ./totals { Total }
 
 // Why a pair has no loss. The name of each case is written in gaps.csv.
-pub type Reason =
+type Reason =
   | not_ordered
   | over_budget
   | refused  // This includes a pair that's too large to send.
@@ -30,10 +30,18 @@ table Reason.lacks_quote(self) -> Bool {
   :refused or :too_large                  => false
 }
 
-pub data Gap { reason: Reason, job: Text = "", detail: Text = "" }
+data Gap { reason: Reason, job: Text = "", detail: Text = "" }
 
 // A piece that a run didn't order. The ledger knows nothing of it, so only that run can say why.
-pub data Skipped { piece: Piece, gap: Gap }
+pub type Skipped { piece: Piece, gap: Gap, price: Cents? = none }
+
+pub fn Skipped.refused(piece: Piece, message: Str) -> Skipped {
+  Skipped { piece, gap: Gap { reason: :refused, detail: message } }
+}
+
+pub fn Skipped.over_budget(piece: Piece, price: Cents) -> Skipped {
+  Skipped { piece, gap: Gap { reason: :over_budget }, price }
+}
 
 fn gap_after(job: Job) -> Gap {
   match job.state {
@@ -89,7 +97,7 @@ fn totals_csv(known: Coverage, sums: [Total]) -> Text {
 }
 
 // Returns, for each building, the positions in `skipped` of the pieces that include it.
-fn by_building(skipped: [Skipped], building_count: Size) -> List<List<Size>> {
+fn skips_with_each_building(skipped: [Skipped], building_count: Size) -> List<List<Size>> {
   var found = List.filled(building_count, List<Size>())
   for at, skip in skipped {
     for building in skip.piece.buildings { found[building].push(at) }
@@ -99,28 +107,13 @@ fn by_building(skipped: [Skipped], building_count: Size) -> List<List<Size>> {
 }
 
 // Returns, for each storm, which of a building's `skips` has it.
-fn by_storm(skipped: [Skipped], skips: [Size], storm_count: Size) -> List<Size?> {
+fn skip_with_each_storm(skipped: [Skipped], skips: [Size], storm_count: Size) -> List<Size?> {
   var found = List<Size?>.filled(storm_count, none)
   for skip in skips {
     for storm in skipped[skip].piece.storms { found[storm] = skip }
   }
 
   found
-}
-
-// It goes by the gaps, so it doesn't matter how the run came to leave them.
-pub fn has_unquoted_gaps(known: Coverage, skipped: [Skipped]) -> Bool {
-  for at, skips in by_building(skipped, known.study.buildings.list.size) {
-    row = known.row(at)
-    skip_at = by_storm(skipped, skips, row.size)
-    for storm in totals.missing_storms(row) {
-      if skip_at[storm] is none and gap_of(row[storm], known.jobs).reason.lacks_quote() {
-        return true
-      }
-    }
-  }
-
-  false
 }
 
 // The first three columns of gaps.csv, which say which pair a row is about.
@@ -146,14 +139,16 @@ spec fn gaps_table(known: Coverage, count: Int) -> List<List<Text>> {
     + range_list(0, count).flat_map(building => pairs_missing(known, building))
 }
 
-// `skips` has the positions in `skipped` of the pieces that include this building.
-fn add_gaps(edit out: Sheet, known: Coverage, at: Size, skipped: [Skipped], skips: [Size]) {
+// `skips` has the positions in `skipped` of the pieces that include this building. Returns true if
+// any of its gaps lacks a quote.
+fn add_gaps(edit out: Sheet, known: Coverage, at: Size, skipped: [Skipped], skips: [Size]) -> Bool {
   require at < known.study.buildings.list.size
   claim pairs_named(out.rows) == pairs_named((old out).rows) + pairs_missing(known, at)
 
   (building, row) = (known.study.buildings.list[at], known.row(at))
-  skip_at = by_storm(skipped, skips, row.size)
+  skip_at = skip_with_each_storm(skipped, skips, row.size)
   missing = totals.missing_storms(row)
+  var lacks_quote = false
   for done, storm in missing {
     invariant pairs_named(out.rows)
       == pairs_named((old out).rows)
@@ -167,29 +162,34 @@ fn add_gaps(edit out: Sheet, known: Coverage, at: Size, skipped: [Skipped], skip
 
     storm_id = known.study.storms.list[storm].id
     out.add_cells([building.basin, building.id, storm_id, gap.reason.name, gap.job, gap.detail])
+    if gap.reason.lacks_quote() { lacks_quote = true }
   }
+
+  lacks_quote
 }
 
-// There may be a row for every pair, so this is written a building at a time. The sheet is only
-// returned for the claim's sake.
-fn write_gaps<E>(known: Coverage, skipped: [Skipped], add: fn([u8]) fails E) -> Sheet {
+// The sheet is only here for the claims' sake.
+data WrittenGaps { sheet: Sheet, any_lacks_quote: Bool }
+
+// There may be a row for every pair, so this is written a building at a time.
+fn write_gaps<E>(known: Coverage, skipped: [Skipped], add: fn([u8]) fails E) -> WrittenGaps {
   claim if succeeds {
-    sheet.reads_as(result.sent, result.rows)
-      and pairs_named(result.rows) == gaps_table(known, known.study.buildings.list.size)
+    sheet.reads_as(result.sheet.sent, result.sheet.rows)
+      and pairs_named(result.sheet.rows) == gaps_table(known, known.study.buildings.list.size)
   }
 
-  var out = Sheet.new()
+  var out = Sheet.new(), any_lacks_quote = false
   out.add_row(["basin", "building", "storm", "reason", "job", "detail"])
   out.flush(add)
-  skips_of = by_building(skipped, known.study.buildings.list.size)
+  skips_of = skips_with_each_building(skipped, known.study.buildings.list.size)
   for at in 0..known.study.buildings.list.size {
     invariant sheet.reads_as(out.sent, out.rows) and pairs_named(out.rows) == gaps_table(known, at)
 
-    add_gaps(edit out, known, at, skipped, skips_of[at])
+    if add_gaps(edit out, known, at, skipped, skips_of[at]) { any_lacks_quote = true }
     out.flush(add)
   }
 
-  out
+  WrittenGaps { sheet: out, any_lacks_quote }
 }
 
 spec fn spending_row(job: Job) -> List<Text> {
@@ -245,6 +245,8 @@ pub data Summary {
   held: i128,
   open_jobs: Int,
   annual: Annual?,
+  over_budget: i128,        // what was quoted for the pieces that the budget had no room for
+  has_unquoted_gaps: Bool,  // More than those pieces is left to order.
 }
 
 pub fn Summary.lines(self) -> List<Text> {
@@ -254,6 +256,11 @@ pub fn Summary.lines(self) -> List<Text> {
   ]
   if @annual is some(found) {
     lines.extend(annual_report.lines(found.study, found.periods))
+  }
+
+  if @over_budget > 0 {
+    what = if @has_unquoted_gaps { "part of the rest" } else { "the rest" }
+    lines.push("Over budget: {what} was quoted at {money.text(@over_budget)}.")
   }
 
   lines
@@ -333,9 +340,9 @@ pub fn write(
   }
 
   claim if succeeds {
-    any write_gaps(_, _, _) returned out {
-      sheet.reads_as(out.sent, out.rows)
-        and pairs_named(out.rows) == gaps_table(known, known.study.buildings.list.size)
+    any write_gaps(_, _, _) returned written {
+      sheet.reads_as(written.sheet.sent, written.sheet.rows)
+        and pairs_named(written.sheet.rows) == gaps_table(known, known.study.buildings.list.size)
     }
   }
 
@@ -344,7 +351,11 @@ pub fn write(
   store.make_folder("report")
   store.remove(totals_file)
   store.write(spending_file, spending_csv(known.jobs))
-  store.write_with(gaps_file, add => { _ = write_gaps(known, skipped, add) })
+  var has_unquoted_gaps = false
+  store.write_with(gaps_file, add => {
+    has_unquoted_gaps = write_gaps(known, skipped, add).any_lacks_quote
+  })
+
   replace_annual_files(store, known.study, losses)
   store.write(totals_file, totals_csv(known, sums))
   Summary {
@@ -354,5 +365,7 @@ pub fn write(
     held: known.jobs.sum(job => i128(job.held())),
     open_jobs: known.jobs.count(job => job.is_open()),
     annual: losses,
+    over_budget: skipped.filter_map(skip => skip.price).sum(price => i128(price)),
+    has_unquoted_gaps,
   }
 }

@@ -49,3 +49,21 @@ test "each kind of job shows in the totals, the gaps and the account" {
 
     """
 }
+
+test "the amount over budget is for part of the rest only if another gap is left to order" {
+  (state, what) = each(
+    (State.running, "the rest"),
+    (State.ended(1, :out_of_memory), "the rest"),
+    (State.ended(1, :failed("it crashed")), "part of the rest"),
+    (State.ended(0, :withdrawn), "part of the rest"),
+    (State.ended(10, :written_off), "part of the rest"),
+  )
+  today = study_of("b1,Avon,1 b2,Avon,1 b3,Avon,1", "s1,5")
+  jobs = [job_named("a", "b1,Avon,1", "s1,5", state)]
+  skipped = [
+    Skipped.over_budget(Piece { buildings: [1], storms: [0] }, 250),
+    Skipped.refused(Piece { buildings: [2], storms: [0] }, "no value"),
+  ]
+  expect write(folder.open("out"), coverage.of(today, jobs), skipped).lines()[2..]
+    == ["Over budget: {what} was quoted at 2.50."]
+}

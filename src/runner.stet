@@ -7,7 +7,7 @@ import ./folder { Folder }
 import ./ledger { Job, Ledger, State, Work }
 import ./money { Cents }
 import ./pieces { Piece }
-import ./report { Gap, Skipped }
+import ./report { Skipped }
 import ./searches { Searches, unsendable_message }
 import ./service { Service, Trouble }
 import ./study { Study }
@@ -253,16 +253,13 @@ proof fn unbought_work_is_new(work: Work, piece: Piece, jobs: [Job], today: Stud
 }
 
 fn Run.refuse(edit self, piece: Piece, message: Str) {
-  @refused.push(Skipped { piece, gap: Gap { reason: :refused, detail: message } })
+  @refused.push(Skipped.refused(piece, message))
 }
 
 // Returns the pieces that the service quoted or refused, and that didn't become jobs.
 pub fn Run.skipped(self) -> List<Skipped> {
-  @refused + @too_costly.map(((piece, _)) => Skipped { piece, gap: Gap { reason: :over_budget } })
+  @refused + @too_costly.map(((piece, price)) => Skipped.over_budget(piece, price))
 }
-
-// Returns what the service asked for the pieces that the budget had no room for.
-pub fn Run.unaffordable(self) -> i128 { @too_costly.sum(((_, price)) => i128(price)) }
 
 // The job is saved first, so that its price stays held whatever happens to the call or to this run.
 fn start_job(api: Service, store: Folder, books: Ledger, number: Size, budget: Cents) -> State {
