@@ -5,7 +5,7 @@ import io
 import system
 import ./annual { Basis }
 import ./backlog
-import ./coverage { Coverage }
+import ./coverage
 import ./folder { Folder }
 import ./ignoring { Ignored }
 import ./ledger { Job }
@@ -43,48 +43,54 @@ data Options {
 }
 
 type Command =
-  | run(buildings: cli.File, storms: cli.File, RunOptions)  // buy what's missing, and report
-  | report(buildings: cli.File, storms: cli.File, ReportOptions)  // report on what's been bought
-  | write_off(job: Text)  // stop waiting for a job, and count its full price as spent
+  // buy what's missing, and report
+  | run(buildings: cli.File, storms: cli.File, ModelOption, RunOptions, InputOptions)
+  // report on what's been bought
+  | report(buildings: cli.File, storms: cli.File, ModelOption, InputOptions)
+  | write_off(job: Text)    // stop waiting for a job, and count its full price as spent
   | accept_bill(job: Text)  // accept a bill above its price, so that ordering can go on
 
 type Model = Text where not it.is_blank(), "can't be blank"
 
 type Interval = Duration where it > 0s, "has to be more than 0s"
 
-data RunOptions {
+// This is apart from the other inputs so that --help lists it first, beside --budget.
+data ModelOption {
   model: Model,  // the version of the service's flood model
+}
+
+data RunOptions {
   budget: money.Amount,  // the most that all runs on this work folder may spend together
   max_jobs: runner.MaxJobs = 8,  // how many jobs may be open at once
   max_pairs: backlog.MaxPairs = 100_000,  // the most buildings times storms in one job
   poll_every: Interval = 5s,  // how often to ask after the open jobs
   patience: Interval = 5m,  // give up after the service has been failing for this long
   wait: Duration?,  // stop waiting after this long, and leave the open jobs to the next run
-  ignore_columns: List<Text>,  // your own columns, which aren't sent and are free to edit
-  rates: cli.File?,  // a CSV file of each storm's id and yearly rate, to report annual losses
-  return_periods: Text?,  // the years to give losses for, with --rates (default: 10,100,250)
 }
 
-data ReportOptions {
-  model: Model,  // the version of the service's flood model
+data InputOptions {
   ignore_columns: List<Text>,  // your own columns, which aren't sent and are free to edit
   rates: cli.File?,  // a CSV file of each storm's id and yearly rate, to report annual losses
   return_periods: Text?,  // the years to give losses for, with --rates (default: 10,100,250)
 }
 
 Options is cli.Cli { dir as "--dir FOLDER", command as "COMMAND" }
+ModelOption is cli.Cli { model as "--model NAME" }
+RunOptions is cli.Cli { budget as "--budget AMOUNT" }
 
-RunOptions is cli.Cli {
-  model as "--model NAME",
-  budget as "--budget AMOUNT",
-  ignore_columns as "--ignore-columns NAMES",
-  return_periods as "--return-periods YEARS"
+InputOptions is cli.Cli {
+  ignore_columns as "--ignore-columns NAMES", return_periods as "--return-periods YEARS"
 }
 
-ReportOptions is cli.Cli {
-  model as "--model NAME",
-  ignore_columns as "--ignore-columns NAMES",
-  return_periods as "--return-periods YEARS"
+fn RunOptions.limits(self) -> runner.Limits {
+  runner.Limits {
+    budget: @budget.units,
+    max_jobs: @max_jobs,
+    max_pairs: @max_pairs,
+    poll_every: @poll_every,
+    patience: @patience,
+    wait: @wait,
+  }
 }
 
 table Exit    | code: u8 {
@@ -97,7 +103,7 @@ table Exit    | code: u8 {
 
 type BadInput { message: Text }
 
-fn read_input(file: Path, dir: Path) -> Text {
+fn read_text(file: Path, dir: Path) -> Text {
   text = io.read_text(file) catch e { fail BadInput { message: "{e}" } }
   if report.would_overwrite(dir, file) {
     fail BadInput { message: "{file} is one of the report's files, so it would be overwritten" }
@@ -107,7 +113,7 @@ fn read_input(file: Path, dir: Path) -> Text {
 }
 
 fn read_list(file: Path, kind: study.Kind, ignored: Ignored, dir: Path) -> study.Items {
-  text = read_input(file, dir)
+  text = read_text(file, dir)
   study.parse(text, kind, ignored) catch e { fail BadInput { message: "{file}: {e.message()}" } }
 }
 
@@ -130,7 +136,7 @@ fn read_study(
 }
 
 fn read_rates(file: Path, today: Study, dir: Path) -> List<rates.Rate> {
-  text = read_input(file, dir)
+  text = read_text(file, dir)
   rates.parse(text, today.storms) catch e { fail BadInput { message: "{file}: {e.message()}" } }
 }
 
@@ -150,9 +156,25 @@ fn read_basis(rates_file: cli.File?, return_periods: Text?, today: Study, dir: P
   Basis { rates: read_rates(file.path(), today, dir), periods: read_periods(return_periods) }
 }
 
-fn publish(store: Folder, known: Coverage, basis: Basis?, skipped: [report.Skipped] = []) -> Exit {
+// All that `run` and `report` read before they open the work folder.
+data Inputs { today: Study, basis: Basis? }
+
+fn read_inputs(
+  buildings: cli.File,
+  storms: cli.File,
+  model: Str,
+  options: InputOptions,
+  dir: Path,
+) -> Inputs {
+  today = read_study(buildings, storms, model, options.ignore_columns, dir)
+  basis = read_basis(options.rates, options.return_periods, today, dir)
+  Inputs { today, basis }
+}
+
+fn publish(store: Folder, inputs: Inputs, jobs: [Job], skipped: [report.Skipped] = []) -> Exit {
+  known = coverage.of(inputs.today, jobs)
   store.check_place()
-  summary = store.guard(() => report.write(store, known, skipped, basis))
+  summary = store.guard(() => report.write(store, known, skipped, inputs.basis))
   for line in summary.lines() { Console.print(line) }
   if summary.missing == 0 { :complete } else { :has_gaps }
 }
@@ -162,31 +184,31 @@ fn describe_unaccepted_bill(job: Job, dir: Path) -> Text {
     + " To accept that bill, run: flood accept-bill {job.id} --dir {dir}"
 }
 
-fn buy_and_publish(today: Study, dir: Path, options: RunOptions) -> Exit {
-  basis = read_basis(options.rates, options.return_periods, today, dir)
-  api = service.from_settings() catch e { fail BadInput { message: "{e}" } }
-  limits = runner.Limits {
-    budget: options.budget.units,
-    max_jobs: options.max_jobs,
-    max_pairs: options.max_pairs,
-    poll_every: options.poll_every,
-    patience: options.patience,
-    wait: options.wait,
-  }
-
-  store = folder.open(dir)
-  var run = Run(today, store, api, limits)
-  with Http = client.new_pool(quiet: true) { run.finish() }
-  exit = publish(store, coverage.of(today, run.books.jobs), basis, run.skipped())
-
-  var problems = List<Text>()
+// Returns what the user has to take up with the service.
+fn complaints(run: Run, dir: Path) -> List<Text> {
+  var found = List<Text>()
   for job in run.books.jobs {
-    if job.has_unaccepted_bill() { problems.push(describe_unaccepted_bill(job, dir)) }
+    if job.has_unaccepted_bill() { found.push(describe_unaccepted_bill(job, dir)) }
   }
 
-  problems.extend(run.problems)
+  found + run.problems
+}
+
+fn buy_and_report(inputs: Inputs, dir: Path, limits: runner.Limits) -> Exit {
+  api = service.from_settings() catch e { fail BadInput { message: "{e}" } }
+  store = folder.open(dir)
+  var run = Run(inputs.today, store, api, limits)
+  with Http = client.new_pool(quiet: true) { run.finish() }
+  exit = publish(store, inputs, run.books.jobs, run.skipped())
+
+  problems = complaints(run, dir)
   for problem in problems { Log.line("flood: {system.unquoted_line(problem)}") }
   if problems.is_empty() { exit } else { :bad_service }
+}
+
+fn only_report(inputs: Inputs, dir: Path) -> Exit {
+  store = folder.open(dir)
+  publish(store, inputs, store.load().jobs)
 }
 
 fn write_off(dir: Path, id: Str) {
@@ -230,16 +252,13 @@ fn accept_bill(dir: Path, id: Str) {
 fn perform(options: Options) -> Exit {
   dir = options.dir.path()
   match options.command {
-    :run(buildings, storms, chosen) => {
-      today = read_study(buildings, storms, chosen.model, chosen.ignore_columns, dir)
-      buy_and_publish(today, dir, chosen)
+    :run(buildings, storms, chosen, ordering, reading) => {
+      inputs = read_inputs(buildings, storms, chosen.model, reading, dir)
+      buy_and_report(inputs, dir, ordering.limits())
     }
-    :report(buildings, storms, chosen) => {
-      today = read_study(buildings, storms, chosen.model, chosen.ignore_columns, dir)
-      basis = read_basis(chosen.rates, chosen.return_periods, today, dir)
-      store = folder.open(dir)
-      books = store.load()
-      publish(store, coverage.of(today, books.jobs), basis)
+    :report(buildings, storms, chosen, reading) => {
+      inputs = read_inputs(buildings, storms, chosen.model, reading, dir)
+      only_report(inputs, dir)
     }
     :write_off(id) => {
       write_off(dir, id)
