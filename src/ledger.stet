@@ -163,20 +163,28 @@ pub fn Ledger.update(edit self, number: Size, take state: State) {
   if job.has_unaccepted_bill() { @unaccepted_bills += 1 }
 }
 
-pub type CantWriteOff = no_such_job | has_ended
+// Why the job with this id can't be written off, or have its bill accepted.
+pub type CantAmend = no_such_job(Text) | has_ended(Text) | is_open(Text) | within_price(Text)
+
+pub fn CantAmend.message(self) -> Text {
+  match self {
+    :no_such_job(id) => "there's no job {id}"
+    :has_ended(id) => "job {id} has already ended"
+    :is_open(id) => "job {id} is still open, so it has no bill"
+    :within_price(id) => "job {id} was billed no more than its price"
+  }
+}
 
 // Ends an open job at its full price, since nothing says that it cost less. Returns its number.
 pub fn Ledger.write_off(edit self, id: Str) -> Size {
   claim worst_case(@jobs) == worst_case(old @jobs)
 
-  number = @jobs.find_where(job => job.id == id) else fail CantWriteOff.no_such_job
-  if not @jobs[number].is_open() { fail CantWriteOff.has_ended }
+  number = @jobs.find_where(job => job.id == id) else fail CantAmend.no_such_job(id)
+  if not @jobs[number].is_open() { fail CantAmend.has_ended(id) }
   price = @jobs[number].price
   @update(number, :ended(price, :written_off))
   number
 }
-
-pub type CantAccept = no_such_job | is_open | within_price
 
 // Accepts a bill that's above its price, and returns the number of its job.
 pub fn Ledger.accept_bill(edit self, id: Str) -> Size {
@@ -189,10 +197,10 @@ pub fn Ledger.accept_bill(edit self, id: Str) -> Size {
       and every other in 0..@jobs.size { other == result or @jobs[other] == (old @jobs)[other] }
   }
 
-  number = @jobs.find_where(job => job.id == id) else fail CantAccept.no_such_job
+  number = @jobs.find_where(job => job.id == id) else fail CantAmend.no_such_job(id)
   edit job = @jobs[number]
-  :ended(bill, _) = job.state else fail CantAccept.is_open
-  if bill <= job.price { fail CantAccept.within_price }
+  :ended(bill, _) = job.state else fail CantAmend.is_open(id)
+  if bill <= job.price { fail CantAmend.within_price(id) }
   if job.has_unaccepted_bill() { @unaccepted_bills -= 1 }
   job.accepted_bill = bill
   number

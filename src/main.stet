@@ -8,7 +8,7 @@ import ./backlog
 import ./coverage
 import ./folder { Folder }
 import ./ignoring { Ignored }
-import ./ledger { Job }
+import ./ledger { Job, Ledger }
 import ./money
 import ./periods
 import ./rates
@@ -211,41 +211,37 @@ fn only_report(inputs: Inputs, dir: Path) -> Exit {
   publish(store, inputs, store.load().jobs)
 }
 
-fn write_off(dir: Path, id: Str) {
+// `change` amends one job, and returns its number. Once that's saved, `describe` words the news.
+fn amend_job(
+  dir: Path,
+  change: fn(edit Ledger) -> Size fails ledger.CantAmend,
+  describe: fn(Job) -> Text,
+) -> Exit {
   store = folder.open(dir)
   var books = store.load()
-  number = books.write_off(id) catch e {
-    fail BadInput {
-      message: match e {
-        :no_such_job => "there's no job {id}"
-        :has_ended => "job {id} has already ended"
-      },
-    }
-  }
-
+  number = change(edit books) catch e { fail BadInput { message: e.message() } }
   store.save(number, books.jobs[number])
-  Console.print(
-    "Wrote off {money.text(books.jobs[number].price)}. The next run will order that job's pairs again."
+  Console.print(describe(books.jobs[number]))
+  :complete
+}
+
+fn write_off(dir: Path, id: Str) -> Exit {
+  amend_job(
+    dir,
+    (edit books) => books.write_off(id),
+    job => {
+      "Wrote off {money.text(job.price)}. The next run will order that job's pairs again."
+    },
   )
 }
 
-fn accept_bill(dir: Path, id: Str) {
-  store = folder.open(dir)
-  var books = store.load()
-  number = books.accept_bill(id) catch e {
-    fail BadInput {
-      message: match e {
-        :no_such_job => "there's no job {id}"
-        :is_open => "job {id} is still open, so it has no bill"
-        :within_price => "job {id} was billed no more than its price"
-      },
-    }
-  }
-
-  job = books.jobs[number]
-  store.save(number, job)
-  Console.print(
-    "Accepted a bill of {money.text(job.charged())} for a job priced at {money.text(job.price)}."
+fn accept_bill(dir: Path, id: Str) -> Exit {
+  amend_job(
+    dir,
+    (edit books) => books.accept_bill(id),
+    job => {
+      "Accepted a bill of {money.text(job.charged())} for a job priced at {money.text(job.price)}."
+    },
   )
 }
 
@@ -260,14 +256,8 @@ fn perform(options: Options) -> Exit {
       inputs = read_inputs(buildings, storms, chosen.model, reading, dir)
       only_report(inputs, dir)
     }
-    :write_off(id) => {
-      write_off(dir, id)
-      :complete
-    }
-    :accept_bill(id) => {
-      accept_bill(dir, id)
-      :complete
-    }
+    :write_off(id) => write_off(dir, id)
+    :accept_bill(id) => accept_bill(dir, id)
   }
 }
 
