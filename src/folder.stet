@@ -2,6 +2,14 @@
 // which is replaced whole, so a crash leaves a job in its old state or in its new one.
 // Beside jobs/, job-count.txt says how many jobs there are, so that even the newest is missed. It's
 // only raised once their files are durable, so a crash can leave it too low, but never too high.
+//
+// The folder is displaced if it's moved, deleted or replaced while it's open. Its files are still
+// the right ones to write, but the command then has to stop, and say why. What that takes depends
+// on the call:
+// - A call to the service can't be taken back, so it needs `check_place` just before it.
+// - `open`, `load`, `save` and `check_files` need nothing, since they use `guard` themselves.
+// - `make_folder`, `write`, `write_with` and `remove` are single steps, and check nothing. Other
+//   modules put a whole task's steps inside one `while_in_place`, as main does for the report.
 import file_details
 import io
 import json
@@ -40,8 +48,9 @@ pub fn open(path: Path) -> Folder {
   folder
 }
 
-// Fails if the folder is displaced by the time that `work` ends, whatever else that has caused.
-pub fn Folder.guard<T, E>(self, work: fn() -> T fails E) -> T {
+// Fails if the folder is displaced by the time that `work` ends. That outranks any failure of
+// `work`, since a deleted folder would otherwise be reported as a missing job or a failed write.
+fn Folder.guard<T, E>(self, work: fn() -> T fails E) -> T {
   answer = work() catch e {
     @check_place()
     fail e
@@ -65,10 +74,24 @@ pub fn Folder.check_place(self) {
   if not @is_in_place() { fail Unusable.displaced }
 }
 
+// Like `guard`, but `work` isn't even begun if the folder is already displaced.
+pub fn Folder.while_in_place<T, E>(self, work: fn() -> T fails E) -> T {
+  @check_place()
+  @guard(work)
+}
+
 // An io.Folder follows no link, but the user may have one from one place in the folder to another.
+// This returns the name that such links lead to. When in doubt it returns `name`, which is always
+// safe: `top` then refuses it if it has a link, and fails with the real reason if anything is
+// wrong.
 fn Folder.follow_links(self, name: Str, last: file_details.LastLink = :follow) -> Text {
+  // Links can only be looked up by way of `path`, so this also fails once the folder has been
+  // moved. A job's outcome still has to be saved then.
   found = file_details.resolve_inside_text(@path, name, last) catch _ { return name }
-  if found == name or @is_in_place() { found } else { name }
+  if found == name { return name }
+
+  // If another folder has taken the path, those were its links, and say nothing about ours.
+  if @is_in_place() { found } else { name }
 }
 
 // Each of these takes a name that's relative to the folder.
@@ -92,18 +115,17 @@ pub fn Folder.remove(self, name: Str) { @top.remove(@follow_links(name, :keep_li
 
 fn file_name(number: Size) -> Text { "{(number + 1).zero_pad(6)}.json" }
 
-fn is_job_file(name: Str) -> Bool {
-  name.strip_suffix(".json") is some(digits) and digits.parse_digits(10) is not none
-}
+// What a file in jobs/ is, going by its name.
+type Entry =
+  | job(number: Size)  // It has just the name that `file_name` gives.
+  | misnamed           // It's like 2.json, so it may be a job's file that was renamed.
+  | other
 
-// The inverse of `file_name`.
-fn job_number(name: Str) -> Size? {
-  position = try (try name.strip_suffix(".json")).to_int()
-  if position >= 1 and Size.of(position - 1) is some(number) and file_name(number) == name {
-    return number
-  }
-
-  none
+fn entry_named(name: Str) -> Entry {
+  digits = name.strip_suffix(".json") else return :other
+  position = digits.parse_digits(10) else return :other
+  number = Size.of(position - 1) else return :misnamed
+  if file_name(number) == name { :job(number) } else { :misnamed }
 }
 
 // A folder that has no jobs, or that an older version wrote, has no count.
@@ -123,7 +145,7 @@ fn Folder.count_job(self, number: Size) {
 pub fn Folder.check_files(self, count: Size) {
   var is_there = List.filled(count, false)
   for name in @guard(() => @top.list_names(@follow_links("jobs"))) {
-    if job_number(name) is some(number) and number < count { is_there[number] = true }
+    if entry_named(name) is :job(number) and number < count { is_there[number] = true }
   }
 
   if is_there.find(false) is some(number) { fail Unusable.missing_job(file_name(number)) }
@@ -131,8 +153,8 @@ pub fn Folder.check_files(self, count: Size) {
 
 pub fn Folder.load(self) -> Ledger { Ledger.of(@guard(() => @read_jobs())) }
 
-// A job that can't be read is never skipped, since its money would then be spent again.
-fn Folder.read_jobs(self) -> List<Job> {
+// Returns how many jobs there should be, and brings job-count.txt up to date.
+fn Folder.take_stock(self) -> Size {
   // The last run may have been killed before its last save was durable.
   @top.sync()
   jobs_folder = @follow_links("jobs")
@@ -143,10 +165,19 @@ fn Folder.read_jobs(self) -> List<Job> {
   }
 
   // This comes before any refusal, which the user might answer by deleting a file.
-  if names.filter_map(name => job_number(name)).max() is some(newest) { @count_job(newest) }
+  entries = names.map(name => entry_named(name))
+  numbers = entries.filter_map(entry => if entry is :job(number) { number } else { none })
+  if numbers.max() is some(newest) { @count_job(newest) }
 
+  // A misnamed file counts as one more job, so that renaming a job's file can't hide it even in a
+  // folder with no count. But it may be a stray, so it never raises the count that's saved.
+  max(@job_count(), entries.count(entry => entry is not :other))
+}
+
+// A job that can't be read is never skipped, since its money would then be spent again.
+fn Folder.read_jobs(self) -> List<Job> {
   var jobs = List<Job>()
-  for number in 0..max(@job_count(), names.count(name => is_job_file(name))) {
+  for number in 0..@take_stock() {
     file = file_name(number)
     saved = @top.read(@follow_links("jobs/{file}")) catch io.Error { reason: :missing, .. } {
       fail Unusable.missing_job(file)

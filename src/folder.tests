@@ -58,6 +58,13 @@ test "a file that's only named like a job's does no harm once it's removed" {
   expect folder.load().jobs.size == 1
 }
 
+test "a job's file that's renamed is missed, even in a folder with no count" {
+  folder = open("work")
+  io.save("work/jobs/{each("1", "000000", "0000001")}.json", json.encode(job_in(:running)))
+  expect folder.load() fails Unusable.missing_job("000001.json")
+  expect not io.exists("work/job-count.txt")
+}
+
 test "a power cut while an old folder is first counted never has a job missed" {
   folder = open("work")
   io.save("work/jobs/000001.json", json.encode(job_in(:running)))

@@ -173,8 +173,7 @@ fn read_inputs(
 
 fn publish(store: Folder, inputs: Inputs, jobs: [Job], skipped: [report.Skipped] = []) -> Exit {
   known = coverage.of(inputs.today, jobs)
-  store.check_place()
-  summary = store.guard(() => report.write(store, known, skipped, inputs.basis))
+  summary = store.while_in_place(() => report.write(store, known, skipped, inputs.basis))
   for line in summary.lines() { Console.print(line) }
   if summary.missing == 0 { :complete } else { :has_gaps }
 }
