@@ -100,6 +100,7 @@ A *pair* is one building in one storm, under one model, with their rows as they'
 - **Nothing is bought twice.** No job is started if another job in the ledger has computed one of its pairs, or is still open and includes one. That covers split jobs, repeats and restarts. A job that you write off no longer counts, even if the service did compute it.
 - **Nothing is left out of the plan.** A run begins with a plan that has each pair exactly once, unless it's computed, is in an open job or has run out of memory by itself. The plan has no other pairs. That the run then orders all of it is only tested.
 - **Reuse.** Each loss that's used is one that the ledger holds for exactly the same model, building and storm, as they would be sent today. A pair that a job in the ledger has computed always gets a loss.
+- **Ignored columns.** Once the lists have been read, none of their rows has an ignored column left in it.
 - **totals.csv.** It has a row for each storm, whose total adds each building's loss once, or counts that building as missing.
 - **gaps.csv.** It names the basin, building and storm of each pair that the totals leave out, once, and of no other.
 - **spending.csv.** It has a row for each job in the ledger, with its price, and its bill or else its full price as held.
@@ -108,7 +109,7 @@ A *pair* is one building in one storm, under one model, with their rows as they'
 - **Refused rows.** Looking for them starts no job and changes nothing in the ledger. What's left of the piece has each pair whose building and storm aren't blamed, once, and no others. Finding the right rows is only tested.
 - **Splitting.** The two parts of a piece have each of its pairs once, and no others. Any piece of more than one pair can be halved. Looking for rows that are too large to send starts no job and changes nothing in the ledger.
 
-The proofs don't cover reading the options, the lists, the rates, the work folder or the service's answers. The report's files are proved as a CSV reader sees them, apart from a `'` before a formula. That each is saved under its own name is only tested. For gaps.csv the text is proved, but writing it to the file is only tested.
+Apart from that one rule on ignored columns, the proofs don't cover reading the options, the lists, the rates, the work folder or the service's answers. The report's files are proved as a CSV reader sees them, apart from a `'` before a formula. That each is saved under its own name is only tested. For gaps.csv the text is proved, but writing it to the file is only tested.
 
 ## What's checked as it runs
 - The shape of a job's losses, as they arrive and as they're loaded.

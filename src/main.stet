@@ -124,6 +124,15 @@ fn read_study(
   ignore_columns: [Text],
   dir: Path,
 ) -> Study {
+  // No ignored column is left in either list, so none can be sent or compared.
+  claim if succeeds {
+    any ignoring.parse(lists) returned ignored {
+      lists == ignore_columns
+        and result.buildings.has_only_inputs(ignored)
+        and result.storms.has_only_inputs(ignored)
+    }
+  }
+
   ignored = ignoring.parse(ignore_columns)
   today = Study {
     model,

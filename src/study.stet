@@ -25,6 +25,20 @@ pub spec fn Study.has_pair(self, building: Int, storm: Int) -> Bool {
   0 <= building < @buildings.list.size and 0 <= storm < @storms.list.size
 }
 
+// A row's cells, by the names of their columns.
+type Cells = Map<Text, Text>
+
+// Says that each row, as the service would read it, has none of the ignored columns.
+pub spec fn Items.has_only_inputs(self, ignored: Ignored) -> Bool {
+  every item in @list { is_only_inputs(item.description, ignored) }
+}
+
+spec fn is_only_inputs(description: Str, ignored: Ignored) -> Bool {
+  any cells: Cells {
+    json.spells(description, cells) and every name in ignored.names { not cells.has(name) }
+  }
+}
+
 pub type Kind = buildings | storms
 
 pub type BadList =
@@ -56,6 +70,7 @@ pub fn Items.position(self, description: Str) -> Size? {
 
 fn Items.add(edit self, take item: Item) {
   require not @positions.has(item.description)  // A description includes the id.
+  claim @list == old @list + [old item]
 
   @positions[item.description] = @list.size
   @list.push(item)
@@ -63,6 +78,8 @@ fn Items.add(edit self, take item: Item) {
 
 // Reads a CSV file. Each row needs an id of its own, and a building needs a basin too.
 pub fn parse(text: Str, kind: Kind, ignored: Ignored = ignoring.nothing) -> Items {
+  claim if succeeds { result.has_only_inputs(ignored) }
+
   read_rows(text, kind, ignored) catch csv.ParseError(reason) { fail BadList.not_csv(reason) }
 }
 
@@ -88,19 +105,34 @@ pub fn check_row(rows: csv.Reader, required: [Text], edit ids: Set<Text>) -> Tex
 }
 
 fn read_rows(text: Str, kind: Kind, ignored: Ignored) -> Items {
+  claim if succeeds { result.has_only_inputs(ignored) }
+
   required: List<Text> = if kind is :buildings { ["id", "basin"] } else { ["id"] }
   var rows = read_header(text, required)
   if rows.names.has("") { fail BadList.unnamed_column }
   names = rows.names.filter(name => not ignored.has(name)).sorted()
   var items = Items { columns: rows.names }, ids = Set<Text>()
   while rows.next() {
+    invariant items.has_only_inputs(ignored)
+
     id = check_row(rows, required, edit ids)
     basin = if kind is :buildings { cell(rows, "basin") } else { "" }
-    description = json.encode(Map.of(names, name => (name, cell(rows, name))))
-    items.add(Item { id, basin, description })
+    items.add(Item { id, basin, description: describe_row(rows, names) })
   }
 
   items
+}
+
+// Returns the description of the current row, with just these columns.
+fn describe_row(rows: csv.Reader, names: [Text]) -> Text {
+  claim every ignored: Ignored {
+    if names.all(name => not ignored.has(name)) { is_only_inputs(result, ignored) }
+  }
+
+  cells = Map.of(names, name => (name, cell(rows, name)))
+  description = json.encode(cells)
+  prove json.spells(description, cells)
+  description
 }
 
 pub fn cell(rows: csv.Reader, name: Str) -> Text {
