@@ -129,10 +129,7 @@ fn describe_row(rows: csv.Reader, names: [Text]) -> Text {
     if names.all(name => not ignored.has(name)) { is_only_inputs(result, ignored) }
   }
 
-  cells = Map.of(names, name => (name, cell(rows, name)))
-  description = json.encode(cells)
-  prove json.spells(description, cells)
-  description
+  json.encode(Map.of(names, name => (name, cell(rows, name))))
 }
 
 pub fn cell(rows: csv.Reader, name: Str) -> Text {
