@@ -162,7 +162,7 @@ fn add_gaps(edit out: Sheet, known: Coverage, at: Size, skipped: [Skipped], skip
 
     storm_id = known.study.storms.list[storm].id
     out.add_cells([building.basin, building.id, storm_id, gap.reason.name, gap.job, gap.detail])
-    if gap.reason.lacks_quote() { lacks_quote = true }
+    lacks_quote = lacks_quote or gap.reason.lacks_quote()
   }
 
   lacks_quote
